@@ -1,0 +1,71 @@
+// The network as it's built: substations and sections of line, and the switches that join them.
+
+// A place that either has power or doesn't. A section is all the line between some switches, so its
+// customers lose power and get it back together.
+pub data Node { name: Text, kind: NodeKind }
+
+// `feeder` is the one that normally supplies the section, as a position in `Network.feeders`.
+pub type NodeKind = substation | section(feeder: Size, customers: Size)
+
+// `from` and `to` are positions in `Network.nodes`. Power flows either way.
+pub data Switch { name: Text, from: Size, to: Size, is_normally_closed: Bool }
+
+pub data Feeder { name: Text, customers: Size }
+
+pub type Part = node(Size) | switch(Size)
+
+pub type Network {
+  pub readonly nodes: List<Node> = [],
+  pub readonly switches: List<Switch> = [],
+  pub readonly switches_at: List<List<Size>> = [],  // For each node, the switches that end there.
+  pub readonly feeders: List<Feeder> = [],
+  pub readonly customers: Size = 0,
+  parts: Map<Text, Part> = Map(),
+  feeder_positions: Map<Text, Size> = Map(),
+}
+
+pub type Refusal = name_taken | too_many_customers | not_a_node(Text) | same_ends
+
+pub fn Network.new() -> Network { Network {} }
+
+pub fn Network.find(self, name: Str) -> Part? { @parts.get(name) }
+
+pub fn Network.add_substation(edit self, name: Str) {
+  if @parts.has(name) { fail Refusal.name_taken }
+  @add_node(Node { name, kind: :substation })
+}
+
+pub fn Network.add_section(edit self, name: Str, feeder_name: Str, customers: Size) {
+  if @parts.has(name) { fail Refusal.name_taken }
+  @customers = Size.of(@customers + customers) else fail Refusal.too_many_customers
+
+  feeder = @feeder_positions.get_or_insert(feeder_name, @feeders.size)
+  if feeder == @feeders.size { @feeders.push(Feeder { name: feeder_name, customers: 0 }) }
+  @feeders[feeder].customers += customers
+  @add_node(Node { name, kind: :section(feeder, customers) })
+}
+
+fn Network.add_node(edit self, take node: Node) {
+  @parts[node.name] = :node(@nodes.size)
+  @nodes.push(node)
+  @switches_at.push([])
+}
+
+pub fn Network.add_switch(
+  edit self,
+  name: Str,
+  from_name: Str,
+  to_name: Str,
+  is_normally_closed: Bool,
+) {
+  if @parts.has(name) { fail Refusal.name_taken }
+  some(:node(from)) = @find(from_name) else fail Refusal.not_a_node(from_name)
+  some(:node(to)) = @find(to_name) else fail Refusal.not_a_node(to_name)
+  if from == to { fail Refusal.same_ends }
+
+  position = @switches.size
+  @parts[name] = :switch(position)
+  @switches.push(Switch { name, from, to, is_normally_closed })
+  @switches_at[from].push(position)
+  @switches_at[to].push(position)
+}
