@@ -30,6 +30,16 @@ pub fn Network.new() -> Network { Network {} }
 
 pub fn Network.find(self, name: Str) -> Part? { @parts.get(name) }
 
+// Returns the node at the switch's other end.
+pub fn Network.across(self, switch: Size, node: Size) -> Size {
+  if @switches[switch].from == node { @switches[switch].to } else { @switches[switch].from }
+}
+
+// Returns the nodes that are one switch away, whether it's open or closed.
+pub fn Network.neighbors(self, node: Size) -> List<Size> {
+  @switches_at[node].map(switch => @across(switch, node))
+}
+
 pub fn Network.add_substation(edit self, name: Str) {
   if @parts.has(name) { fail Refusal.name_taken }
   @add_node(Node { name, kind: :substation })

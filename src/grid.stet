@@ -1,0 +1,126 @@
+// Traces which nodes have power, as switches move and faults come and go.
+//
+// Each node with power has a rank, and is either a substation or joined to a node of lower rank, so
+// a loop that's cut off can't keep itself alive. A change then only has to visit the nodes that
+// depend on it, and not the whole network.
+import ./network { Network }
+
+// The numbers are positions in the network's switches, or for a fault or a repair, in its nodes.
+pub type Change = open(Size) | close(Size) | fault(Size) | repair(Size)
+
+pub table Contradiction | message: Str {
+  already_open          | "is already open"
+  already_closed        | "is already closed"
+  no_fault              | "has no fault to repair"
+}
+
+// A storm can break a section in several places, so faults are counted.
+data Conditions { is_closed: List<Bool>, fault_counts: List<Size> }
+
+pub type Grid {
+  network: read Network,
+  conditions: Conditions,
+  ranks: List<Size?>,  // A node without power has none.
+}
+
+// Returns the network in its normal state, with no faults and only the ties open.
+pub fn Grid.new(network: Network) -> Grid {
+  size = network.nodes.size
+  conditions = Conditions {
+    is_closed: network.switches.map(switch => switch.is_normally_closed),
+    fault_counts: List<Size>.filled(size, 0),
+  }
+
+  var ranks = List<Size?>.filled(size, none)
+  _ = spread_power(network, conditions, edit ranks, List<Size>.filled_by(size, node => node))
+  Grid { network, conditions, ranks }
+}
+
+pub fn Grid.has_power(self, node: Size) -> Bool { @ranks[node] is not none }
+
+// Makes the change, and returns a list that has every node that lost or gained power by it. The
+// list may have other nodes too, and may have one twice.
+pub fn Grid.apply(edit self, change: Change) -> List<Size> {
+  @conditions.apply(change)
+  suspects: List<Size> = match change {
+    :open(switch) | :close(switch) => [@network.switches[switch].from, @network.switches[switch].to]
+    :fault(node) | :repair(node) => [node]
+  }
+
+  lost = withdraw_power(@network, @conditions, edit @ranks, suspects)
+  lost + spread_power(@network, @conditions, edit @ranks, suspects + lost)
+}
+
+fn Conditions.apply(edit self, change: Change) {
+  match change {
+    :open(switch) => {
+      if not @is_closed[switch] { fail Contradiction.already_open }
+      @is_closed[switch] = false
+    }
+    :close(switch) => {
+      if @is_closed[switch] { fail Contradiction.already_closed }
+      @is_closed[switch] = true
+    }
+    :fault(node) => @fault_counts[node] += 1
+    :repair(node) => {
+      if @fault_counts[node] == 0 { fail Contradiction.no_fault }
+      @fault_counts[node] -= 1
+    }
+  }
+}
+
+// Returns the lowest rank that the node could have, given its neighbors' ranks, or none if nothing
+// can supply it.
+fn offered_rank(network: Network, conditions: Conditions, ranks: [Size?], node: Size) -> Size? {
+  if conditions.fault_counts[node] > 0 { return none }
+  if network.nodes[node].kind is :substation { return 0 }
+
+  var lowest: Size? = none
+  for switch in network.switches_at[node] {
+    if not conditions.is_closed[switch] { continue }
+    rank = ranks[network.across(switch, node)] else continue
+    if lowest is some(best) and best <= rank + 1 { continue }
+    lowest = rank + 1
+  }
+
+  lowest
+}
+
+// Takes power from each of the `pending` nodes that has lost its supply, and from those that
+// depended on it. Returns them all. Some may have another supply, which `spread_power` finds.
+fn withdraw_power(
+  network: Network,
+  conditions: Conditions,
+  edit ranks: List<Size?>,
+  take pending: List<Size>,
+) -> List<Size> {
+  var lost = List<Size>()
+  while pending.pop() is some(node) {
+    rank = ranks[node] else continue
+    if offered_rank(network, conditions, ranks, node) is some(offer) and offer <= rank { continue }
+    ranks[node] = none
+    lost.push(node)
+    pending.append(network.neighbors(node))
+  }
+
+  lost
+}
+
+// Gives power to each of the `pending` nodes that has a supply, and to those beyond it. Returns the
+// ones that didn't have it.
+fn spread_power(
+  network: Network,
+  conditions: Conditions,
+  edit ranks: List<Size?>,
+  take pending: List<Size>,
+) -> List<Size> {
+  var gained = List<Size>()
+  while pending.pop() is some(node) {
+    if ranks[node] is not none { continue }
+    ranks[node] = offered_rank(network, conditions, ranks, node) else continue
+    gained.push(node)
+    pending.append(network.neighbors(node))
+  }
+
+  gained
+}
