@@ -1,4 +1,5 @@
 // Reads the files that describe the network. Each row is one part.
+import ./grid { Grid }
 import ./input { File, Place, Problem }
 import ./network { Network, Refusal }
 
@@ -14,10 +15,11 @@ table Kind   | cells: Str {
 data SwitchRow { place: Place, name: Text, from: Text, to: Text, is_normally_closed: Bool }
 
 pub fn read(files: [File]) -> Network {
-  var network = Network.new(), switches = List<SwitchRow>()
+  var network = Network.new(), switches = List<SwitchRow>(), node_places = List<Place>()
   for file in files {
     file.each_row(["kind", "name", "feeder", "customers", "from", "to"], (place, cells) => {
       add_row(edit network, edit switches, place, cells)
+      if network.nodes.size > node_places.size { node_places.push(place) }
     })
   }
 
@@ -28,7 +30,18 @@ pub fn read(files: [File]) -> Network {
   }
 
   if network.customers == 0 { fail Problem { message: "the network has no customers" } }
+  check_supply(network, node_places)
   network
+}
+
+// Customers who never have power could never lose it, and would make the indices look better.
+fn check_supply(network: Network, node_places: [Place]) {
+  grid = Grid.new(network)
+  for at, node in network.nodes {
+    if node.kind is :section(_, customers) and customers > 0 and not grid.has_power(at) {
+      fail node_places[at].problem("no closed switches lead from a substation to \"{node.name}\"")
+    }
+  }
 }
 
 fn add_row(edit network: Network, edit switches: List<SwitchRow>, place: Place, cells: [Str]) {

@@ -61,3 +61,9 @@ test "there are no indices without customers" {
     message: "the network has no customers",
   }
 }
+
+test "every customer has power in the normal state, though spare line needn't" {
+  expect problem_with("section,X,F1,1,,\ntie,TX,,,C,X")
+    == `net.csv:13: no closed switches lead from a substation to "X"`
+  expect problem_with("section,X,F1,0,,") == "nothing"
+}
