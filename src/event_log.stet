@@ -1,0 +1,64 @@
+// Reads the log of faults and switching.
+import time
+import zone { Zone }
+import ./grid { Change }
+import ./input { File, Place }
+import ./network { Network }
+
+// `day` is the local date at the time `at`.
+pub data Event { at: Moment, day: time.Date, change: Change, place: Place }
+
+type Action = open | close | fault | repair
+
+// Returns the events in order of time. Those with the same time stay in the order they were given.
+// With no `local_zone`, times are read on a clock that never changes.
+pub fn read(files: [File], network: Network, local_zone: Zone?) -> List<Event> {
+  clock = local_zone else Zone.new_utc()
+  var events = List<Event>()
+  for file in files {
+    file.each_row(["time", "action", "name"], (place, cells) => {
+      written = read_time(place, cells[0])
+      if local_zone is none and written.offset is some(offset) and offset != 0 {
+        fail place.problem("this time has an offset, so give --zone to say when midnight is")
+      }
+
+      at = moment_of(place, written, clock)
+      change = read_change(place, network, cells[1], cells[2])
+      events.push(Event { at, day: clock.to_local(at).date, change, place })
+    })
+  }
+
+  events.sort_by_int(event => event.at.micros())
+  events
+}
+
+fn read_time(place: Place, cell: Str) -> zone.ParsedTime {
+  // A date alone would be read as midnight, but it's likelier to have lost its time in an export.
+  if cell.has(':') and zone.parse_iso8601(cell) is some(written) { return written }
+  fail place.problem("\"{cell}\" isn't a time such as 2026-03-01 14:05 or 2026-03-01T14:05:30")
+}
+
+fn moment_of(place: Place, written: zone.ParsedTime, clock: Zone) -> Moment {
+  match written.moment_in(clock) {
+    :unique(at) => at
+    :ambiguous(_, _) =>
+      fail place.problem("the clocks showed this time twice, so add its offset, as in 01:30-05:00")
+    :skipped(_, _) => fail place.problem("the clocks skipped this time")
+  }
+}
+
+fn read_change(place: Place, network: Network, word: Str, name: Str) -> Change {
+  action = Action.from_name(word.lower_ascii())
+    else fail place.problem("the action \"{word}\" isn't open, close, fault or repair")
+  part = network.find(name) else fail place.problem("the network has nothing called \"{name}\"")
+
+  match (action, part) {
+    (:open, :switch(at)) => :open(at)
+    (:close, :switch(at)) => :close(at)
+    (:fault, :node(at)) => :fault(at)
+    (:repair, :node(at)) => :repair(at)
+    (:open | :close, :node(_)) => fail place.problem("\"{name}\" isn't a switch or a tie")
+    (:fault | :repair, :switch(_)) =>
+      fail place.problem("\"{name}\" isn't a section or a substation")
+  }
+}

@@ -1,0 +1,62 @@
+import tzdata
+import ./samples { sample_network }
+
+fn read_rows(rows: Str, zone_name: Str? = none) -> List<Event> {
+  file = File { name: "log.csv", text: "time,action,name\n{rows}" }
+  read([file], sample_network(), zone_name.map(name => tzdata.load(name) else panic("it exists")))
+}
+
+fn problem_with(row: Str, zone_name: Str? = none) -> Text {
+  _ = read_rows(row, zone_name) catch e { return e.message }
+  "nothing"
+}
+
+test "events are sorted by time, and those at one time keep their order" {
+  events = read_rows("""
+    2026-03-01 12:00,repair,B
+    2026-03-01T10:00:00,Open,S1
+    2026-03-01 10:00,close,S1
+    2026-03-01 09:59:59.5,fault,B
+    """)
+
+  expect events.map(event => event.change) == [:fault(3), :open(1), :close(1), :repair(3)]
+  expect events.map(event => event.place.line) == [5, 3, 4, 2]
+  expect events[1].at - events[0].at == 500ms
+}
+
+test "an event's day is the local one" {
+  time_cell = each("2026-03-01 23:30", "2026-03-01T23:30-06:00", "2026-03-02T05:30Z")
+  event = read_rows("{time_cell},open,S1", "America/Chicago")[0]
+  expect "{event.day} {event.at}" == "2026-03-01 2026-03-02T05:30:00.000Z"
+}
+
+test "the hour that the clocks skip isn't counted" {
+  events = read_rows("2026-03-08 01:30,open,S1\n2026-03-08 03:30,close,S1", "America/Chicago")
+  expect events[1].at - events[0].at == 1h
+}
+
+test "a time isn't guessed at" {
+  expect problem_with("2026-11-01 01:30,open,S1", "America/Chicago")
+    == "log.csv:2: the clocks showed this time twice, so add its offset, as in 01:30-05:00"
+  expect problem_with("2026-11-01 01:30-05:00,open,S1", "America/Chicago") == "nothing"
+  expect problem_with("2026-03-08 02:30,open,S1", "America/Chicago")
+    == "log.csv:2: the clocks skipped this time"
+  expect problem_with("2026-03-01T23:30-06:00,open,S1")
+    == "log.csv:2: this time has an offset, so give --zone to say when midnight is"
+  expect problem_with("2026-03-01T23:30Z,open,S1") == "nothing"
+}
+
+test "a malformed time is refused" {
+  cell = each("", "2026-03-01", "2026-02-30 10:00", "3/1/2026 10:00", "2026-03-01 25:00")
+  expect problem_with("{cell},open,S1").starts_with("log.csv:2: \"{cell}\" isn't a time")
+}
+
+test "an action has to suit a part of the network" {
+  expect problem_with("2026-03-01 10:00,trip,S1")
+    == `log.csv:2: the action "trip" isn't open, close, fault or repair`
+  expect problem_with("2026-03-01 10:00,open,S9")
+    == `log.csv:2: the network has nothing called "S9"`
+  expect problem_with("2026-03-01 10:00,open,A") == `log.csv:2: "A" isn't a switch or a tie`
+  expect problem_with("2026-03-01 10:00,fault,T")
+    == `log.csv:2: "T" isn't a section or a substation`
+}
