@@ -1,4 +1,5 @@
 // Inputs that several modules' tests share.
+import ./event_log { Event }
 import ./input { File }
 import ./network { Network }
 import ./network_file
@@ -23,4 +24,29 @@ pub const two_feeders = """
 
 pub fn sample_network() -> Network {
   network_file.read([File { name: "net.csv", text: two_feeders }])
+}
+
+// A fault on B. A is back once the fault is isolated, C from the next feeder, and B when it's
+// repaired. Then C goes back to its own feeder, without a break.
+pub const staged_restoration = """
+  time,action,name
+  2026-03-01 10:00,fault,B
+  2026-03-01 10:00,open,CB1
+  2026-03-01 10:20,open,S1
+  2026-03-01 10:30,close,CB1
+  2026-03-01 10:45,open,S2
+  2026-03-01 11:00,close,T
+  2026-03-01 12:50,repair,B
+  2026-03-01 13:00,close,S1
+  2026-03-01 13:10,close,S2
+  2026-03-01 13:11,open,T
+  """
+
+pub fn sample_events(log: Str) -> List<Event> {
+  event_log.read([File { name: "log.csv", text: log }], sample_network(), none)
+}
+
+// Makes a log from rows such as "10:00,open,S1", all on March 1.
+pub fn one_day_log(rows: [Str]) -> Text {
+  "time,action,name\n" + rows.map(row => "2026-03-01 {row}\n").join("")
 }
