@@ -7,6 +7,13 @@ pub data Node { name: Text, kind: NodeKind }
 // `feeder` is the one that normally supplies the section, as a position in `Network.feeders`.
 pub type NodeKind = substation | section(feeder: Size, customers: Size)
 
+pub fn Node.customers(self) -> Size {
+  match @kind {
+    :substation => 0
+    :section(_, customers) => customers
+  }
+}
+
 // `from` and `to` are positions in `Network.nodes`. Power flows either way.
 pub data Switch { name: Text, from: Size, to: Size, is_normally_closed: Bool }
 

@@ -38,7 +38,7 @@ pub fn read(files: [File]) -> Network {
 fn check_supply(network: Network, node_places: [Place]) {
   grid = Grid.new(network)
   for at, node in network.nodes {
-    if node.kind is :section(_, customers) and customers > 0 and not grid.has_power(at) {
+    if node.customers() > 0 and not grid.has_power(at) {
       fail node_places[at].problem("no closed switches lead from a substation to \"{node.name}\"")
     }
   }

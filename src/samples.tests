@@ -1,4 +1,5 @@
 // Inputs that several modules' tests share.
+import time
 import ./event_log { Event }
 import ./input { File }
 import ./network { Network }
@@ -50,3 +51,5 @@ pub fn sample_events(log: Str) -> List<Event> {
 pub fn one_day_log(rows: [Str]) -> Text {
   "time,action,name\n" + rows.map(row => "2026-03-01 {row}\n").join("")
 }
+
+pub fn date(text: Str) -> time.Date { time.Date.parse(text) else panic("a test's dates are valid") }

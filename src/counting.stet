@@ -1,0 +1,55 @@
+// Decides which outages count toward the indices.
+import time { Date }
+import ./event_log { Event }
+import ./input { Problem }
+import ./network { Network }
+import ./outages { Outage, Trace }
+
+// The days that are reported on, including both ends.
+pub data Period { first: Date, last: Date } where first <= last
+
+// An end that the user left out is the day of the log's first or last event.
+pub fn Period.choose(from: Date?, to: Date?, events: [Event]) -> Period {
+  (some(first), some(last)) = (from else events.first()?.day, to else events.last()?.day)
+    else fail Problem { message: "the log is empty, so give both --from and --to" }
+  if first > last {
+    fail Problem { message: "the period would begin on {first}, after it ends on {last}" }
+  }
+
+  Period { first, last }
+}
+
+// An outage that counts, with the customers who sat through it and the feeder they belong to.
+pub data Interruption { outage: Outage, feeder: Size, customers: Size }
+
+pub fn counts(outage: Outage, period: Period, shortest: Duration) -> Bool {
+  outage.length() >= shortest and period.first <= outage.day <= period.last
+}
+
+pub fn interruptions(
+  network: Network,
+  trace: Trace,
+  period: Period,
+  shortest: Duration,
+) -> List<Interruption> {
+  check_finished(network, trace, period)
+  trace.outages.filter_map(outage => {
+    :section(feeder, customers) = network.nodes[outage.node].kind else return none
+    if customers == 0 or not counts(outage, period, shortest) { return none }
+    Interruption { outage, feeder, customers }
+  })
+}
+
+// One that began before the period is refused too, since a restoration that's missing from the log
+// would hide all of those customers' later outages.
+fn check_finished(network: Network, trace: Trace, period: Period) {
+  for unfinished in trace.unfinished {
+    node = network.nodes[unfinished.node]
+    if node.customers() > 0 and unfinished.onset.day <= period.last {
+      fail Problem {
+        message: "\"{node.name}\" lost power on {unfinished.onset.day} and is still out where the "
+          + "log ends: add its restoration, or end the period before that day with --to",
+      }
+    }
+  }
+}
