@@ -1,0 +1,30 @@
+// The CSV that shows what's behind the indices.
+import csv
+import zone
+import ./study { Study }
+
+// Lists the interruptions by when they began, and then in the order of the network's files.
+pub fn outages(study: Study) -> Text {
+  var out = csv.Writer.for_people(',', line_ending: :lf)
+  out.write_row(["section", "feeder", "customers", "start", "end", "minutes"])
+  for interruption in study.interruptions.sorted_by(each => (each.outage.start, each.outage.node)) {
+    outage = interruption.outage
+    out.write_row([
+      study.network.nodes[outage.node].name,
+      study.network.feeders[interruption.feeder].name,
+      "{interruption.customers}",
+      local_time(study, outage.start),
+      local_time(study, outage.end),
+      (outage.length().float_seconds() / 60).to_fixed(3),
+    ])
+  }
+
+  out.take_text()
+}
+
+fn local_time(study: Study, at: Moment) -> Text {
+  match study.choices.local_zone {
+    some(local) => local.format("%F %T%:z", at)
+    none => zone.format("%F %T", at)
+  }
+}

@@ -1,0 +1,27 @@
+// Takes the user's files as far as the interruptions that every command reports on.
+import time { Date }
+import zone { Zone }
+import ./counting { Interruption, Period }
+import ./event_log
+import ./input { File }
+import ./network { Network }
+import ./network_file
+import ./outages
+
+pub data Choices { shortest: Duration, from: Date?, to: Date?, local_zone: Zone? }
+
+pub data Study {
+  choices: Choices,
+  network: Network,
+  period: Period,
+  interruptions: List<Interruption>,
+}
+
+pub fn Study.new(network_files: [File], log_files: [File], take choices: Choices) -> Study {
+  network = network_file.read(network_files)
+  events = event_log.read(log_files, network, choices.local_zone)
+  period = Period.choose(choices.from, choices.to, events)
+  trace = outages.trace(network, events)
+  interruptions = counting.interruptions(network, trace, period, choices.shortest)
+  Study { choices, network, period, interruptions }
+}
