@@ -1,6 +1,7 @@
 // The CSV that shows what's behind the indices.
 import csv
 import zone
+import ./indices { Totals }
 import ./study { Study }
 
 // Lists the interruptions by when they began, and then in the order of the network's files.
@@ -27,4 +28,23 @@ fn local_time(study: Study, at: Moment) -> Text {
     some(local) => local.format("%F %T%:z", at)
     none => zone.format("%F %T", at)
   }
+}
+
+// Lists every day of the period. This is the history for a later period, so SAIDI isn't rounded:
+// the logarithm of a quiet day would change, or the day would turn into a zero and be left out.
+pub fn daily(study: Study) -> Text {
+  days = indices.by_day(study.interruptions)
+  var out = csv.Writer.for_people(',', line_ending: :lf)
+  out.write_row(["date", "saidi", "customer_interruptions", "customer_minutes"])
+  for day in study.period.first.through(study.period.last) {
+    totals = days.get(day) else Totals {}
+    out.write_row([
+      "{day}",
+      "{totals.saidi(study.network.customers)}",
+      "{totals.customer_interruptions}",
+      totals.customer_minutes().to_fixed(3),
+    ])
+  }
+
+  out.take_text()
 }

@@ -12,7 +12,7 @@ import ./study { Choices, Study }
 // Calculates SAIFI, SAIDI and CAIDI from a network's feeders and a log of faults and switching.
 data Options {
   command: Command,
-  log: Files,          // CSV of time,action,name. Repeat it for several
+  log: Files,          // CSV of time,action,name
   shortest: Shortest,  // the shortest outage that counts, such as 5m or 90s
   from: Date?,         // the period's first day, by default the log's
   to: Date?,           // the period's last day, by default the log's
@@ -28,6 +28,7 @@ Options is cli.Cli {
 }
 
 type Command =
+  | daily(network: Files)    // list each day's SAIDI, as CSV that --history reads
   | outages(network: Files)  // list each section's outages that count, as CSV
 
 type Files = List<cli.File> where it.size > 0
@@ -54,6 +55,7 @@ fn load_study(options: Options, network: [cli.File]) -> Study {
 
 fn run(options: Options) -> Text {
   match options.command {
+    :daily(network) => listings.daily(load_study(options, network))
     :outages(network) => listings.outages(load_study(options, network))
   }
 }

@@ -38,6 +38,20 @@ test "several logs are merged, and times are shown in the zone" with scenarios {
   })
 }
 
+test "daily lists every day of the period" with scenarios {
+  with_tool(() => {
+    expect run_command(
+      "daily net.csv --log log.csv --shortest 5m --from 2026-02-28 --to 2026-03-02"
+    )
+      == printed("""
+        date,saidi,customer_interruptions,customer_minutes
+        2026-02-28,0,0,0.000
+        2026-03-01,57,600,57000.000
+        2026-03-02,0,0,0.000
+        """)
+  })
+}
+
 test "a mistake in a file exits with 1, and one that can't be read with 2" with scenarios {
   with_tool(() => {
     write_file("bad.csv", one_day_log(["10:00,close,S2"]))

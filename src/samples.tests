@@ -1,9 +1,11 @@
 // Inputs that several modules' tests share.
 import time
+import ./counting { Interruption }
 import ./event_log { Event }
 import ./input { File }
 import ./network { Network }
 import ./network_file
+import ./study { Choices, Study }
 
 // Two feeders with 1,000 customers in all, and an open tie between their far ends:
 //
@@ -53,3 +55,10 @@ pub fn one_day_log(rows: [Str]) -> Text {
 }
 
 pub fn date(text: Str) -> time.Date { time.Date.parse(text) else panic("a test's dates are valid") }
+
+// Returns the outages of five minutes or more, over the whole log.
+pub fn sample_interruptions(log: Str) -> List<Interruption> {
+  network = File { name: "net.csv", text: two_feeders }
+  choices = Choices { shortest: 5m, from: none, to: none, local_zone: none }
+  Study([network], [File { name: "log.csv", text: log }], choices).interruptions
+}
