@@ -1,0 +1,57 @@
+// Sets the threshold for a major event day, from the daily SAIDI of the past.
+import math
+import time { Date }
+import ./input { File, Place, Problem }
+
+pub type Multiple = F64 where 0 <= it <= F64.max_value()
+
+// `mean` and `deviation` are those of the natural logarithms of `day_count` days' SAIDI.
+pub data Threshold { saidi: F64, mean: F64, deviation: F64, multiple: Multiple, day_count: Size }
+
+// Going through ln and exp can leave the threshold a few bits below its true value. This share of
+// it is allowed for that, so that a day that only equals the threshold is never major.
+const rounding_allowance = 1e-12
+
+pub fn Threshold.is_exceeded_by(self, saidi: F64) -> Bool {
+  saidi > @saidi * (1 + rounding_allowance)
+}
+
+// Works out the threshold for a period that begins on `first_day`.
+pub fn Threshold.new(history: Map<Date, F64>, first_day: Date, multiple: Multiple) -> Threshold {
+  logarithms = history.filter_map((day, saidi) => {
+    if day < first_day and saidi > 0 { saidi.ln() } else { none }
+  })
+
+  day_count = logarithms.size
+  if day_count < 2 {
+    fail Problem {
+      message: "the threshold needs at least 2 days before {first_day} with a SAIDI above zero, "
+        + "and the history has {day_count}",
+    }
+  }
+
+  mean = math.exact_sum(logarithms) / F64(day_count)
+  squares = logarithms.map(logarithm => (logarithm - mean).powi(2))
+  deviation = (math.exact_sum(squares) / F64(day_count - 1)).sqrt()
+  Threshold { saidi: (mean + multiple * deviation).exp(), mean, deviation, multiple, day_count }
+}
+
+// Returns each day's SAIDI.
+pub fn read_history(files: [File]) -> Map<Date, F64> {
+  var history = Map<Date, F64>()
+  for file in files {
+    file.each_row(["date", "saidi"], (place, cells) => {
+      day = Date.parse(cells[0])
+        else fail place.problem("\"{cells[0]}\" isn't a date such as 2026-03-01")
+      if history.has(day) { fail place.problem("the history already has {day}") }
+      history[day] = read_saidi(place, cells[1])
+    })
+  }
+
+  history
+}
+
+fn read_saidi(place: Place, cell: Str) -> F64 {
+  if cell.to_float() is some(saidi) and 0 <= saidi <= F64.max_value() { return saidi }
+  fail place.problem("\"{cell}\" isn't a SAIDI, which is a number of minutes from 0 up")
+}
