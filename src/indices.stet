@@ -42,3 +42,17 @@ pub fn by_day(interruptions: [Interruption]) -> Map<Date, Totals> {
 
   days
 }
+
+pub data Comparison { with_major_days: Totals = Totals {}, without_major_days: Totals = Totals {} }
+
+pub fn compare(interruptions: [Interruption], major_days: Set<Date>) -> Comparison {
+  var comparison = Comparison {}
+  for interruption in interruptions {
+    comparison.with_major_days.add(interruption)
+    if not major_days.has(interruption.outage.day) {
+      comparison.without_major_days.add(interruption)
+    }
+  }
+
+  comparison
+}

@@ -7,6 +7,8 @@ import tzdata
 import zone { Zone }
 import ./input { File, Problem }
 import ./listings
+import ./major_days { Multiple, Threshold }
+import ./report
 import ./study { Choices, Study }
 
 // Calculates SAIFI, SAIDI and CAIDI from a network's feeders and a log of faults and switching.
@@ -28,8 +30,16 @@ Options is cli.Cli {
 }
 
 type Command =
-  | daily(network: Files)    // list each day's SAIDI, as CSV that --history reads
-  | outages(network: Files)  // list each section's outages that count, as CSV
+  | report(network: Files, ReportOptions)  // print the indices, with and without major event days
+  | daily(network: Files)                  // list each day's SAIDI, as CSV that --history reads
+  | outages(network: Files)                // list each section's outages that count, as CSV
+
+data ReportOptions {
+  history: Files,      // CSV of date,saidi for past days
+  multiple: Multiple,  // standard deviations to add to the mean, such as 2.5
+}
+
+ReportOptions is cli.Cli { history as "--history FILE" }
 
 type Files = List<cli.File> where it.size > 0
 type Shortest = Duration where it >= 0s, "can't be negative"
@@ -55,6 +65,11 @@ fn load_study(options: Options, network: [cli.File]) -> Study {
 
 fn run(options: Options) -> Text {
   match options.command {
+    :report(network, given) => {
+      study = load_study(options, network)
+      history = major_days.read_history(given.history.map(read_file))
+      report.text(study, Threshold(history, study.period.first, given.multiple))
+    }
     :daily(network) => listings.daily(load_study(options, network))
     :outages(network) => listings.outages(load_study(options, network))
   }

@@ -1,9 +1,10 @@
 // Sets the threshold for a major event day, from the daily SAIDI of the past.
 import math
 import time { Date }
+import ./indices { Totals }
 import ./input { File, Place, Problem }
 
-pub type Multiple = F64 where 0 <= it <= F64.max_value()
+pub type Multiple = F64 where 0 <= it <= F64.max_value(), "has to be 0 or more"
 
 // `mean` and `deviation` are those of the natural logarithms of `day_count` days' SAIDI.
 pub data Threshold { saidi: F64, mean: F64, deviation: F64, multiple: Multiple, day_count: Size }
@@ -14,6 +15,16 @@ const rounding_allowance = 1e-12
 
 pub fn Threshold.is_exceeded_by(self, saidi: F64) -> Bool {
   saidi > @saidi * (1 + rounding_allowance)
+}
+
+// A day's SAIDI is that of the whole system, which has `served` customers.
+pub fn Threshold.major_days(self, days: Map<Date, Totals>, served: Size) -> Set<Date> {
+  var major = Set<Date>()
+  for day, totals in days {
+    if @is_exceeded_by(totals.saidi(served)) { major.add(day) }
+  }
+
+  major
 }
 
 // Works out the threshold for a period that begins on `first_day`.

@@ -1,0 +1,100 @@
+// The report for people: the indices with and without major event days.
+import time { Date }
+import unicode { Align }
+import ./indices { Comparison, Totals }
+import ./major_days { Threshold }
+import ./study { Study }
+
+pub fn text(study: Study, threshold: Threshold) -> Text {
+  served = study.network.customers
+  days = indices.by_day(study.interruptions)
+  major = threshold.major_days(days, served)
+  [
+    heading(study, threshold),
+    system_table(indices.compare(study.interruptions, major), served),
+    major_days_table(major, days, served),
+    feeder_table(study, major),
+  ].join("\n")
+}
+
+fn heading(study: Study, threshold: Threshold) -> Text {
+  zone_note = if study.choices.local_zone?.name() is some(name) { " in {name}" } else { "" }
+  formula =
+    "exp({threshold.mean.to_fixed(4)} + {threshold.multiple} * {threshold.deviation.to_fixed(4)})"
+
+  unicode.format_table(
+    [
+      ["Period", "{study.period.first} to {study.period.last}{zone_note}"],
+      ["Customers served", study.network.customers.with_commas()],
+      ["Shortest outage", time.format_duration(study.choices.shortest)],
+      ["Major event day", "SAIDI above {threshold.saidi.to_fixed(4)} minutes"],
+      ["", "= {formula}, from {threshold.day_count.with_commas()} past days above zero"],
+    ],
+    [],
+  )
+}
+
+fn system_table(comparison: Comparison, served: Size) -> Text {
+  totals_table("Whole system", served, [
+    ("With major event days", comparison.with_major_days),
+    ("Without major event days", comparison.without_major_days),
+  ])
+}
+
+fn major_days_table(major: Set<Date>, days: Map<Date, Totals>, served: Size) -> Text {
+  if major.is_empty() { return "There were no major event days.\n" }
+  totals_table("Major event days", served, major.keys().sorted().map(day => ("{day}", days[day])))
+}
+
+// Customers stay with their own feeder while another supplies them, and the major event days are
+// the whole system's.
+fn feeder_table(study: Study, major: Set<Date>) -> Text {
+  by_feeder = study.interruptions.group_by(interruption => interruption.feeder)
+  var rows: List<List<Text>> = [
+    ["", "", "With", "With", "With", "Without", "Without", "Without"],
+    ["Feeder", "Customers", "SAIFI", "SAIDI", "CAIDI", "SAIFI", "SAIDI", "CAIDI"],
+  ]
+
+  for at, feeder in study.network.feeders {
+    if feeder.customers == 0 { continue }
+    comparison = indices.compare(by_feeder.get(at) else [], major)
+    var row: List<Text> = [feeder.name, feeder.customers.with_commas()]
+    row.append(index_cells(comparison.with_major_days, feeder.customers))
+    row.append(index_cells(comparison.without_major_days, feeder.customers))
+    rows.push(row)
+  }
+
+  "By feeder, with and without major event days\n{number_table(rows)}"
+}
+
+fn totals_table(title: Str, served: Size, labeled: [(Text, Totals)]) -> Text {
+  var rows: List<List<Text>> = [
+    [title, "SAIFI", "SAIDI", "CAIDI", "Customer interruptions", "Customer minutes"],
+  ]
+  for (label, totals) in labeled {
+    var row: List<Text> = [label]
+    row.append(index_cells(totals, served))
+    row.push("{totals.customer_interruptions}".with_commas())
+    row.push(totals.customer_minutes().to_fixed(1).with_commas())
+    rows.push(row)
+  }
+
+  number_table(rows)
+}
+
+fn index_cells(totals: Totals, served: Size) -> List<Text> {
+  [
+    totals.saifi(served).to_fixed(4),
+    totals.saidi(served).to_fixed(4),
+    totals.caidi().map(minutes => minutes.to_fixed(2)) else "n/a",
+  ]
+}
+
+// Lines up a column of labels, and columns of numbers after it.
+fn number_table(rows: [List<Text>]) -> Text {
+  unicode.format_table(rows, List<Align>.filled_by(rows[0].size, column => if column == 0 {
+    :left
+  } else {
+    :right
+  }))
+}
