@@ -8,6 +8,8 @@ import ./outages { Outage, Trace }
 // The days that are reported on, including both ends.
 pub data Period { first: Date, last: Date } where first <= last
 
+pub fn Period.has(self, day: Date) -> Bool { @first <= day <= @last }
+
 // An end that the user left out is the day of the log's first or last event.
 pub fn Period.choose(from: Date?, to: Date?, events: [Event]) -> Period {
   (some(first), some(last)) = (from else events.first()?.day, to else events.last()?.day)
@@ -23,7 +25,7 @@ pub fn Period.choose(from: Date?, to: Date?, events: [Event]) -> Period {
 pub data Interruption { outage: Outage, feeder: Size, customers: Size }
 
 pub fn counts(outage: Outage, period: Period, shortest: Duration) -> Bool {
-  outage.length() >= shortest and period.first <= outage.day <= period.last
+  outage.length() >= shortest and period.has(outage.day)
 }
 
 pub fn interruptions(

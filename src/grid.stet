@@ -38,6 +38,10 @@ pub fn Grid.new(network: Network) -> Grid {
 
 pub fn Grid.has_power(self, node: Size) -> Bool { @ranks[node] is not none }
 
+pub fn Grid.has_fault(self, node: Size) -> Bool { @conditions.fault_counts[node] > 0 }
+
+pub fn Grid.is_closed(self, switch: Size) -> Bool { @conditions.is_closed[switch] }
+
 // Makes the change, and returns a list that has every node that lost or gained power by it. The
 // list may have other nodes too, and may have one twice.
 pub fn Grid.apply(edit self, change: Change) -> List<Size> {

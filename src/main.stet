@@ -60,7 +60,9 @@ fn load_study(options: Options, network: [cli.File]) -> Study {
     local_zone: options.zone.map(name => find_zone(name)),
   }
 
-  Study(network.map(read_file), options.log.map(read_file), choices)
+  study = Study(network.map(read_file), options.log.map(read_file), choices)
+  for warning in study.warnings { io.print_error("reliability: warning: {warning}") }
+  study
 }
 
 fn run(options: Options) -> Text {

@@ -132,6 +132,17 @@ test "daily lists every day of the period" with scenarios {
   })
 }
 
+test "a warning goes to standard error, and doesn't stop the run" with scenarios {
+  with_tool(() => {
+    write_file("log.csv", one_day_log(["10:00,fault,C", "10:10,repair,C"]))
+    expect run_command("daily net.csv --log log.csv --shortest 5m") == CommandResult {
+      stdout: "date,saidi,customer_interruptions,customer_minutes\n2026-03-01,3,300,3000.000\n",
+      stderr: `reliability: warning: log.csv:2: the fault on "C" stays joined to live line by "S2", `
+        + "so a trip may be missing from the log\n",
+    }
+  })
+}
+
 test "a mistake in a file exits with 1, and one that can't be read with 2" with scenarios {
   with_tool(() => {
     write_file("bad.csv", one_day_log(["10:00,close,S2"]))

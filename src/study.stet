@@ -3,6 +3,7 @@ import time { Date }
 import zone { Zone }
 import ./counting { Interruption, Period }
 import ./event_log
+import ./fed_faults
 import ./input { File }
 import ./network { Network }
 import ./network_file
@@ -15,6 +16,7 @@ pub data Study {
   network: Network,
   period: Period,
   interruptions: List<Interruption>,
+  warnings: List<Text>,
 }
 
 pub fn Study.new(network_files: [File], log_files: [File], take choices: Choices) -> Study {
@@ -23,5 +25,6 @@ pub fn Study.new(network_files: [File], log_files: [File], take choices: Choices
   period = Period.choose(choices.from, choices.to, events)
   trace = outages.trace(network, events)
   interruptions = counting.interruptions(network, trace, period, choices.shortest)
-  Study { choices, network, period, interruptions }
+  warnings = fed_faults.warnings(network, events, period, choices.shortest)
+  Study { choices, network, period, interruptions, warnings }
 }
