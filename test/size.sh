@@ -1,0 +1,63 @@
+#!/bin/sh
+# Runs the built program on a large utility's year, and on one very long feeder.
+set -eu
+
+expect_row() {
+  tr -s ' ' < out | grep -q "^$1" || { echo "expected '$1' in:"; head -20 out; exit 1; }
+}
+
+# 2,000 feeders of 100 sections, with 10 customers on each. Pairs of feeders are tied at their ends.
+awk 'BEGIN {
+  print "kind,name,feeder,customers,from,to"
+  for (f = 0; f < 2000; f++) {
+    if (f % 10 == 0) print "substation,Sub" f / 10 ",,,,"
+    for (s = 0; s < 100; s++) {
+      print "section,N" f "-" s ",F" f ",10,,"
+      print "switch,S" f "-" s ",,," (s ? "N" f "-" s - 1 : "Sub" int(f / 10)) ",N" f "-" s
+    }
+    if (f % 2) print "tie,T" f ",,,N" f "-99,N" f - 1 "-99"
+  }
+}' > network.csv
+
+# On 24 days, every other feeder has a fault in its middle. The 50 sections before the fault are
+# back in 30 minutes, the 49 after it in 60, and the faulted one in 180: 46,200 customer minutes.
+awk 'BEGIN {
+  print "time,action,name"
+  for (f = 1; f < 2000; f += 2) for (n = 0; n < 24; n++) {
+    at = sprintf("2026-%02d-%02d %02d:%%02d:%02d,%%s\n", n % 12 + 1, (f + n) % 14 + (n < 12 ? 1 : 15), 10, f % 60)
+    later = at; sub(/ 10:/, " 11:", later)
+    last = at; sub(/ 10:/, " 13:", last)
+    printf at, 0, "fault,N" f "-50"
+    printf at, 0, "open,S" f "-0"
+    printf at, 20, "open,S" f "-50"
+    printf at, 30, "close,S" f "-0"
+    printf at, 45, "open,S" f "-51"
+    printf later, 0, "close,T" f
+    printf last, 0, "repair,N" f "-50"
+    printf last, 0, "close,S" f "-50"
+    printf last, 10, "close,S" f "-51"
+    printf last, 11, "open,T" f
+  }
+}' > log.csv
+
+printf 'date,saidi\n2025-01-01,10\n2025-01-02,20\n' > history.csv
+"$PROGRAM" report network.csv --log log.csv --history history.csv --multiple 2.5 --shortest 5m > out
+expect_row 'With major event days 12.0000 554.4000 46.20 24,000,000 1,108,800,000.0'
+expect_row 'F1999 1,000 24.0000 1108.8000 46.20'
+
+# One feeder of 200,000 sections loses its breaker for an hour. Then its last section is out for 10
+# seconds of every minute for four weeks, which mustn't mean tracing the whole feeder each time.
+awk 'BEGIN {
+  print "kind,name,feeder,customers,from,to\nsubstation,N0,,,,"
+  for (s = 1; s <= 200000; s++) print "section,N" s ",F,1,,\nswitch,S" s ",,,N" s - 1 ",N" s
+}' > long.csv
+awk 'BEGIN {
+  print "time,action,name\n2026-01-01 00:00,open,S1\n2026-01-01 01:00,close,S1"
+  for (m = 0; m < 28 * 1440; m++) {
+    at = sprintf("2026-02-%02d %02d:%02d", m / 1440 + 1, m / 60 % 24, m % 60)
+    print at ":00,open,S200000\n" at ":10,close,S200000"
+  }
+}' > long_log.csv
+"$PROGRAM" daily long.csv --log long_log.csv --shortest 10s > out
+expect_row '2026-01-01,60,200000,12000000.000'
+expect_row '2026-02-28,0.0012,1440,240.000'
