@@ -67,4 +67,7 @@ All are UTF-8 CSV with a header. Columns may come in any order, and extra ones a
 **The history** has the columns `date,saidi`, in minutes. Every day before the period with a SAIDI above zero is used, and there have to be at least two. The standard suggests five years.
 
 ## What's checked
+**Proved:**
+- After any switching, faults and repairs, a section has power exactly when closed switches and sections with no fault join it to a substation with no fault.
+
 **Tested:** every command's output against a slow model, on generated networks with loops and ties; the threshold against known figures; and mistakes in the files. A year with 200,000 sections, 2 million customers and 240,000 events takes about a second and 500 MB.

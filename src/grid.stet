@@ -5,6 +5,8 @@
 // depend on it, and not the whole network.
 import ./network { Network }
 
+part proofs/grid
+
 // The numbers are positions in the network's switches, or for a fault or a repair, in its nodes.
 pub type Change = open(Size) | close(Size) | fault(Size) | repair(Size)
 
@@ -22,9 +24,29 @@ pub type Grid {
   conditions: Conditions,
   ranks: List<Size?>,  // A node without power has none.
 }
+  claim fits(@network, @conditions, @ranks)
+  claim every node in 0..@ranks.size { is_backed(@network, @conditions, @ranks, node) }
+  claim every node in 0..@ranks.size { is_served(@network, @conditions, @ranks, node) }
+
+// Whether power can reach the node from a substation through at most `hops` closed switches, with
+// no fault on the way.
+spec fn is_reached(network: Network, conditions: Conditions, node: Int, hops: Int) -> Bool {
+  decreases hops
+
+  if not 0 <= node < network.nodes.size or conditions.fault_counts.get(node) != 0 { return false }
+  if network.nodes[node].kind is :substation { return true }
+  hops > 0 and any at, switch in network.switches {
+    conditions.is_closed.get(at) == true
+      and ((switch.to == node and is_reached(network, conditions, switch.from, hops - 1))
+        or (switch.from == node and is_reached(network, conditions, switch.to, hops - 1)))
+  }
+}
 
 // Returns the network in its normal state, with no faults and only the ties open.
 pub fn Grid.new(network: Network) -> Grid {
+  claim result.conditions.fault_counts.all(count => count == 0)
+  claim every at, switch in network.switches { result.is_closed(at) == switch.is_normally_closed }
+
   size = network.nodes.size
   conditions = Conditions {
     is_closed: network.switches.map(switch => switch.is_normally_closed),
@@ -36,7 +58,12 @@ pub fn Grid.new(network: Network) -> Grid {
   Grid { network, conditions, ranks }
 }
 
-pub fn Grid.has_power(self, node: Size) -> Bool { @ranks[node] is not none }
+pub fn Grid.has_power(self, node: Size) -> Bool {
+  claim result == any hops: Size { is_reached(@network, @conditions, node, hops) }
+
+  proof power_is_reach(@network, @conditions, @ranks, node)
+  @ranks[node] is not none
+}
 
 pub fn Grid.has_fault(self, node: Size) -> Bool { @conditions.fault_counts[node] > 0 }
 
@@ -45,6 +72,13 @@ pub fn Grid.is_closed(self, switch: Size) -> Bool { @conditions.is_closed[switch
 // Makes the change, and returns a list that has every node that lost or gained power by it. The
 // list may have other nodes too, and may have one twice.
 pub fn Grid.apply(edit self, change: Change) -> List<Size> {
+  claim @ranks.size == (old @ranks).size
+  claim if succeeds {
+    every node in 0..@ranks.size {
+      (@ranks[node] is none) == ((old @ranks)[node] is none) or result.has(node)
+    }
+  }
+
   @conditions.apply(change)
   suspects: List<Size> = match change {
     :open(switch) | :close(switch) => [@network.switches[switch].from, @network.switches[switch].to]
@@ -56,6 +90,26 @@ pub fn Grid.apply(edit self, change: Change) -> List<Size> {
 }
 
 fn Conditions.apply(edit self, change: Change) {
+  // A change does what it says to its own part, and nothing to any other.
+  claim if succeeds {
+    every switch, was_closed in old @is_closed {
+      @is_closed[switch] == (change == :close(switch) or (was_closed and change != :open(switch)))
+    }
+  }
+
+  claim if succeeds {
+    every node, count in old @fault_counts {
+      @fault_counts[node]
+        == if change == :fault(node) {
+          count + 1
+        } else if change == :repair(node) {
+          count - 1
+        } else {
+          count
+        }
+    }
+  }
+
   match change {
     :open(switch) => {
       if not @is_closed[switch] { fail Contradiction.already_open }
@@ -76,11 +130,21 @@ fn Conditions.apply(edit self, change: Change) {
 // Returns the lowest rank that the node could have, given its neighbors' ranks, or none if nothing
 // can supply it.
 fn offered_rank(network: Network, conditions: Conditions, ranks: [Size?], node: Size) -> Size? {
+  proved require fits(network, conditions, ranks)
+  claim (result is not none) == has_supply(network, conditions, ranks, node)
+  claim if result is some(offer) { has_supply_below(network, conditions, ranks, node, offer) }
+
   if conditions.fault_counts[node] > 0 { return none }
   if network.nodes[node].kind is :substation { return 0 }
 
   var lowest: Size? = none
-  for switch in network.switches_at[node] {
+  for done, switch in network.switches_at[node] {
+    invariant (lowest is not none) == any earlier in network.switches_at[node][..done] {
+      conditions.is_closed[earlier] and ranks[network.across(earlier, node)] is not none
+    }
+
+    invariant if lowest is some(offer) { has_supply_below(network, conditions, ranks, node, offer) }
+
     if not conditions.is_closed[switch] { continue }
     rank = ranks[network.across(switch, node)] else continue
     if lowest is some(best) and best <= rank + 1 { continue }
@@ -98,8 +162,28 @@ fn withdraw_power(
   edit ranks: List<Size?>,
   take pending: List<Size>,
 ) -> List<Size> {
+  proved require fits(network, conditions, ranks)
+  proved require every node in 0..ranks.size {
+    is_backed(network, conditions, ranks, node) or pending.has(node)
+  }
+
+  claim ranks.size == (old ranks).size
+  claim every node in 0..ranks.size { is_backed(network, conditions, ranks, node) }
+  claim every node in 0..ranks.size {
+    ranks[node] == (old ranks)[node] or (ranks[node] is none and result.has(node))
+  }
+
   var lost = List<Size>()
   while pending.pop() is some(node) {
+    invariant ranks.size == (old ranks).size
+    invariant every n in 0..ranks.size {
+      is_backed(network, conditions, ranks, n) or pending.has(n)
+    }
+
+    invariant every n in 0..ranks.size {
+      ranks[n] == (old ranks)[n] or (ranks[n] is none and lost.has(n))
+    }
+
     rank = ranks[node] else continue
     if offered_rank(network, conditions, ranks, node) is some(offer) and offer <= rank { continue }
     ranks[node] = none
@@ -118,8 +202,27 @@ fn spread_power(
   edit ranks: List<Size?>,
   take pending: List<Size>,
 ) -> List<Size> {
+  proved require fits(network, conditions, ranks)
+  proved require every node in 0..ranks.size { is_backed(network, conditions, ranks, node) }
+  proved require every node in 0..ranks.size {
+    is_served(network, conditions, ranks, node) or pending.has(node)
+  }
+
+  claim ranks.size == (old ranks).size
+  claim every node in 0..ranks.size { is_backed(network, conditions, ranks, node) }
+  claim every node in 0..ranks.size { is_served(network, conditions, ranks, node) }
+  claim every node in 0..ranks.size { ranks[node] == (old ranks)[node] or result.has(node) }
+
   var gained = List<Size>()
   while pending.pop() is some(node) {
+    invariant ranks.size == (old ranks).size
+    invariant every n in 0..ranks.size { is_backed(network, conditions, ranks, n) }
+    invariant every n in 0..ranks.size {
+      is_served(network, conditions, ranks, n) or pending.has(n)
+    }
+
+    invariant every n in 0..ranks.size { ranks[n] == (old ranks)[n] or gained.has(n) }
+
     if ranks[node] is not none { continue }
     ranks[node] = offered_rank(network, conditions, ranks, node) else continue
     gained.push(node)

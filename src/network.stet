@@ -30,6 +30,19 @@ pub type Network {
   parts: Map<Text, Part> = Map(),
   feeder_positions: Map<Text, Size> = Map(),
 }
+  // `switches_at` lists each switch at both of its ends, and nowhere else.
+  claim @switches_at.size == @nodes.size
+  claim every at, switch in @switches {
+    switch.from < @nodes.size
+      and switch.to < @nodes.size
+      and @switches_at[switch.from].has(at)
+      and @switches_at[switch.to].has(at)
+  }
+  claim every node, listed in @switches_at {
+    every at in listed {
+      at < @switches.size and (@switches[at].from == node or @switches[at].to == node)
+    }
+  }
 
 pub type Refusal = name_taken | too_many_customers | not_a_node(Text) | same_ends
 
