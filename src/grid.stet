@@ -65,6 +65,8 @@ pub fn Grid.has_power(self, node: Size) -> Bool {
   @ranks[node] is not none
 }
 
+pub spec fn Grid.node_count(self) -> Int { @ranks.size }
+
 pub fn Grid.has_fault(self, node: Size) -> Bool { @conditions.fault_counts[node] > 0 }
 
 pub fn Grid.is_closed(self, switch: Size) -> Bool { @conditions.is_closed[switch] }

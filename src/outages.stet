@@ -12,6 +12,8 @@ pub fn Outage.length(self) -> Duration { @end - @start }
 // When a node lost power.
 pub data Onset { at: Moment, day: time.Date }
 
+fn Onset.of(event: Event) -> Onset { Onset { at: event.at, day: event.day } }
+
 // An outage that's still going on where the log ends.
 pub data Unfinished { node: Size, onset: Onset }
 
@@ -20,9 +22,17 @@ pub data Trace { outages: List<Outage>, unfinished: List<Unfinished> }
 
 // `events` are in order of time, and the network is in its normal state before the first.
 pub fn trace(network: Network, events: [Event]) -> Trace {
+  first = events.first() else return Trace { outages: [], unfinished: [] }
   var grid = Grid.new(network), outages = List<Outage>()
-  var onsets = List<Onset?>.filled(network.nodes.size, none)
+
+  // Spare line may have no power in the normal state. It's out from where the log begins.
+  var onsets = List<Onset?>.filled_by(network.nodes.size, node => {
+    if grid.has_power(node) { none } else { Onset.of(first) }
+  })
+
   for instant in events.chunks_by(event => event.at) {
+    invariant is_in_step(grid, onsets)
+
     outages.append(advance(network, edit grid, edit onsets, instant))
   }
 
@@ -34,6 +44,12 @@ pub fn trace(network: Network, events: [Event]) -> Trace {
   Trace { outages, unfinished }
 }
 
+// A node has an onset exactly while it has no power.
+spec fn is_in_step(grid: Grid, onsets: [Onset?]) -> Bool {
+  onsets.size == grid.node_count()
+    and every node, onset in onsets { (onset is none) == grid.has_power(node) }
+}
+
 // Applies the events that share one time, and returns the outages that they end. Power is only
 // looked at once they've all been applied, so a state that lasts no time neither begins an outage
 // nor breaks one in two.
@@ -43,8 +59,40 @@ fn advance(
   edit onsets: List<Onset?>,
   instant: [Event],
 ) -> List<Outage> {
+  proved require is_in_step(grid, onsets)
+  claim if succeeds { is_in_step(grid, onsets) }
+
+  // An outage begins when power is lost, and keeps that beginning through every later step.
+  claim if succeeds {
+    every node, before in old onsets {
+      grid.has_power(node)
+        or onsets[node] == (before else Onset { at: instant[0].at, day: instant[0].day })
+    }
+  }
+
+  // It's returned once, when that node's own power is back, and runs from its beginning until now.
+  claim if succeeds {
+    every node, before in old onsets {
+      result.count(outage => outage.node == node)
+        == if before is not none and grid.has_power(node) { 1 } else { 0 }
+    }
+  }
+
+  claim if succeeds {
+    every outage in result {
+      outage.node < onsets.size
+        and (old onsets)[outage.node] == Onset { at: outage.start, day: outage.day }
+        and outage.end == instant[0].at
+    }
+  }
+
   var touched = List<Size>()
   for event in instant {
+    invariant grid.node_count() == onsets.size
+    invariant every node, onset in onsets {
+      (onset is none) == grid.has_power(node) or touched.has(node)
+    }
+
     changed = grid.apply(event.change) catch contradiction {
       fail event.place.problem("\"{subject(network, event.change)}\" {contradiction.message}")
     }
@@ -54,9 +102,34 @@ fn advance(
 
   now = instant[0]
   var ended = List<Outage>()
-  for node in touched {
+  for done, node in touched {
+    invariant onsets.size == (old onsets).size
+    invariant every n, onset in onsets {
+      (onset is none) == grid.has_power(n) or touched[done..].has(n)
+    }
+
+    invariant every n, before in old onsets {
+      onsets[n] == before
+        or if grid.has_power(n) {
+          onsets[n] is none
+        } else {
+          before is none and onsets[n] == Onset { at: now.at, day: now.day }
+        }
+    }
+
+    invariant every n, before in old onsets {
+      ended.count(outage => outage.node == n)
+        == if before is not none and onsets[n] is none { 1 } else { 0 }
+    }
+
+    invariant every outage in ended {
+      outage.node < onsets.size
+        and (old onsets)[outage.node] == Onset { at: outage.start, day: outage.day }
+        and outage.end == now.at
+    }
+
     if not grid.has_power(node) {
-      if onsets[node] is none { onsets[node] = Onset { at: now.at, day: now.day } }
+      if onsets[node] is none { onsets[node] = Onset.of(now) }
     } else if onsets[node].take() is some(onset) {
       ended.push(Outage { node, day: onset.day, start: onset.at, end: now.at })
     }

@@ -1,6 +1,7 @@
 import zone
-import ./input { Problem }
-import ./samples { one_day_log, sample_events, sample_network, staged_restoration }
+import ./input { File, Problem }
+import ./network_file
+import ./samples { one_day_log, sample_events, sample_network, staged_restoration, two_feeders }
 
 // Returns each outage as its section, its start and its minutes, sorted.
 fn outages_in(log: Str) -> List<Text> {
@@ -50,6 +51,14 @@ test "an outage that the log doesn't end is kept apart" {
   onset = Onset { at: events[0].at, day: events[0].day }
   expect trace(sample_network(), events)
     == Trace { outages: [], unfinished: [Unfinished { node: 4, onset }] }
+}
+
+test "spare line is out from the first event until it's switched in" {
+  spare = File { name: "net.csv", text: "{two_feeders}\nsection,X,F1,0,,\ntie,TX,,,C,X" }
+  network = network_file.read([spare])
+  log = File { name: "log.csv", text: one_day_log(["10:00,close,T", "10:30,close,TX"]) }
+  expect trace(network, event_log.read([log], network, none)).outages.map(outage => outage.length())
+    == [30m]
 }
 
 test "a log that contradicts itself is refused at that line" {
