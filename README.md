@@ -69,5 +69,12 @@ All are UTF-8 CSV with a header. Columns may come in any order, and extra ones a
 ## What's checked
 **Proved:**
 - After any switching, faults and repairs, a section has power exactly when closed switches and sections with no fault join it to a substation with no fault.
+- At each time in the log, a section that stays dark keeps the outage it has. One whose power is back ends exactly one outage, which runs from when it lost power until then.
+- The outages that count are exactly those that have customers, are long enough and began in the period. There are no figures if one that began by the period's end has no end.
+- A day's customer interruptions and minutes are those of the outages that began on it, in full. The totals with major event days have every outage that counts, and those without have all but the ones that began on such days.
 
-**Tested:** every command's output against a slow model, on generated networks with loops and ties; the threshold against known figures; and mistakes in the files. A year with 200,000 sections, 2 million customers and 240,000 events takes about a second and 500 MB.
+**Only tested:** reading the files and local times, putting the log in order, the threshold and the comparison with it, dividing the totals into indices, sorting them by feeder, the warnings and what's printed. The three commands' output is compared with a slow model's, on generated networks with loops and ties.
+
+**Checked as it runs:** indexes and arithmetic, which would stop the program and not give a wrong figure.
+
+A year with 200,000 sections, 2 million customers and 240,000 events takes about a second and 500 MB.

@@ -25,6 +25,11 @@ pub fn Period.choose(from: Date?, to: Date?, events: [Event]) -> Period {
 pub data Interruption { outage: Outage, feeder: Size, customers: Size }
 
 pub fn counts(outage: Outage, period: Period, shortest: Duration) -> Bool {
+  claim result
+    == (outage.end.micros() - outage.start.micros() >= shortest.micros()
+      and period.first <= outage.day
+      and outage.day <= period.last)
+
   outage.length() >= shortest and period.has(outage.day)
 }
 
@@ -34,6 +39,26 @@ pub fn interruptions(
   period: Period,
   shortest: Duration,
 ) -> List<Interruption> {
+  require trace.unfinished.all(out => out.node < network.nodes.size)
+
+  // The outages that count and have customers are kept, each once, and no others.
+  claim if succeeds {
+    result.map(kept => kept.outage) == trace.outages.filter(outage => {
+      counts(outage, period, shortest) and network.nodes[outage.node].customers() > 0
+    })
+  }
+
+  claim if succeeds {
+    every kept in result {
+      network.nodes[kept.outage.node].kind == :section(kept.feeder, kept.customers)
+    }
+  }
+
+  // There are no figures while any customer's minutes in the period are unknown.
+  claim fails == any out in trace.unfinished {
+    network.nodes[out.node].customers() > 0 and out.onset.day <= period.last
+  }
+
   check_finished(network, trace, period)
   trace.outages.filter_map(outage => {
     :section(feeder, customers) = network.nodes[outage.node].kind else return none

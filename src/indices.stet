@@ -2,9 +2,20 @@
 import time { Date }
 import ./counting { Interruption }
 
+part proofs/indices
+
 // The totals are exact, and only the indices are rounded. They can't overflow, since one customer's
 // outages never overlap: under 2^56 customers, each out for under 2^60 microseconds.
 pub data Totals { customer_interruptions: i128 = 0, customer_micros: i128 = 0 }
+
+spec fn exact_micros(each: Interruption) -> Int {
+  each.customers * (each.outage.end.micros() - each.outage.start.micros())
+}
+
+spec fn Totals.is_sum_of(self, interruptions: [Interruption]) -> Bool {
+  @customer_interruptions == interruptions.sum(each => each.customers)
+    and @customer_micros == interruptions.sum(exact_micros)
+}
 
 fn Totals.add(edit self, interruption: Interruption) {
   @customer_interruptions += interruption.customers
@@ -33,11 +44,24 @@ pub fn Totals.caidi(self) -> F64? {
   @customer_minutes() / F64(@customer_interruptions)
 }
 
+// A day has the whole of each outage that began on it, and nothing of any other.
+spec fn are_daily_totals(days: Map<Date, Totals>, interruptions: [Interruption]) -> Bool {
+  every day: Date {
+    (days.get(day) else Totals {}).is_sum_of(interruptions.filter(each => each.outage.day == day))
+  }
+}
+
 // Returns the totals of each day on which an interruption began.
 pub fn by_day(interruptions: [Interruption]) -> Map<Date, Totals> {
+  claim are_daily_totals(result, interruptions)
+
   var days = Map<Date, Totals>()
-  for interruption in interruptions {
+  for done, interruption in interruptions {
+    invariant are_daily_totals(days, interruptions[..done])
+
+    spec before = days
     days.get_or_insert(interruption.outage.day, Totals {}).add(interruption)
+    proof one_more(before, days, interruptions[..done], interruption)
   }
 
   days
@@ -46,8 +70,22 @@ pub fn by_day(interruptions: [Interruption]) -> Map<Date, Totals> {
 pub data Comparison { with_major_days: Totals = Totals {}, without_major_days: Totals = Totals {} }
 
 pub fn compare(interruptions: [Interruption], major_days: Set<Date>) -> Comparison {
+  claim result.with_major_days.is_sum_of(interruptions)
+  claim result.without_major_days.is_sum_of(
+    interruptions.filter(each => not major_days.has(each.outage.day))
+  )
+
+  // Setting days aside never adds an interruption.
+  claim result.without_major_days.customer_interruptions
+    <= result.with_major_days.customer_interruptions
+
   var comparison = Comparison {}
-  for interruption in interruptions {
+  for done, interruption in interruptions {
+    invariant comparison.with_major_days.is_sum_of(interruptions[..done])
+    invariant comparison.without_major_days.is_sum_of(
+      interruptions[..done].filter(each => not major_days.has(each.outage.day))
+    )
+
     comparison.with_major_days.add(interruption)
     if not major_days.has(interruption.outage.day) {
       comparison.without_major_days.add(interruption)

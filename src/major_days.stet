@@ -19,6 +19,10 @@ pub fn Threshold.is_exceeded_by(self, saidi: F64) -> Bool {
 
 // A day's SAIDI is that of the whole system, which has `served` customers.
 pub fn Threshold.major_days(self, days: Map<Date, Totals>, served: Size) -> Set<Date> {
+  claim every day: Date {
+    result.has(day) == (days.get(day) is some(totals) and @is_exceeded_by(totals.saidi(served)))
+  }
+
   var major = Set<Date>()
   for day, totals in days {
     if @is_exceeded_by(totals.saidi(served)) { major.add(day) }
