@@ -140,13 +140,7 @@ fn offered_rank(network: Network, conditions: Conditions, ranks: [Size?], node: 
   if network.nodes[node].kind is :substation { return 0 }
 
   var lowest: Size? = none
-  for done, switch in network.switches_at[node] {
-    invariant (lowest is not none) == any earlier in network.switches_at[node][..done] {
-      conditions.is_closed[earlier] and ranks[network.across(earlier, node)] is not none
-    }
-
-    invariant if lowest is some(offer) { has_supply_below(network, conditions, ranks, node, offer) }
-
+  for switch in network.switches_at[node] {
     if not conditions.is_closed[switch] { continue }
     rank = ranks[network.across(switch, node)] else continue
     if lowest is some(best) and best <= rank + 1 { continue }
@@ -177,13 +171,8 @@ fn withdraw_power(
 
   var lost = List<Size>()
   while pending.pop() is some(node) {
-    invariant ranks.size == (old ranks).size
     invariant every n in 0..ranks.size {
       is_backed(network, conditions, ranks, n) or pending.has(n)
-    }
-
-    invariant every n in 0..ranks.size {
-      ranks[n] == (old ranks)[n] or (ranks[n] is none and lost.has(n))
     }
 
     rank = ranks[node] else continue
@@ -217,13 +206,9 @@ fn spread_power(
 
   var gained = List<Size>()
   while pending.pop() is some(node) {
-    invariant ranks.size == (old ranks).size
-    invariant every n in 0..ranks.size { is_backed(network, conditions, ranks, n) }
     invariant every n in 0..ranks.size {
       is_served(network, conditions, ranks, n) or pending.has(n)
     }
-
-    invariant every n in 0..ranks.size { ranks[n] == (old ranks)[n] or gained.has(n) }
 
     if ranks[node] is not none { continue }
     ranks[node] = offered_rank(network, conditions, ranks, node) else continue

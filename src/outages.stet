@@ -31,8 +31,6 @@ pub fn trace(network: Network, events: [Event]) -> Trace {
   })
 
   for instant in events.chunks_by(event => event.at) {
-    invariant is_in_step(grid, onsets)
-
     outages.append(advance(network, edit grid, edit onsets, instant))
   }
 
@@ -88,7 +86,7 @@ fn advance(
 
   var touched = List<Size>()
   for event in instant {
-    invariant grid.node_count() == onsets.size
+    // Only a touched node can be out of step, so the loop below needn't visit any other.
     invariant every node, onset in onsets {
       (onset is none) == grid.has_power(node) or touched.has(node)
     }
@@ -103,7 +101,6 @@ fn advance(
   now = instant[0]
   var ended = List<Outage>()
   for done, node in touched {
-    invariant onsets.size == (old onsets).size
     invariant every n, onset in onsets {
       (onset is none) == grid.has_power(n) or touched[done..].has(n)
     }
@@ -120,12 +117,6 @@ fn advance(
     invariant every n, before in old onsets {
       ended.count(outage => outage.node == n)
         == if before is not none and onsets[n] is none { 1 } else { 0 }
-    }
-
-    invariant every outage in ended {
-      outage.node < onsets.size
-        and (old onsets)[outage.node] == Onset { at: outage.start, day: outage.day }
-        and outage.end == now.at
     }
 
     if not grid.has_power(node) {

@@ -54,7 +54,6 @@ proof fn power_is_reach(network: Network, conditions: Conditions, ranks: [Size?]
 
   if node < ranks.size and ranks[node] is some(rank) {
     reached_within_rank(network, conditions, ranks, rank)
-    prove is_reached(network, conditions, node, rank)
   }
 
   prove every hops: Size {

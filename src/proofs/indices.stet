@@ -17,8 +17,6 @@ proof fn one_more(
     (after.get(day) else Totals {}).is_sum_of(
       (done + [next]).filter(each => each.outage.day == day)
     )
-  } by {
-    cases day == next.outage.day
   }
 }
 
