@@ -73,7 +73,7 @@ All are UTF-8 CSV with a header. Columns may come in any order, and extra ones a
 - The outages that count are exactly those that have customers, are long enough and began in the period. There are no figures if one that began by the period's end has no end.
 - A day's customer interruptions and minutes are those of the outages that began on it, in full. The totals with major event days have every outage that counts, and those without have all but the ones that began on such days.
 
-**Only tested:** reading the files and local times, putting the log in order, the threshold and the comparison with it, dividing the totals into indices, sorting them by feeder, the warnings and what's printed. The three commands' output is compared with a slow model's, on generated networks with loops and ties.
+**Only tested:** reading the files and local times, replaying the log in order and gathering its outages, the threshold and the comparison with it, dividing the totals into indices, sorting them by feeder, the warnings and what's printed. The three commands' output is compared with a slow model's, on generated networks with loops and ties.
 
 **Checked as it runs:** indexes and arithmetic, which would stop the program and not give a wrong figure.
 

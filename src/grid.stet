@@ -81,6 +81,27 @@ pub fn Grid.apply(edit self, change: Change) -> List<Size> {
     }
   }
 
+  // A change does what it says to its own part, and nothing to any other.
+  claim if succeeds {
+    every switch, was_closed in old @conditions.is_closed {
+      @conditions.is_closed[switch]
+        == (change == :close(switch) or (was_closed and change != :open(switch)))
+    }
+  }
+
+  claim if succeeds {
+    every node, count in old @conditions.fault_counts {
+      @conditions.fault_counts[node]
+        == if change == :fault(node) {
+          count + 1
+        } else if change == :repair(node) {
+          count - 1
+        } else {
+          count
+        }
+    }
+  }
+
   @conditions.apply(change)
   suspects: List<Size> = match change {
     :open(switch) | :close(switch) => [@network.switches[switch].from, @network.switches[switch].to]
@@ -92,26 +113,6 @@ pub fn Grid.apply(edit self, change: Change) -> List<Size> {
 }
 
 fn Conditions.apply(edit self, change: Change) {
-  // A change does what it says to its own part, and nothing to any other.
-  claim if succeeds {
-    every switch, was_closed in old @is_closed {
-      @is_closed[switch] == (change == :close(switch) or (was_closed and change != :open(switch)))
-    }
-  }
-
-  claim if succeeds {
-    every node, count in old @fault_counts {
-      @fault_counts[node]
-        == if change == :fault(node) {
-          count + 1
-        } else if change == :repair(node) {
-          count - 1
-        } else {
-          count
-        }
-    }
-  }
-
   match change {
     :open(switch) => {
       if not @is_closed[switch] { fail Contradiction.already_open }
