@@ -3,7 +3,7 @@
 ## Open questions about the spec
 - **Does an outage of exactly the shortest length count?** Here it does, since the spec calls that length "the shortest outage that counts". IEEE 1366 counts only those of *more* than five minutes. To match it, give `--shortest 300001ms`.
 - **Which standard deviation?** The sample's (dividing by n − 1), as in the standard's worked example.
-- **Does a fault trip anything by itself?** No. The faulted section has no power and passes none on, and a breaker or a fuse opens only when the log says so. A faulted section that's still joined to live line once the shortest outage has passed gets a warning.
+- **Does a fault trip anything by itself?** No. The faulted section has no power and passes none on, and a breaker or a fuse opens only when the log says so. A faulted section that's left joined to live line gets a warning.
 - **What about an outage that the log never ends?** Its minutes are unknown, so the run is refused, and not reported too low. It's let through if it began after the period, or if the section has no customers.
 
 ## Rules that must always hold
@@ -18,6 +18,7 @@
 - Events with the same time take effect together, so a state that lasts no time neither begins an outage nor breaks one. Power that returns for any longer does break it.
 - Those events still have to make sense in the order they're written. Opening an open switch, closing a closed one and repairing what has no fault are refused.
 - Each fault needs its own repair, even if there are several on one section.
+- A fault gets one warning if its section is joined to live line when the shortest outage has passed, or later stays joined for that long, or is left joined where the log ends. It gets none if it came after the period, or if that stretch ended before the period. A substation's fault gets none.
 - Every section with customers has to have power in the normal state. Loops, and sections with two supplies, are allowed.
 - The customers served are those in the network's files, for the whole period. They count toward their own feeder, whichever one supplies them.
 - Major event days are decided for the whole system, and the same days are set aside for each feeder. A feeder with no customers isn't listed.

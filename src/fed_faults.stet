@@ -2,36 +2,111 @@
 // more often a breaker's or a fuse's trip is missing, and with it the outage of those upstream.
 import ./counting { Period }
 import ./event_log { Event }
-import ./grid { Grid }
+import ./grid { Change, Grid }
 import ./network { Network }
 
-// Looks at each of the period's faults once `shortest` has passed, since a trip is often logged a
-// moment after its fault. `events` have been traced already, so they have no contradiction.
+// An unbroken stretch for which a faulted section is joined to live line. `since` is the event
+// after which it began, as a position in the log, and `switch` is the one that feeds it by now.
+data Feeding { since: Size, switch: Size }
+
+// A section with a fault. `faults` are the positions in the log of those with no warning yet.
+data Watch { faults: List<Size> = [], feeding: Feeding? = none }
+
+data Finding { fault: Size, node: Size, feeding: Feeding }
+
+// Returns at most one warning for each fault, in the log's order. `events` have been traced
+// already, so they have no contradiction.
 pub fn warnings(
   network: Network,
   events: [Event],
   period: Period,
   shortest: Duration,
 ) -> List<Text> {
-  var grid = Grid.new(network), applied = 0, found = List<Text>()
-  for fault in events {
-    :fault(node) = fault.change else continue
-    if not period.has(fault.day) or network.nodes[node].kind is :substation { continue }
+  var grid = Grid.new(network), watches = Map<Size, Watch>(), found = List<Finding>()
+  var done = 0
+  for instant in events.chunks_by(event => event.at) {
+    var touched = Set<Size>()
+    for event in instant {
+      changed = grid.apply(event.change) catch _ { panic("the log has been traced") }
+      if event.change is :fault(node) and network.nodes[node].kind is not :substation {
+        watches.get_or_insert(node, Watch {}).faults.push(done)
+      }
 
-    while events.get(applied) is some(next)
-        and (next.at <= fault.at or next.at - fault.at < shortest) {
-      _ = grid.apply(next.change) catch _ { panic("the log has been traced") }
-      applied += 1
+      if not watches.is_empty() {
+        each_affected(network, event.change, changed, node => {
+          if watches.has(node) { touched.add(node) }
+        })
+      }
+
+      done += 1
     }
 
-    switch = switch_feeding_fault(network, grid, node) else continue
-    found.push(
-      "{fault.place}: the fault on \"{network.nodes[node].name}\" stays joined to live line by "
-        + "\"{network.switches[switch].name}\", so a trip may be missing from the log"
-    )
+    for node in touched {
+      edit watch = watches[node]
+      found.append(watch.take_overdue(node, events, instant[0], period, shortest))
+      watch.feeding = switch_feeding_fault(network, grid, node).map(switch => {
+        Feeding { since: watch.feeding?.since else (done - 1), switch }
+      })
+
+      if not grid.has_fault(node) { _ = watches.swap_remove(node) }
+    }
   }
 
-  found
+  for node, edit watch in watches {
+    found.append(watch.take_overdue(node, events, none, period, shortest))
+  }
+
+  found.sorted_by(finding => finding.fault).map(finding => finding.message(network, events))
+}
+
+// Visits each node whose joining to live line may differ after `change`, by which the `changed`
+// nodes lost or gained power.
+fn each_affected(network: Network, change: Change, changed: [Size], visit: fn(Size)) {
+  match change {
+    :open(switch) | :close(switch) => {
+      visit(network.switches[switch].from)
+      visit(network.switches[switch].to)
+    }
+    :fault(node) | :repair(node) => visit(node)
+  }
+
+  for node in changed {
+    for switch in network.switches_at[node] { visit(network.across(switch, node)) }
+  }
+}
+
+// Removes and returns the faults that need a warning, if the section stays as it is until the event
+// `until`, or with none, for good.
+fn Watch.take_overdue(
+  edit self,
+  node: Size,
+  events: [Event],
+  until: read Event?,
+  period: Period,
+  shortest: Duration,
+) -> List<Finding> {
+  feeding = @feeding else return []
+  var overdue = List<Finding>()
+  @faults.retain(at => {
+    fault = events[at]
+    is_overdue = fault.day <= period.last and match until {
+      some(end) => period.first <= end.day
+        and is_too_long(fault.at, events[feeding.since].at, end.at, shortest)
+      none => true
+    }
+
+    if is_overdue { overdue.push(Finding { fault: at, node, feeding }) }
+    not is_overdue
+  })
+
+  overdue
+}
+
+// A trip is often logged a moment after its cause. So a fault has `shortest` in which to be cut
+// off, and has that long again each time that it's joined to live line afterward.
+fn is_too_long(fault: Moment, fed_from: Moment, fed_until: Moment, shortest: Duration) -> Bool {
+  timed_from = if fed_from - fault < shortest { fault } else { fed_from }
+  fed_until > timed_from and fed_until - timed_from >= shortest
 }
 
 fn switch_feeding_fault(network: Network, grid: Grid, node: Size) -> Size? {
@@ -39,4 +114,11 @@ fn switch_feeding_fault(network: Network, grid: Grid, node: Size) -> Size? {
   network.switches_at[node].first_where(switch => {
     grid.is_closed(switch) and grid.has_power(network.across(switch, node))
   })
+}
+
+fn Finding.message(self, network: Network, events: [Event]) -> Text {
+  (fault, since) = (events[@fault], events[@feeding.since])
+  when = if since.at > fault.at { " after {since.place}" } else { "" }
+  "{fault.place}: the fault on \"{network.nodes[@node].name}\" stays joined to live line by "
+    + "\"{network.switches[@feeding.switch].name}\"{when}, so a trip may be missing from the log"
 }

@@ -27,3 +27,57 @@ test "a fault that's cut off or gone in time gets none" {
 test "a substation's own fault needs no trip" {
   expect warnings_of(one_day_log(["09:00,close,T", "10:00,fault,South"])).is_empty()
 }
+
+test "a fault that's joined to live line again gets a warning" {
+  log = one_day_log(["10:00,fault,B", "10:00,open,CB1", "10:40,close,CB1", "12:00,repair,B"])
+  expect warnings_of(log, each(0s, 5m, 80m)) == [
+    `log.csv:2: the fault on "B" stays joined to live line by "S1" after log.csv:4, so a trip may `
+      + "be missing from the log",
+  ]
+}
+
+test "it has as long to be cut off again as it had at first" {
+  rejoined = one_day_log(["10:00,fault,B", "10:00,open,CB1", "10:40,close,CB1"])
+  expect warnings_of("{rejoined}2026-03-01 10:45,open,CB1").size == 1
+  expect warnings_of("{rejoined}2026-03-01 10:44:59.999,open,CB1").is_empty()
+}
+
+test "a fault that's fed back through a tie gets one, even if the log ends there" {
+  log = one_day_log(["10:00,fault,B", "10:00,open,S1", "11:00,close,T"])
+  expect warnings_of(log).map(line => line.contains(`by "S2" after log.csv:4`)) == [true]
+}
+
+test "closing onto a fault needs none if the trip is logged" {
+  trip = each("10:40,open,CB1", "10:40:02,open,CB1", "10:41,open,S1")
+  expect warnings_of(one_day_log(["10:00,fault,B", "10:00,open,CB1", "10:40,close,CB1", trip]))
+    .is_empty()
+}
+
+test "a fault that's fed when its first allowance runs out gets one, whatever came between" {
+  log = one_day_log(["10:00,fault,B", "10:01,open,S1", "10:04,close,S1", "10:06,repair,B"])
+  expect warnings_of(log).size == 1
+}
+
+test "a fault stays fed while one supply takes over from another" {
+  log = one_day_log([
+    "10:00,fault,B", "10:00,open,S1", "11:00,close,S1", "11:02,close,T", "11:03,open,S1",
+    "11:06,open,T",
+  ])
+
+  expect warnings_of(log).map(line => line.contains(`by "S2" after log.csv:4`)) == [true]
+}
+
+test "each fault gets one warning, however often it's fed" {
+  log = one_day_log([
+    "10:00,fault,B", "10:30,open,S1", "11:00,close,S1", "11:30,fault,B", "12:00,open,S1",
+  ])
+
+  expect warnings_of(log).map(line => Text(line.cut(' ').0)) == ["log.csv:2:", "log.csv:5:"]
+}
+
+test "a fault from before the period gets one if it's fed in the period" {
+  log = one_day_log(["10:00,fault,B", "10:00,open,S1"])
+    + "2026-03-02 09:00,close,S1\n2026-03-02 10:00,repair,B"
+  expect warnings_of(log, day: each("2026-03-01", "2026-03-02")).size == 1
+  expect warnings_of(log, day: each("2026-02-28", "2026-03-03")).is_empty()
+}
