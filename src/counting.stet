@@ -10,9 +10,22 @@ pub data Period { first: Date, last: Date } where first <= last
 
 pub fn Period.has(self, day: Date) -> Bool { @first <= day <= @last }
 
-// An end that the user left out is the day of the log's first or last event.
+// An end that the user left out is the log's earliest or latest day. That needn't be its first or
+// last event's, since some clocks have gone back across midnight.
 pub fn Period.choose(from: Date?, to: Date?, events: [Event]) -> Period {
-  (some(first), some(last)) = (from else events.first()?.day, to else events.last()?.day)
+  claim if succeeds and from is some(given) { result.first == given }
+  claim if succeeds and to is some(given) { result.last == given }
+
+  // Only the user's own dates can leave an event out of the period.
+  claim if succeeds {
+    every event in events {
+      (from is not none or result.first <= event.day)
+        and (to is not none or event.day <= result.last)
+    }
+  }
+
+  days = events.map(event => event.day)
+  (some(first), some(last)) = (from else days.min(), to else days.max())
     else fail Problem { message: "the log is empty, so give both --from and --to" }
   if first > last {
     fail Problem { message: "the period would begin on {first}, after it ends on {last}" }

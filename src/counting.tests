@@ -1,3 +1,5 @@
+import tzdata
+import ./input { File }
 import ./samples { date, one_day_log, sample_events, sample_network, staged_restoration }
 
 // Returns the customers of each interruption in a period from March 1 to `last`.
@@ -66,4 +68,13 @@ test "the period is the log's, except where the user gives an end" {
   expect Period.choose(date("2026-04-01"), none, []) fails Problem {
     message: "the log is empty, so give both --from and --to",
   }
+}
+
+// Until 2011, Newfoundland's clocks went back at a minute past midnight.
+test "the period has all of the log's days, even if the clocks went back to the day before" {
+  text = "time,action,name\n2009-11-01 00:00:30-02:30,open,S2\n2009-10-31 23:10-03:30,open,CB2"
+  log = File { name: "log.csv", text }
+  events = event_log.read([log], sample_network(), tzdata.load("America/St_Johns"))
+  expect Period.choose(none, none, events)
+    == Period { first: date("2009-10-31"), last: date("2009-11-01") }
 }
