@@ -1,0 +1,227 @@
+// A slow model of a small network with loops and ties. It writes the input files, and works out the
+// answers from the spec's words. It calls none of the program's code, and uses no time zone data.
+import time { Date }
+import zone
+import ./input { File }
+
+// Nodes 0 and 1 are substations. The rest are sections, which alternate between two feeders.
+const node_count = 7
+pub const customers: [Int; 7] = [0, 0, 1, 10, 0, 100, 1000]
+
+// Each clock changes once, at `change`, and its offsets are in minutes. Havana skips midnight, Lord
+// Howe goes back half an hour, and St John's goes back to the day before.
+pub table WallClock | zone_name: Str?       | change: Str            | before: Int | after: Int {
+  unchanging        | none                  | "2026-03-02T00:00:00Z" | 0           | 0
+  spring            | "America/Chicago"     | "2026-03-08T08:00:00Z" | -360        | -300
+  autumn            | "America/Chicago"     | "2026-11-01T07:00:00Z" | -300        | -360
+  havana            | "America/Havana"      | "2026-03-08T05:00:00Z" | -300        | -240
+  lord_howe         | "Australia/Lord_Howe" | "2026-04-04T15:00:00Z" | 660         | 630
+  st_johns          | "America/St_Johns"    | "2009-11-01T02:31:00Z" | -150        | -210
+}
+
+fn WallClock.changes_at(self) -> Moment { time.parse(@change) else panic("the table is valid") }
+
+fn WallClock.offset(self, at: Moment) -> Int {
+  if at < @changes_at() { @before } else { @after }
+}
+
+// The time that the clock shows, as if that were UTC.
+fn WallClock.face(self, at: Moment) -> Moment { at + @offset(at) * 1m }
+
+fn WallClock.day(self, at: Moment) -> Date { time.date(@face(at)) }
+
+// Counts days from the one on which the clock changes.
+pub fn WallClock.day_number(self, days: Int) -> Date {
+  @day(@changes_at()).plus_days(days) else panic("it's near")
+}
+
+fn WallClock.offset_text(self, at: Moment) -> Text {
+  if @zone_name is none { return "" }
+  minutes = @offset(at).abs()
+  "{if @offset(at) < 0 { "-" } else { "+" }}{(minutes / 60).zero_pad(2)}:{(minutes % 60).zero_pad(2)}"
+}
+
+pub fn WallClock.listed(self, at: Moment) -> Text {
+  zone.format("%F %T", @face(at)) + @offset_text(at)
+}
+
+// A time has its offset only if the clock showed it twice, and some are written in UTC.
+fn WallClock.logged(self, at: Moment, is_utc: Bool) -> Text {
+  if is_utc { return "{at}" }
+  repeated = (@before - @after) * 1m
+  is_ambiguous = @changes_at() - repeated <= at < @changes_at() + repeated
+  "{@face(at)}".replace("Z", if is_ambiguous { @offset_text(at) } else { "" })
+}
+
+type NodeNumber = Int where 0 <= it < node_count
+pub type Hours = Int where 0 <= it <= 9
+data Link { from: NodeNumber, to: NodeNumber, is_closed: Bool }
+type ExtraLinks = List<Link> where it.size <= 4
+
+// `nudge` is in milliseconds, so that events fall on both sides of each boundary.
+data Step { wait: Wait, nudge: Nudge, action: Action, is_utc: Bool }
+type Wait = no_time | hours(Hours) | minutes(Hours) | the_shortest | until_midnight | until_change
+type Nudge = Int where -1 <= it <= 1
+type Action = toggle(u8) | fault(NodeNumber) | repair(NodeNumber)
+type Steps = List<Step> where it.size <= 40
+type DayNumber = Int where -2 <= it <= 3
+
+pub data Scenario {
+  clock: WallClock,
+  parents: [NodeNumber; 5],
+  extra: ExtraLinks,
+  steps: Steps,
+  is_left_broken: Bool,
+  shortest: (Hours, Bool),  // It's in hours if that's true, and otherwise in minutes.
+  from: DayNumber?,
+  to: DayNumber?,
+}
+
+// How things stand once all the events at one time have happened.
+data Snapshot { at: Moment, power: List<Bool> }
+
+pub type Model {
+  pub clock: WallClock,
+  pub shortest: Duration,
+  pub from: Date?,
+  pub to: Date?,
+  pub network: File,
+  now: Moment,
+  links: List<Link>,
+  faults: List<Int> = List.filled(node_count, 0),
+  snapshots: List<Snapshot> = [],
+  rows: List<Text> = [],  // The log's rows for each snapshot.
+}
+
+pub data ModelOutage { node: Int, day: Date, start: Moment, end: Moment? }
+
+pub fn ModelOutage.ms(self) -> Int { ((@end else panic("it has ended")) - @start).ms() }
+
+pub fn Model.new(scenario: Scenario) -> Model {
+  var links = List<Link>()
+  for node in 2..node_count {
+    links.push(Link { from: scenario.parents[node - 2] % node, to: node, is_closed: true })
+  }
+
+  links.append(scenario.extra.filter(link => link.from != link.to))
+  clock = scenario.clock
+  var model = Model {
+    clock,
+    shortest: scenario.shortest.0 * if scenario.shortest.1 { 1h } else { 1m },
+    from: scenario.from.map(number => clock.day_number(number)),
+    to: scenario.to.map(number => clock.day_number(number)),
+    network: network_file(links),
+    now: clock.changes_at() - 30h,
+    links,
+  }
+
+  for step in scenario.steps {
+    model.wait(step.wait, step.nudge)
+    model.act(step.action, step.is_utc)
+  }
+
+  if not scenario.is_left_broken { model.restore_everyone() }
+  model
+}
+
+fn network_file(links: [Link]) -> File {
+  var text = "kind,name,feeder,customers,from,to\nsubstation,N0,,,,\nsubstation,N1,,,,\n"
+  for node in 2..node_count {
+    text.add("section,N{node},F{node % 2},{customers[node]},,\n")
+  }
+
+  for at, link in links {
+    text.add("{if link.is_closed { "switch" } else { "tie" }},S{at},,,N{link.from},N{link.to}\n")
+  }
+
+  File { name: "net.csv", text }
+}
+
+// The log is out of order: it's dealt into two files, and each runs backward in time.
+pub fn Model.logs(self) -> List<File> {
+  var texts: List<Text> = ["time,action,name\n", "time,action,name\n"]
+  for at, rows in reverse @rows { texts[at % 2].add(rows) }
+  [File { name: "a.csv", text: texts[0] }, File { name: "b.csv", text: texts[1] }]
+}
+
+fn Model.wait(edit self, wait: Wait, nudge: Nudge) {
+  until = match wait {
+    :no_time => return
+    :hours(count) => @now + count * 1h
+    :minutes(count) => @now + count * 1m
+    :the_shortest => @now + @shortest
+    :until_midnight => @clock.day(@now).start_of_day() + 24h - @clock.offset(@now) * 1m
+    :until_change => @clock.changes_at()
+  }
+
+  @now = max(@now, until + nudge * 1ms)
+}
+
+fn Model.act(edit self, action: Action, is_utc: Bool = false) {
+  change = match action {
+    :toggle(number) => {
+      at = Int(number) % @links.size
+      @links[at].is_closed = not @links[at].is_closed
+      "{if @links[at].is_closed { "close" } else { "open" }},S{at}"
+    }
+    :fault(node) => {
+      @faults[node] += 1
+      "fault,N{node}"
+    }
+    :repair(node) => {
+      if @faults[node] == 0 { return }
+      @faults[node] -= 1
+      "repair,N{node}"
+    }
+  }
+
+  if @snapshots.last()?.at == @now { _ = @snapshots.pop() } else { @rows.push("") }
+  @snapshots.push(Snapshot { at: @now, power: @power() })
+  @rows[@rows.size - 1].add("{@clock.logged(@now, is_utc)},{change}\n")
+}
+
+fn Model.power(self) -> List<Bool> {
+  var power = List.filled_by(node_count, node => node < 2 and @faults[node] == 0)
+  for _ in 0..node_count {
+    for link in @links {
+      if link.is_closed and power[link.from] and @faults[link.to] == 0 { power[link.to] = true }
+      if link.is_closed and power[link.to] and @faults[link.from] == 0 { power[link.from] = true }
+    }
+  }
+
+  power
+}
+
+fn Model.restore_everyone(edit self) {
+  @now += 1h
+  for node in 0..node_count {
+    while @faults[node] > 0 { @act(:repair(node)) }
+  }
+
+  for at in 0..@links.size {
+    if not @links[at].is_closed { @act(:toggle(u8(at))) }
+  }
+}
+
+// Returns the period's first and last days, or none if there's no such period.
+pub fn Model.period(self) -> (Date, Date)? {
+  days = @snapshots.map(snapshot => @clock.day(snapshot.at)).sorted()
+  (first, last) = (try (@from else days.first()), try (@to else days.last()))
+  if first <= last { (first, last) } else { none }
+}
+
+// Returns every outage that has customers, by when it began.
+pub fn Model.outages(self) -> List<ModelOutage> {
+  var found = List<ModelOutage>()
+  for at, snapshot in @snapshots {
+    for node in 0..node_count {
+      had_power = at == 0 or @snapshots[at - 1].power[node]
+      if customers[node] > 0 and had_power and not snapshot.power[node] {
+        end = @snapshots[at..].first_where(later => later.power[node])?.at
+        found.push(ModelOutage { node, day: @clock.day(snapshot.at), start: snapshot.at, end })
+      }
+    }
+  }
+
+  found
+}
