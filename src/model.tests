@@ -225,3 +225,55 @@ pub fn Model.outages(self) -> List<ModelOutage> {
 
   found
 }
+
+// A past day's SAIDI in minutes, with its date counted from the period's first day.
+data PastDay { offset: PastOffset, saidi: PastSaidi }
+type PastOffset = Int where -9 <= it <= 1
+type PastSaidi = zero | hours(Hours) | thousandths(u16)
+pub type PastDays = List<PastDay> where it.size <= 12
+pub type Halves = Int where 0 <= it <= 6
+
+pub data History { saidi_by_offset: Map<Int, F64>, multiple: F64 }
+
+pub fn History.new(days: PastDays, multiple: Halves) -> History {
+  var saidi_by_offset = Map<Int, F64>()
+  for day in days {
+    saidi_by_offset[day.offset] = match day.saidi {
+      :zero => 0
+      :hours(count) => F64(60 * count)
+      :thousandths(count) => F64(count) / 1000
+    }
+  }
+
+  History { saidi_by_offset, multiple: F64(multiple) / 2 }
+}
+
+// A history whose days all had one SAIDI has that as its threshold.
+pub fn History.flat(saidi: F64) -> History {
+  History { saidi_by_offset: Map.of_pairs([(-2, saidi), (-1, saidi)]), multiple: 2.5 }
+}
+
+pub fn History.file(self, first_day: Date) -> File {
+  rows = @saidi_by_offset.map((offset, saidi) => {
+    "{first_day.plus_days(offset) else panic("it's near")},{saidi}\n"
+  })
+
+  File { name: "past.csv", text: "date,saidi\n" + rows.join("") }
+}
+
+// Returns the threshold and the number of days that set it, or none if there are too few.
+pub fn History.threshold(self) -> (F64, Int)? {
+  var count = 0, mean = 0.0, squares = 0.0
+  for offset, saidi in @saidi_by_offset {
+    if offset >= 0 or saidi == 0 { continue }
+
+    // This is Welford's method, so that it's not the program's.
+    count += 1
+    difference = saidi.ln() - mean
+    mean += difference / F64(count)
+    squares += difference * (saidi.ln() - mean)
+  }
+
+  if count < 2 { return none }
+  ((mean + @multiple * (squares / F64(count - 1)).sqrt()).exp(), count)
+}

@@ -2,7 +2,7 @@
 import tzdata
 import ./input { File, Problem }
 import ./listings
-import ./model { Hours, Model, ModelOutage, Scenario, customers }
+import ./model { Halves, History, Hours, Model, ModelOutage, PastDays, Scenario, customers }
 import ./study { Choices }
 
 fn interrupted(outages: [ModelOutage]) -> Int { outages.sum(outage => customers[outage.node]) }
@@ -45,13 +45,23 @@ fn check_listings(study: Study, model: Model, days: [Date], outages: [ModelOutag
       .join("\n")
 }
 
-// A history whose days all had `limit` minutes has that as its threshold.
-fn check_report(study: Study, days: [Date], outages: [ModelOutage], limit: Int) {
-  past = File { name: "past.csv", text: "date,saidi\n2005-01-01,{limit}\n2005-01-02,{limit}" }
-  threshold = Threshold(major_days.read_history([past]), study.period.first, 2.5)
+fn threshold_of(study: Study, history: History) -> Threshold {
+  past = major_days.read_history([history.file(study.period.first)])
+  Threshold(past, study.period.first, history.multiple)
+}
+
+fn check_report(study: Study, days: [Date], outages: [ModelOutage], history: History) {
+  (limit, day_count) = history.threshold() else {
+    expect threshold_of(study, history) fails Problem { .. }
+    return
+  }
+
+  threshold = threshold_of(study, history)
+  expect (threshold.saidi / limit - 1).abs() < 1e-13 and threshold.day_count == day_count
   lines = text(study, threshold).lines().map(line => line.words().list().join(" "))
 
-  major = days.filter(day => minutes(on_day(outages, day)) / 1111 > F64(limit))
+  // As NOTES.md says, a SAIDI within one part in 10¹² of the threshold equals it.
+  major = days.filter(day => minutes(on_day(outages, day)) / 1111 - limit > limit * 1e-12)
   normal = outages.filter(outage => not major.has(outage.day))
   expect lines.has(system_row("With major event days", outages))
   expect lines.has(system_row("Without major event days", normal))
@@ -76,7 +86,12 @@ fn refusal_of(model: Model) -> Text {
   "nothing"
 }
 
-test "the listings and the report match the model" (scenario: Scenario, limit: Hours) {
+test "the listings and the report match the model" (
+  scenario: Scenario,
+  past: PastDays,
+  multiple: Halves,
+  limit: Hours,
+) {
   model = Model(scenario)
   (first, last) = model.period() else {
     expect refusal_of(model).starts_with("the period would begin on")
@@ -92,6 +107,13 @@ test "the listings and the report match the model" (scenario: Scenario, limit: H
 
   counted = all.filter(outage => first <= outage.day <= last and outage.ms() >= model.shortest.ms())
   study = study_of(model)
-  check_listings(study, model, first.through(last), counted)
-  check_report(study, first.through(last), counted, 60 * (1 + limit))
+  days = first.through(last)
+  check_listings(study, model, days, counted)
+  check_report(study, days, counted, History(past, multiple))
+  check_report(study, days, counted, History.flat(F64(60 * (1 + limit))))
+
+  // With this history, one of the days just equals the threshold.
+  if counted.first() is some(outage) {
+    check_report(study, days, counted, History.flat(minutes(on_day(counted, outage.day)) / 1111))
+  }
 }
