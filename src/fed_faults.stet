@@ -23,8 +23,10 @@ pub fn warnings(
   shortest: Duration,
 ) -> List<Text> {
   var grid = Grid.new(network), watches = Map<Size, Watch>(), found = List<Finding>()
-  var done = 0
+  var done = 0, has_period_begun = false
   for instant in events.chunks_by(event => event.at) {
+    if instant[0].day >= period.first { has_period_begun = true }
+
     var touched = Set<Size>()
     for event in instant {
       changed = grid.apply(event.change) catch _ { panic("the log has been traced") }
@@ -43,7 +45,10 @@ pub fn warnings(
 
     for node in touched {
       edit watch = watches[node]
-      found.append(watch.take_overdue(node, events, instant[0], period, shortest))
+      if has_period_begun {
+        found.append(watch.take_overdue(node, events, instant[0].at, period, shortest))
+      }
+
       watch.feeding = switch_feeding_fault(network, grid, node).map(switch => {
         Feeding { since: watch.feeding?.since else (done - 1), switch }
       })
@@ -75,13 +80,13 @@ fn each_affected(network: Network, change: Change, changed: [Size], visit: fn(Si
   }
 }
 
-// Removes and returns the faults that need a warning, if the section stays as it is until the event
-// `until`, or with none, for good.
+// Removes and returns the faults that need a warning, if the section stays as it is until that
+// time, or with none, for good.
 fn Watch.take_overdue(
   edit self,
   node: Size,
   events: [Event],
-  until: read Event?,
+  until: Moment?,
   period: Period,
   shortest: Duration,
 ) -> List<Finding> {
@@ -90,8 +95,7 @@ fn Watch.take_overdue(
   @faults.retain(at => {
     fault = events[at]
     is_overdue = fault.day <= period.last and match until {
-      some(end) => period.first <= end.day
-        and is_too_long(fault.at, events[feeding.since].at, end.at, shortest)
+      some(end) => is_too_long(fault.at, events[feeding.since].at, end, shortest)
       none => true
     }
 

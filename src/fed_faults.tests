@@ -1,3 +1,5 @@
+import tzdata
+import ./input { File }
 import ./samples { date, one_day_log, sample_events, sample_network, staged_restoration }
 
 fn warnings_of(log: Str, shortest: Duration = 5m, day: Str = "2026-03-01") -> List<Text> {
@@ -80,4 +82,25 @@ test "a fault from before the period gets one if it's fed in the period" {
     + "2026-03-02 09:00,close,S1\n2026-03-02 10:00,repair,B"
   expect warnings_of(log, day: each("2026-03-01", "2026-03-02")).size == 1
   expect warnings_of(log, day: each("2026-02-28", "2026-03-03")).is_empty()
+}
+
+test "a period that has begun doesn't stop because the clocks go back to the day before" {
+  text = """
+    time,action,name
+    2009-10-31 10:00,fault,B
+    2009-11-01 00:00-02:30,open,CB2
+    2009-10-31 23:30-03:30,repair,B
+    """
+
+  network = sample_network()
+  events =
+    event_log.read([File { name: "log.csv", text }], network, tzdata.load("America/St_Johns"))
+  day = date("2009-11-01")
+  expect warnings(network, events, Period { first: day, last: day }, 5m).size == 1
+}
+
+test "a fault can be joined to live line at either end of a switch" {
+  (section, supply) = each(("C", "S2"), ("D", "CB2"))
+  log = one_day_log(["10:00,fault,{section}", "10:00,open,{supply}", "11:00,close,T"])
+  expect warnings_of(log).map(line => line.contains(`by "T" after log.csv:4`)) == [true]
 }

@@ -71,6 +71,7 @@ pub data Scenario {
   parents: [NodeNumber; 5],
   extra: ExtraLinks,
   steps: Steps,
+  more_steps: [Step; 30]?,  // Generated lists tend to be short.
   is_left_broken: Bool,
   shortest: (Hours, Bool),  // It's in hours if that's true, and otherwise in minutes.
   from: DayNumber?,
@@ -78,7 +79,7 @@ pub data Scenario {
 }
 
 // How things stand once all the events at one time have happened.
-data Snapshot { at: Moment, power: List<Bool> }
+data Snapshot { at: Moment, power: List<Bool>, faults: List<Int>, links: List<Link> }
 
 pub type Model {
   pub clock: WallClock,
@@ -90,6 +91,7 @@ pub type Model {
   links: List<Link>,
   faults: List<Int> = List.filled(node_count, 0),
   snapshots: List<Snapshot> = [],
+  logged_faults: List<(Moment, Int)> = [],
   rows: List<Text> = [],  // The log's rows for each snapshot.
 }
 
@@ -115,7 +117,9 @@ pub fn Model.new(scenario: Scenario) -> Model {
     links,
   }
 
-  for step in scenario.steps {
+  var steps = copy scenario.steps
+  if scenario.more_steps is some(more) { steps.extend(more) }
+  for step in steps {
     model.wait(step.wait, step.nudge)
     model.act(step.action, step.is_utc)
   }
@@ -166,17 +170,19 @@ fn Model.act(edit self, action: Action, is_utc: Bool = false) {
     }
     :fault(node) => {
       @faults[node] += 1
+      @logged_faults.push((@now, node))
       "fault,N{node}"
     }
-    :repair(node) => {
-      if @faults[node] == 0 { return }
+    :repair(first_choice) => {
+      choices = List.filled_by(node_count, skip => (first_choice + skip) % node_count)
+      node = choices.first_where(choice => @faults[choice] > 0) else return
       @faults[node] -= 1
       "repair,N{node}"
     }
   }
 
   if @snapshots.last()?.at == @now { _ = @snapshots.pop() } else { @rows.push("") }
-  @snapshots.push(Snapshot { at: @now, power: @power() })
+  @snapshots.push(Snapshot { at: @now, power: @power(), faults: @faults, links: @links })
   @rows[@rows.size - 1].add("{@clock.logged(@now, is_utc)},{change}\n")
 }
 
@@ -224,6 +230,34 @@ pub fn Model.outages(self) -> List<ModelOutage> {
   }
 
   found
+}
+
+fn Snapshot.feeds_fault(self, node: Int) -> Bool {
+  @faults[node] > 0 and @links.any(link => {
+    link.is_closed
+      and ((link.from == node and @power[link.to]) or (link.to == node and @power[link.from]))
+  })
+}
+
+// Returns the section of each fault that gets a warning, by the rule in NOTES.md.
+pub fn Model.fed_faults(self, first: Date, last: Date) -> List<Int> {
+  @logged_faults
+    .filter(((at, node)) => node >= 2 and @clock.day(at) <= last and @is_left_fed(at, node, first))
+    .map(((_, node)) => node)
+}
+
+fn Model.is_left_fed(self, fault: Moment, node: Int, first_day: Date) -> Bool {
+  since_fault = @snapshots.filter(snapshot => snapshot.at >= fault)
+  for at, snapshot in since_fault {
+    if snapshot.faults[node] == 0 { break }
+    if not snapshot.feeds_fault(node) { continue }
+    end = since_fault[at..].first_where(later => not later.feeds_fault(node))?.at else return true
+    is_overdue = snapshot.at < fault + @shortest <= end or end - snapshot.at >= @shortest
+    has_period_begun = @snapshots.any(each => each.at <= end and @clock.day(each.at) >= first_day)
+    if is_overdue and has_period_begun { return true }
+  }
+
+  false
 }
 
 // A past day's SAIDI in minutes, with its date counted from the period's first day.

@@ -117,3 +117,12 @@ test "the listings and the report match the model" (
     check_report(study, days, counted, History.flat(minutes(on_day(counted, outage.day)) / 1111))
   }
 }
+
+test "the warnings match the model" (scenario: Scenario) {
+  model = Model(scenario)
+  (first, last) = model.period() else return
+  if model.outages().any(outage => outage.end is none and outage.day <= last) { return }
+
+  expect study_of(model).warnings.map(warning => Text(warning.split('"').get(1) else ""))
+    == model.fed_faults(first, last).map(node => "N{node}")
+}
