@@ -102,6 +102,12 @@ pub fn Grid.apply(edit self, change: Change) -> List<Size> {
     }
   }
 
+  // It's refused exactly when it contradicts the state, for that reason, and then nothing changes.
+  claim (fails :already_open) == (change is :open(switch) and not (old self).is_closed(switch))
+  claim (fails :already_closed) == (change is :close(switch) and (old self).is_closed(switch))
+  claim (fails :no_fault) == (change is :repair(node) and (old @conditions.fault_counts)[node] == 0)
+  claim if fails { @conditions == old @conditions and @ranks == old @ranks }
+
   @conditions.apply(change)
   suspects: List<Size> = match change {
     :open(switch) | :close(switch) => [@network.switches[switch].from, @network.switches[switch].to]
