@@ -4,6 +4,7 @@
 // a loop that's cut off can't keep itself alive. A change then only has to visit the nodes that
 // depend on it, and not the whole network.
 import ./network { Network }
+import ./switching { contradicts, faults_after, has_power_after, is_closed_after, is_reached }
 
 part proofs/grid
 
@@ -20,30 +21,19 @@ pub table Contradiction | message: Str {
 data Conditions { is_closed: List<Bool>, fault_counts: List<Size> }
 
 pub type Grid {
-  network: read Network,
+  pub readonly network: read Network,
+  pub readonly changes: ProofOnly<List<Change>>,  // All that have been made so far.
   conditions: Conditions,
   ranks: List<Size?>,  // A node without power has none.
 }
   claim fits(@network, @conditions, @ranks)
+  claim @conditions.result_from(@network, @changes)
   claim every node in 0..@ranks.size { is_backed(@network, @conditions, @ranks, node) }
   claim every node in 0..@ranks.size { is_served(@network, @conditions, @ranks, node) }
 
-// Whether power can reach the node from a substation through at most `hops` closed switches, with
-// no fault on the way.
-spec fn is_reached(network: Network, conditions: Conditions, node: Int, hops: Int) -> Bool {
-  decreases hops
-
-  if not 0 <= node < network.nodes.size or conditions.fault_counts.get(node) != 0 { return false }
-  if network.nodes[node].kind is :substation { return true }
-  hops > 0 and any at, switch in network.switches {
-    conditions.is_closed.get(at) == true
-      and ((switch.to == node and is_reached(network, conditions, switch.from, hops - 1))
-        or (switch.from == node and is_reached(network, conditions, switch.to, hops - 1)))
-  }
-}
-
 // Returns the network in its normal state, with no faults and only the ties open.
 pub fn Grid.new(network: Network) -> Grid {
+  claim identical(result.network, network) and result.changes.size == 0
   claim result.conditions.fault_counts.all(count => count == 0)
   claim every at, switch in network.switches { result.is_closed(at) == switch.is_normally_closed }
 
@@ -55,13 +45,13 @@ pub fn Grid.new(network: Network) -> Grid {
 
   var ranks = List<Size?>.filled(size, none)
   _ = spread_power(network, conditions, edit ranks, List<Size>.filled_by(size, node => node))
-  Grid { network, conditions, ranks }
+  Grid { network, changes: proof_only([]), conditions, ranks }
 }
 
 pub fn Grid.has_power(self, node: Size) -> Bool {
-  claim result == any hops: Size { is_reached(@network, @conditions, node, hops) }
+  claim result == has_power_after(@network, @changes, node)
 
-  proof power_is_reach(@network, @conditions, @ranks, node)
+  proof power_is_reach(@network, @changes, @conditions, @ranks, node)
   @ranks[node] is not none
 }
 
@@ -74,6 +64,8 @@ pub fn Grid.is_closed(self, switch: Size) -> Bool { @conditions.is_closed[switch
 // Makes the change, and returns a list that has every node that lost or gained power by it. The
 // list may have other nodes too, and may have one twice.
 pub fn Grid.apply(edit self, change: Change) -> List<Size> {
+  claim identical(@network, old @network)
+  claim @changes == if succeeds { old @changes + [change] } else { old @changes }
   claim @ranks.size == (old @ranks).size
   claim if succeeds {
     every node in 0..@ranks.size {
@@ -103,12 +95,14 @@ pub fn Grid.apply(edit self, change: Change) -> List<Size> {
   }
 
   // It's refused exactly when it contradicts the state, for that reason, and then nothing changes.
+  claim fails == contradicts(@network, old @changes, change)
   claim (fails :already_open) == (change is :open(switch) and not (old self).is_closed(switch))
   claim (fails :already_closed) == (change is :close(switch) and (old self).is_closed(switch))
   claim (fails :no_fault) == (change is :repair(node) and (old @conditions.fault_counts)[node] == 0)
   claim if fails { @conditions == old @conditions and @ranks == old @ranks }
 
   @conditions.apply(change)
+  @changes = proof_only(@changes + [change])
   suspects: List<Size> = match change {
     :open(switch) | :close(switch) => [@network.switches[switch].from, @network.switches[switch].to]
     :fault(node) | :repair(node) => [node]

@@ -2,6 +2,7 @@
 import ./grid { Grid }
 import ./input { File, Place, Problem }
 import ./network { Network, Refusal }
+import ./switching { has_power_after }
 
 // `cells` are the ones that a row of this kind fills. It leaves the others empty.
 table Kind   | cells: Str {
@@ -15,6 +16,13 @@ table Kind   | cells: Str {
 data SwitchRow { place: Place, name: Text, from: Text, to: Text, is_normally_closed: Bool }
 
 pub fn read(files: [File]) -> Network {
+  // A network is only accepted if it has customers, and they all have power in its normal state.
+  claim if succeeds {
+    result.customers > 0 and every at, node in result.nodes {
+      node.customers() == 0 or has_power_after(result, [], at)
+    }
+  }
+
   var network = Network.new(), switches = List<SwitchRow>(), node_places = List<Place>()
   for file in files {
     file.each_row(["kind", "name", "feeder", "customers", "from", "to"], (place, cells) => {
