@@ -10,9 +10,13 @@ pub data Event { at: Moment, day: time.Date, change: Change, place: Place }
 
 type Action = open | close | fault | repair
 
+pub spec fn is_in_order(events: [Event]) -> Bool { events.sorted((a, b) => a.at < b.at) }
+
 // Returns the events in order of time. Those with the same time stay in the order they were given.
 // With no `local_zone`, times are read on a clock that never changes.
 pub fn read(files: [File], network: Network, local_zone: Zone?) -> List<Event> {
+  claim if succeeds { is_in_order(result) }
+
   clock = local_zone else Zone.new_utc()
   var events = List<Event>()
   for file in files {

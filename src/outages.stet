@@ -1,8 +1,11 @@
 // Replays the log, to find each unbroken stretch that a node spent without power.
 import time
-import ./event_log { Event }
+import ./event_log { Event, is_in_order }
 import ./grid { Change, Grid }
 import ./network { Network }
+import ./switching { contradicts }
+
+part proofs/outages
 
 // `day` is the local date of `start`.
 pub data Outage { node: Size, day: time.Date, start: Moment, end: Moment }
@@ -20,8 +23,20 @@ pub data Unfinished { node: Size, onset: Onset }
 // `outages` are in the order in which they ended.
 pub data Trace { outages: List<Outage>, unfinished: List<Unfinished> }
 
-// `events` are in order of time, and the network is in its normal state before the first.
+spec fn changes_of(events: [Event]) -> [Change] { events.map(event => event.change) }
+
+// Whether one of the events can't have happened after the `earlier` changes and those before it.
+spec fn has_contradiction(network: Network, earlier: [Change], events: [Event]) -> Bool {
+  any at, event in events {
+    contradicts(network, earlier + changes_of(events[..at]), event.change)
+  }
+}
+
+// The network is in its normal state before the first event.
 pub fn trace(network: Network, events: [Event]) -> Trace {
+  proved require is_in_order(events)
+  claim fails == has_contradiction(network, [], events)
+
   first = events.first() else return Trace { outages: [], unfinished: [] }
   var grid = Grid.new(network), outages = List<Outage>()
 
@@ -30,8 +45,17 @@ pub fn trace(network: Network, events: [Event]) -> Trace {
     if grid.has_power(node) { none } else { Onset.of(first) }
   })
 
-  for instant in events.chunks_by(event => event.at) {
-    outages.append(advance(network, edit grid, edit onsets, instant))
+  var done = 0
+  while done < events.size {
+    invariant 0 <= done <= events.size
+    invariant identical(grid.network, network) and grid.changes == changes_of(events[..done])
+    invariant is_in_step(grid, onsets)
+    invariant not has_contradiction(network, [], events[..done])
+
+    next = instant_end(events, done)
+    proof contradiction_joins(network, events, done, next)
+    outages.append(advance(network, edit grid, edit onsets, events[done..next]))
+    done = next
   }
 
   var unfinished = List<Unfinished>()
@@ -40,6 +64,18 @@ pub fn trace(network: Network, events: [Event]) -> Trace {
   }
 
   Trace { outages, unfinished }
+}
+
+// Returns where the run of events that share the time of `events[start]` ends.
+fn instant_end(events: [Event], start: Size) -> Size {
+  require start < events.size
+  claim start < result <= events.size
+  claim every at in start..result { events[at].at == events[start].at }
+  claim result == events.size or events[result].at != events[start].at
+
+  var end = start + 1
+  while end < events.size and events[end].at == events[start].at { end += 1 }
+  end
 }
 
 // A node has an onset exactly while it has no power.
@@ -59,6 +95,9 @@ fn advance(
 ) -> List<Outage> {
   proved require is_in_step(grid, onsets)
   claim if succeeds { is_in_step(grid, onsets) }
+  claim identical(grid.network, old grid.network)
+  claim if succeeds { grid.changes == old grid.changes + changes_of(instant) }
+  claim fails == has_contradiction(grid.network, old grid.changes, instant)
 
   // An outage begins when power is lost, and keeps that beginning through every later step.
   claim if succeeds {
@@ -85,7 +124,11 @@ fn advance(
   }
 
   var touched = List<Size>()
-  for event in instant {
+  for applied, event in instant {
+    invariant identical(grid.network, old grid.network)
+    invariant grid.changes == old grid.changes + changes_of(instant[..applied])
+    invariant not has_contradiction(grid.network, old grid.changes, instant[..applied])
+
     // Only a touched node can be out of step, so the loop below needn't visit any other.
     invariant every node, onset in onsets {
       (onset is none) == grid.has_power(node) or touched.has(node)
