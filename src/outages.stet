@@ -3,7 +3,7 @@ import time
 import ./event_log { Event, is_in_order }
 import ./grid { Change, Grid }
 import ./network { Network }
-import ./switching { contradicts }
+import ./switching { contradicts, has_power_after }
 
 part proofs/outages
 
@@ -32,10 +32,71 @@ spec fn has_contradiction(network: Network, earlier: [Change], events: [Event]) 
   }
 }
 
+// Whether the node has power once all the events up to this time, in microseconds, have happened.
+spec fn has_power_at(network: Network, events: [Event], node: Int, micros: Int) -> Bool {
+  opaque
+
+  has_power_after(network, changes_of(events.filter(event => event.at.micros() <= micros)), node)
+}
+
+// Whether the node lost power just then, on that day. Spare line, which has no power in the normal
+// state, is out from the first event.
+spec fn is_onset(network: Network, events: [Event], node: Int, at: Moment, day: time.Date) -> Bool {
+  events.any(event => event.at == at and event.day == day)
+    and if at == events[0].at and not has_power_after(network, [], node) {
+      true
+    } else {
+      has_power_at(network, events, node, at.micros() - 1)
+        and not has_power_at(network, events, node, at.micros())
+    }
+}
+
+spec fn is_whole(network: Network, events: [Event], outage: Outage) -> Bool {
+  outage.node < network.nodes.size
+    and is_onset(network, events, outage.node, outage.start, outage.day)
+    and outage.start <= outage.end
+    and (outage.start < outage.end or not has_power_after(network, [], outage.node))
+    and has_power_at(network, events, outage.node, outage.end.micros())
+}
+
+spec fn Outage.covers(self, node: Int, micros: Int) -> Bool {
+  @node == node and @start.micros() <= micros < @end.micros()
+}
+
+spec fn Unfinished.covers(self, node: Int, micros: Int) -> Bool {
+  @node == node and @onset.at.micros() <= micros
+}
+
 // The network is in its normal state before the first event.
 pub fn trace(network: Network, events: [Event]) -> Trace {
   proved require is_in_order(events)
   claim fails == has_contradiction(network, [], events)
+
+  // From the first event on, each moment that a node spends without power is in exactly one outage,
+  // and each moment with power is in none.
+  claim if succeeds and events.size > 0 {
+    every node in 0..network.nodes.size {
+      every micros: Int {
+        if micros >= events[0].at.micros() {
+          result.outages.count(outage => outage.covers(node, micros))
+              + result.unfinished.count(outage => outage.covers(node, micros))
+            == if has_power_at(network, events, node, micros) { 0 } else { 1 }
+        }
+      }
+    }
+  }
+
+  // No outage is in pieces: each begins when its node loses power, and ends when it gets it back.
+  claim if succeeds {
+    every outage in result.outages { is_whole(network, events, outage) }
+  }
+
+  claim if succeeds {
+    every out in result.unfinished {
+      out.node < network.nodes.size
+        and is_onset(network, events, out.node, out.onset.at, out.onset.day)
+    }
+  }
 
   first = events.first() else return Trace { outages: [], unfinished: [] }
   var grid = Grid.new(network), outages = List<Outage>()
@@ -51,15 +112,34 @@ pub fn trace(network: Network, events: [Event]) -> Trace {
     invariant identical(grid.network, network) and grid.changes == changes_of(events[..done])
     invariant is_in_step(grid, onsets)
     invariant not has_contradiction(network, [], events[..done])
+    invariant is_boundary(events, done)
+    invariant every outage in outages {
+      is_whole(network, events, outage) and is_past(events, done, outage.end)
+    }
+
+    invariant are_onsets(network, events, done, onsets)
+    invariant is_covered(network, events, done, onsets, outages)
 
     next = instant_end(events, done)
     proof contradiction_joins(network, events, done, next)
-    outages.append(advance(network, edit grid, edit onsets, events[done..next]))
+    spec before = onsets
+    ended = advance(network, edit grid, edit onsets, events[done..next])
+    prove grid.changes == changes_of(events[..next])
+    proof one_more_instant(network, events, done, next, before, onsets, outages, ended)
+    outages.append(ended)
     done = next
   }
 
   var unfinished = List<Unfinished>()
   for node, onset in onsets {
+    invariant every out in unfinished { out.node < node and onsets[out.node] == out.onset }
+    invariant every n in 0..onsets.size {
+      every micros: Int {
+        unfinished.count(out => out.covers(n, micros))
+          == if n < node { open_count(onsets[n], micros) } else { 0 }
+      }
+    }
+
     if onset is some(began) { unfinished.push(Unfinished { node, onset: began }) }
   }
 

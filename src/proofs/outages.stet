@@ -7,3 +7,147 @@ proof fn contradiction_joins(network: Network, events: [Event], done: Int, next:
       or has_contradiction(network, changes_of(events[..done]), events[done..next]))
   claim if has_contradiction(network, [], events[..next]) { has_contradiction(network, [], events) }
 }
+
+// No instant is partly among the first `done` events.
+spec fn is_boundary(events: [Event], done: Int) -> Bool {
+  0 <= done <= events.size
+    and (done == 0 or done == events.size or events[done - 1].at < events[done].at)
+}
+
+spec fn is_past(events: [Event], done: Int, at: Moment) -> Bool {
+  0 < done <= events.size and at <= events[done - 1].at
+}
+
+// The events after the first `done` come too late to matter at this time.
+spec fn is_settled(events: [Event], done: Int, micros: Int) -> Bool {
+  if events.get(done) is some(next) { micros < next.at.micros() } else { true }
+}
+
+spec fn open_count(onset: Onset?, micros: Int) -> Int {
+  if onset is some(began) and began.at.micros() <= micros { 1 } else { 0 }
+}
+
+// After the first `done` events, each node without power has the onset of its outage.
+spec fn are_onsets(network: Network, events: [Event], done: Int, onsets: [Onset?]) -> Bool {
+  0 <= done <= events.size and onsets.size == network.nodes.size and every node, onset in onsets {
+    (onset is none) == has_power_after(network, changes_of(events[..done]), node)
+      and if onset is some(began) {
+        is_onset(network, events, node, began.at, began.day)
+          and (is_past(events, done, began.at) or (done == 0 and began.at == events[0].at))
+      } else {
+        true
+      }
+  }
+}
+
+spec fn is_counted_once(
+  network: Network,
+  events: [Event],
+  node: Int,
+  micros: Int,
+  onset: Onset?,
+  outages: [Outage],
+) -> Bool {
+  outages.count(outage => outage.covers(node, micros)) + open_count(onset, micros)
+    == if has_power_at(network, events, node, micros) { 0 } else { 1 }
+}
+
+// What `trace` claims of each moment is true of those that are settled.
+spec fn is_covered(
+  network: Network,
+  events: [Event],
+  done: Int,
+  onsets: [Onset?],
+  outages: [Outage],
+) -> Bool {
+  events.size > 0 and every node, onset in onsets {
+    every micros: Int {
+      if micros >= events[0].at.micros() and is_settled(events, done, micros) {
+        is_counted_once(network, events, node, micros, onset, outages)
+      }
+    }
+  }
+}
+
+// Between two instants, power is as the earlier events left it.
+proof fn power_between(network: Network, events: [Event], done: Int, node: Int, micros: Int) {
+  require is_in_order(events), 0 <= done <= events.size
+  require done == 0 or events[done - 1].at.micros() <= micros, is_settled(events, done, micros)
+  claim has_power_at(network, events, node, micros)
+    == has_power_after(network, changes_of(events[..done]), node)
+
+  filter_all(events[..done], event => event.at.micros() <= micros)
+  filter_none(events[done..], event => event.at.micros() <= micros)
+  filter_join(events[..done], events[done..], event => event.at.micros() <= micros)
+  prove identical(events.filter(event => event.at.micros() <= micros), events[..done])
+}
+
+// What `advance` does to one instant keeps the whole trace right.
+proof fn one_more_instant(
+  network: Network,
+  events: [Event],
+  done: Int,
+  next: Int,
+  before: [Onset?],
+  after: [Onset?],
+  outages: [Outage],
+  ended: [Outage],
+) {
+  require is_in_order(events), is_boundary(events, done), is_boundary(events, next), done < next
+  require events[next - 1].at == events[done].at
+  require are_onsets(network, events, done, before),
+    is_covered(network, events, done, before, outages)
+  require every outage in outages { is_past(events, done, outage.end) }
+  require after.size == before.size
+  require every node, onset in after {
+    onset
+      == if has_power_after(network, changes_of(events[..next]), node) {
+        none
+      } else {
+        some(before[node] else Onset { at: events[done].at, day: events[done].day })
+      }
+  }
+
+  require every node, onset in before {
+    ended.count(outage => outage.node == node)
+      == if onset is not none and after[node] is none { 1 } else { 0 }
+  }
+
+  require every outage in ended {
+    outage.node < before.size
+      and before[outage.node] == Onset { at: outage.start, day: outage.day }
+      and outage.end == events[done].at
+  }
+
+  claim are_onsets(network, events, next, after)
+  claim is_covered(network, events, next, after, outages + ended)
+  claim every outage in ended { is_whole(network, events, outage) }
+
+  spec now = events[done].at.micros()
+  prove every node in 0..before.size {
+    has_power_at(network, events, node, now - 1) == (before[node] is none)
+      and has_power_at(network, events, node, now) == (after[node] is none)
+  } by {
+    power_between(network, events, done, node, now - 1)
+    power_between(network, events, next, node, now)
+  }
+
+  prove every outage in ended { after[outage.node] is none }
+  prove every node, onset in after {
+    every micros: Int {
+      if micros >= events[0].at.micros() and is_settled(events, next, micros) {
+        is_counted_once(network, events, node, micros, onset, outages + ended)
+      }
+    }
+  } by {
+    if micros >= now {
+      power_between(network, events, next, node, micros)
+      prove outages.count(outage => outage.covers(node, micros)) == 0
+      prove ended.count(outage => outage.covers(node, micros)) == 0
+    } else if open_count(before[node], micros) == 1 {
+      count_same(ended, outage => outage.covers(node, micros), outage => outage.node == node)
+    } else {
+      prove ended.count(outage => outage.covers(node, micros)) == 0
+    }
+  }
+}
