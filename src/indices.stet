@@ -22,25 +22,42 @@ fn Totals.add(edit self, interruption: Interruption) {
   @customer_micros += i128(interruption.customers) * interruption.outage.length().micros()
 }
 
+// Whether `figure` is `total / count / unit`, to within a few roundings. The ranges have room for
+// any i128 that isn't negative.
+spec fn is_ratio(figure: F64, total: F64, count: F64, unit: F64) -> Bool {
+  if not (0 <= total <= 1e39 and 1 <= count <= 1e39) { return true }
+  (figure * count * unit - total).abs() <= (total + 1) * 1e-14
+}
+
 pub fn Totals.customer_minutes(self) -> F64 { F64(@customer_micros) / 60_000_000 }
 
 // Customer interruptions per customer served.
 pub fn Totals.saifi(self, served: Size) -> F64 {
   require served > 0
+  claim is_ratio(result, F64(@customer_interruptions), F64(served), 1)
 
+  proof rounding_is_small(F64(@customer_interruptions), F64(served))
   F64(@customer_interruptions) / F64(served)
 }
 
 // Interrupted minutes per customer served.
 pub fn Totals.saidi(self, served: Size) -> F64 {
   require served > 0
+  claim is_ratio(result, F64(@customer_micros), F64(served), 60e6)
 
+  proof rounding_is_small(F64(@customer_micros), F64(served))
   @customer_minutes() / F64(served)
 }
 
 // Minutes per interruption, which is none if there were no interruptions.
 pub fn Totals.caidi(self) -> F64? {
+  claim (result is none) == (@customer_interruptions == 0)
+  claim if result is some(minutes) {
+    is_ratio(minutes, F64(@customer_micros), F64(@customer_interruptions), 60e6)
+  }
+
   if @customer_interruptions == 0 { return none }
+  proof rounding_is_small(F64(@customer_micros), F64(@customer_interruptions))
   @customer_minutes() / F64(@customer_interruptions)
 }
 

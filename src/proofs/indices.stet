@@ -24,3 +24,8 @@ spec fn is_one_more(now: Totals, was: Totals, next: Interruption) -> Bool {
   now.customer_interruptions == was.customer_interruptions + next.customers
     and now.customer_micros == was.customer_micros + exact_micros(next)
 }
+
+proof fn rounding_is_small(total: F64, count: F64) {
+  claim is_ratio(total / count, total, count, 1)
+  claim is_ratio(total / 60e6 / count, total, count, 60e6)
+}
