@@ -14,6 +14,10 @@ pub fn Node.customers(self) -> Size {
   }
 }
 
+spec fn Node.customers_of(self, feeder: Int) -> Int {
+  if @kind is :section(own, customers) and own == feeder { customers } else { 0 }
+}
+
 // `from` and `to` are positions in `Network.nodes`. Power flows either way.
 pub data Switch { name: Text, from: Size, to: Size, is_normally_closed: Bool }
 
@@ -43,6 +47,16 @@ pub type Network {
       at < @switches.size and (@switches[at].from == node or @switches[at].to == node)
     }
   }
+  // Each customer is served once, by the system and by their own feeder.
+  claim @customers == @nodes.sum(node => node.customers())
+  claim @customers == @feeders.sum(feeder => feeder.customers)
+  claim every at, feeder in @feeders {
+    feeder.customers == @nodes.sum(node => node.customers_of(at))
+  }
+  claim every node in @nodes {
+    if node.kind is :section(feeder, _) { feeder < @feeders.size }
+  }
+  claim every _, position in @feeder_positions { position < @feeders.size }
 
 pub type Refusal = name_taken | too_many_customers | not_a_node(Text) | same_ends
 
@@ -67,15 +81,19 @@ pub fn Network.add_substation(edit self, name: Str) {
 
 pub fn Network.add_section(edit self, name: Str, feeder_name: Str, customers: Size) {
   if @parts.has(name) { fail Refusal.name_taken }
-  @customers = Size.of(@customers + customers) else fail Refusal.too_many_customers
+  if Size.of(@customers + customers) is none { fail Refusal.too_many_customers }
 
   feeder = @feeder_positions.get_or_insert(feeder_name, @feeders.size)
   if feeder == @feeders.size { @feeders.push(Feeder { name: feeder_name, customers: 0 }) }
-  @feeders[feeder].customers += customers
   @add_node(Node { name, kind: :section(feeder, customers) })
 }
 
 fn Network.add_node(edit self, take node: Node) {
+  if node.kind is :section(feeder, customers) {
+    @feeders[feeder].customers += customers
+    @customers += customers
+  }
+
   @parts[node.name] = :node(@nodes.size)
   @nodes.push(node)
   @switches_at.push([])
