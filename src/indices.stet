@@ -62,7 +62,7 @@ pub fn Totals.caidi(self) -> F64? {
 }
 
 // A day has the whole of each outage that began on it, and nothing of any other.
-spec fn are_daily_totals(days: Map<Date, Totals>, interruptions: [Interruption]) -> Bool {
+pub spec fn are_daily_totals(days: Map<Date, Totals>, interruptions: [Interruption]) -> Bool {
   every day: Date {
     (days.get(day) else Totals {}).is_sum_of(interruptions.filter(each => each.outage.day == day))
   }
@@ -86,11 +86,30 @@ pub fn by_day(interruptions: [Interruption]) -> Map<Date, Totals> {
 
 pub data Comparison { with_major_days: Totals = Totals {}, without_major_days: Totals = Totals {} }
 
+pub spec fn Comparison.is_of(self, interruptions: [Interruption], major_days: Set<Date>) -> Bool {
+  @with_major_days.is_sum_of(interruptions)
+    and @without_major_days.is_sum_of(
+      interruptions.filter(each => not major_days.has(each.outage.day))
+    )
+}
+
+pub spec fn Comparison.is_total_of(self, parts: [Comparison]) -> Bool {
+  @with_major_days.customer_interruptions
+      == parts.sum(part => part.with_major_days.customer_interruptions)
+    and @with_major_days.customer_micros == parts.sum(part => part.with_major_days.customer_micros)
+    and @without_major_days.customer_interruptions
+      == parts.sum(part => part.without_major_days.customer_interruptions)
+    and @without_major_days.customer_micros
+      == parts.sum(part => part.without_major_days.customer_micros)
+}
+
+fn Comparison.add(edit self, interruption: Interruption, major_days: Set<Date>) {
+  @with_major_days.add(interruption)
+  if not major_days.has(interruption.outage.day) { @without_major_days.add(interruption) }
+}
+
 pub fn compare(interruptions: [Interruption], major_days: Set<Date>) -> Comparison {
-  claim result.with_major_days.is_sum_of(interruptions)
-  claim result.without_major_days.is_sum_of(
-    interruptions.filter(each => not major_days.has(each.outage.day))
-  )
+  claim result.is_of(interruptions, major_days)
 
   // Setting days aside never adds an interruption.
   claim result.without_major_days.customer_interruptions
@@ -98,16 +117,48 @@ pub fn compare(interruptions: [Interruption], major_days: Set<Date>) -> Comparis
 
   var comparison = Comparison {}
   for done, interruption in interruptions {
-    invariant comparison.with_major_days.is_sum_of(interruptions[..done])
-    invariant comparison.without_major_days.is_sum_of(
-      interruptions[..done].filter(each => not major_days.has(each.outage.day))
-    )
+    invariant comparison.is_of(interruptions[..done], major_days)
 
-    comparison.with_major_days.add(interruption)
-    if not major_days.has(interruption.outage.day) {
-      comparison.without_major_days.add(interruption)
-    }
+    spec before = comparison
+    comparison.add(interruption, major_days)
+    proof compare_one_more(before, comparison, interruptions[..done], interruption, major_days)
+    prove identical(interruptions[..done + 1], interruptions[..done] + [interruption])
   }
 
   comparison
+}
+
+// Customers stay with their own feeder while another supplies them.
+pub spec fn are_feeder_totals(
+  feeders: [Comparison],
+  interruptions: [Interruption],
+  major_days: Set<Date>,
+) -> Bool {
+  every at, feeder in feeders {
+    feeder.is_of(interruptions.filter(each => each.feeder == at), major_days)
+  }
+}
+
+pub fn by_feeder(
+  interruptions: [Interruption],
+  feeder_count: Size,
+  major_days: Set<Date>,
+) -> List<Comparison> {
+  claim result.size == feeder_count
+  claim are_feeder_totals(result, interruptions, major_days)
+  claim add_up(result, interruptions, major_days)
+
+  var feeders = List.filled(feeder_count, Comparison {})
+  for done, interruption in interruptions {
+    invariant feeders.size == feeder_count
+    invariant are_feeder_totals(feeders, interruptions[..done], major_days)
+    invariant add_up(feeders, interruptions[..done], major_days)
+
+    spec before = feeders
+    feeders[interruption.feeder].add(interruption, major_days)
+    proof feeders_one_more(before, feeders, interruptions[..done], interruption, major_days)
+    prove identical(interruptions[..done + 1], interruptions[..done] + [interruption])
+  }
+
+  feeders
 }

@@ -1,19 +1,19 @@
 // The report for people: the indices with and without major event days.
 import time { Date }
 import unicode { Align }
+import ./figures { Figures }
 import ./indices { Comparison, Totals }
 import ./major_days { Threshold }
 import ./study { Study }
 
 pub fn text(study: Study, threshold: Threshold) -> Text {
   served = study.network.customers
-  days = indices.by_day(study.interruptions)
-  major = threshold.major_days(days, served)
+  figures = Figures(study, threshold)
   [
     heading(study, threshold),
-    system_table(indices.compare(study.interruptions, major), served),
-    major_days_table(major, days, served),
-    feeder_table(study, major),
+    system_table(figures.system, served),
+    major_days_table(figures.major_days, figures.days, served),
+    feeder_table(study, figures.feeders),
   ].join("\n")
 }
 
@@ -46,10 +46,7 @@ fn major_days_table(major: Set<Date>, days: Map<Date, Totals>, served: Size) -> 
   totals_table("Major event days", served, major.keys().sorted().map(day => ("{day}", days[day])))
 }
 
-// Customers stay with their own feeder while another supplies them, and the major event days are
-// the whole system's.
-fn feeder_table(study: Study, major: Set<Date>) -> Text {
-  by_feeder = study.interruptions.group_by(interruption => interruption.feeder)
+fn feeder_table(study: Study, comparisons: [Comparison]) -> Text {
   var rows: List<List<Text>> = [
     ["", "", "With", "With", "With", "Without", "Without", "Without"],
     ["Feeder", "Customers", "SAIFI", "SAIDI", "CAIDI", "SAIFI", "SAIDI", "CAIDI"],
@@ -57,7 +54,7 @@ fn feeder_table(study: Study, major: Set<Date>) -> Text {
 
   for at, feeder in study.network.feeders {
     if feeder.customers == 0 { continue }
-    comparison = indices.compare(by_feeder.get(at) else [], major)
+    comparison = comparisons[at]
     var row: List<Text> = [feeder.name, feeder.customers.with_commas()]
     row.append(index_cells(comparison.with_major_days, feeder.customers))
     row.append(index_cells(comparison.without_major_days, feeder.customers))

@@ -11,13 +11,21 @@ import ./outages
 
 pub data Choices { shortest: Duration, from: Date?, to: Date?, local_zone: Zone? }
 
-pub data Study {
-  choices: Choices,
-  network: Network,
-  period: Period,
-  interruptions: List<Interruption>,
-  warnings: List<Text>,
+pub type Study {
+  pub readonly choices: Choices,
+  pub readonly network: Network,
+  pub readonly period: Period,
+  pub readonly interruptions: List<Interruption>,
+  pub readonly warnings: List<Text>,
 }
+  claim @network.customers > 0
+
+  // Each interruption has its section's own feeder and customers, and counts by the user's choices.
+  claim every each in @interruptions {
+    @network.nodes.get(each.outage.node)?.kind == :section(each.feeder, each.customers)
+      and each.customers > 0
+      and counting.counts(each.outage, @period, @choices.shortest)
+  }
 
 pub fn Study.new(network_files: [File], log_files: [File], take choices: Choices) -> Study {
   network = network_file.read(network_files)

@@ -29,3 +29,69 @@ proof fn rounding_is_small(total: F64, count: F64) {
   claim is_ratio(total / count, total, count, 1)
   claim is_ratio(total / 60e6 / count, total, count, 60e6)
 }
+
+// Between them, the feeders have all of these interruptions.
+spec fn add_up(
+  feeders: [Comparison],
+  interruptions: [Interruption],
+  major_days: Set<Date>,
+) -> Bool {
+  normal = interruptions.filter(each => not major_days.has(each.outage.day))
+  feeders.sum(part => part.with_major_days.customer_interruptions)
+      == interruptions.sum(each => each.customers)
+    and feeders.sum(part => part.with_major_days.customer_micros) == interruptions.sum(exact_micros)
+    and feeders.sum(part => part.without_major_days.customer_interruptions)
+      == normal.sum(each => each.customers)
+    and feeders.sum(part => part.without_major_days.customer_micros) == normal.sum(exact_micros)
+}
+
+spec fn is_added(
+  now: Comparison,
+  was: Comparison,
+  next: Interruption,
+  major_days: Set<Date>,
+) -> Bool {
+  is_one_more(now.with_major_days, was.with_major_days, next)
+    and if major_days.has(next.outage.day) {
+      now.without_major_days == was.without_major_days
+    } else {
+      is_one_more(now.without_major_days, was.without_major_days, next)
+    }
+}
+
+proof fn compare_one_more(
+  before: Comparison,
+  after: Comparison,
+  done: [Interruption],
+  next: Interruption,
+  major_days: Set<Date>,
+) {
+  require before.is_of(done, major_days), is_added(after, before, next, major_days)
+  claim after.is_of(done + [next], major_days)
+}
+
+proof fn feeders_one_more(
+  before: [Comparison],
+  after: [Comparison],
+  done: [Interruption],
+  next: Interruption,
+  major_days: Set<Date>,
+) {
+  require are_feeder_totals(before, done, major_days), add_up(before, done, major_days)
+  require next.feeder < before.size, after.size == before.size
+  require identical(after, before.with_item_at(next.feeder, after[next.feeder]))
+  require is_added(after[next.feeder], before[next.feeder], next, major_days)
+  claim are_feeder_totals(after, done + [next], major_days)
+  claim add_up(after, done + [next], major_days)
+
+  prove every at, feeder in after {
+    feeder.is_of((done + [next]).filter(each => each.feeder == at), major_days)
+  } by {
+    spec own = done.filter(each => each.feeder == at)
+    prove identical(
+      (done + [next]).filter(each => each.feeder == at),
+      if at == next.feeder { own + [next] } else { own },
+    )
+    if at == next.feeder { compare_one_more(before[at], feeder, own, next, major_days) }
+  }
+}

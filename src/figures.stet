@@ -1,0 +1,48 @@
+// Works out every total in the report, so that the report only has to divide and print them.
+import time { Date }
+import ./indices { Comparison, Totals, are_daily_totals, are_feeder_totals }
+import ./major_days { Threshold }
+import ./study { Study }
+
+part proofs/figures
+
+// `days` has the days on which an interruption began, and `feeders` is in the network's order.
+pub data Figures {
+  days: Map<Date, Totals>,
+  major_days: Set<Date>,
+  system: Comparison,
+  feeders: List<Comparison>,
+}
+
+pub fn Figures.new(study: Study, threshold: Threshold) -> Figures {
+  // A day is major if the whole system's SAIDI for it exceeds the threshold by more than rounding
+  // could, and never if it doesn't exceed it.
+  claim are_daily_totals(result.days, study.interruptions)
+  claim every day in result.major_days {
+    result.days.get(day) is some(totals) and totals.saidi(study.network.customers) > threshold.saidi
+  }
+
+  claim every day, totals in result.days {
+    if totals.saidi(study.network.customers) > threshold.saidi * 1.000_000_000_002 {
+      result.major_days.has(day)
+    }
+  }
+
+  // Those are the days that are set aside, for the system and for each feeder's own customers.
+  claim result.system.is_of(study.interruptions, result.major_days)
+  claim result.feeders.size == study.network.feeders.size
+  claim are_feeder_totals(result.feeders, study.interruptions, result.major_days)
+
+  // The feeders add up to the system, and leaving out those with no customers loses nothing.
+  claim result.system.is_total_of(result.feeders)
+  claim every at, feeder in study.network.feeders {
+    feeder.customers > 0 or result.feeders[at] == Comparison {}
+  }
+
+  days = indices.by_day(study.interruptions)
+  major = threshold.major_days(days, study.network.customers)
+  system = indices.compare(study.interruptions, major)
+  feeders = indices.by_feeder(study.interruptions, study.network.feeders.size, major)
+  proof unserved_feeders_have_none(study)
+  Figures { days, major_days: major, system, feeders }
+}
