@@ -41,9 +41,28 @@ awk 'BEGIN {
 }' > log.csv
 
 printf 'date,saidi\n2025-01-01,10\n2025-01-02,20\n' > history.csv
-"$PROGRAM" report network.csv --log log.csv --history history.csv --multiple 2.5 --shortest 5m > out
+"$PROGRAM" report network.csv --log log.csv --history history.csv --multiple 2.5 --shortest 5m \
+  > out 2> err
+test ! -s err
 expect_row 'With major event days 12.0000 554.4000 46.20 24,000,000 1,108,800,000.0'
 expect_row 'F1999 1,000 24.0000 1108.8000 46.20'
+
+# A storm leaves 100,000 faults at once, which are repaired a second apart, so the warnings mustn't
+# look at every fault after each event. Each breaker is closed onto its feeder's first fault.
+awk 'BEGIN {
+  print "time,action,name"
+  for (f = 0; f < 2000; f++) {
+    print "2026-06-01 10:00,open,S" f "-0\n2026-06-01 11:00,close,S" f "-0"
+    for (s = 50; s < 100; s++) {
+      print "2026-06-01 10:00,fault,N" f "-" s
+      t = f * 50 + 99 - s
+      printf "2026-06-%02d %02d:%02d:%02d,repair,N%d-%d\n", 2 + t / 86400, t / 3600 % 24, t / 60 % 60, t % 60, f, s
+    }
+  }
+}' > storm.csv
+"$PROGRAM" daily network.csv --log storm.csv --shortest 5m > out 2> err
+test "$(grep -c 'N[0-9]*-50" stays joined to live line' err)" = 2000
+test "$(wc -l < err)" -eq 2000
 
 # One feeder of 200,000 sections loses its breaker for an hour. Then its last section is out for 10
 # seconds of every minute for four weeks, which mustn't mean tracing the whole feeder each time.
