@@ -117,12 +117,9 @@ pub fn compare(interruptions: [Interruption], major_days: Set<Date>) -> Comparis
 
   var comparison = Comparison {}
   for done, interruption in interruptions {
-    invariant comparison.is_of(interruptions[..done], major_days)
-
     spec before = comparison
     comparison.add(interruption, major_days)
     proof compare_one_more(before, comparison, interruptions[..done], interruption, major_days)
-    prove identical(interruptions[..done + 1], interruptions[..done] + [interruption])
   }
 
   comparison
@@ -150,14 +147,9 @@ pub fn by_feeder(
 
   var feeders = List.filled(feeder_count, Comparison {})
   for done, interruption in interruptions {
-    invariant feeders.size == feeder_count
-    invariant are_feeder_totals(feeders, interruptions[..done], major_days)
-    invariant add_up(feeders, interruptions[..done], major_days)
-
     spec before = feeders
     feeders[interruption.feeder].add(interruption, major_days)
     proof feeders_one_more(before, feeders, interruptions[..done], interruption, major_days)
-    prove identical(interruptions[..done + 1], interruptions[..done] + [interruption])
   }
 
   feeders

@@ -108,16 +108,10 @@ pub fn trace(network: Network, events: [Event]) -> Trace {
 
   var done = 0
   while done < events.size {
-    invariant 0 <= done <= events.size
     invariant identical(grid.network, network) and grid.changes == changes_of(events[..done])
-    invariant is_in_step(grid, onsets)
-    invariant not has_contradiction(network, [], events[..done])
-    invariant is_boundary(events, done)
-    invariant every outage in outages {
-      is_whole(network, events, outage) and is_past(events, done, outage.end)
-    }
-
     invariant are_onsets(network, events, done, onsets)
+
+    // Until the next event, each dark moment is in an outage that has ended, or in an open one.
     invariant is_covered(network, events, done, onsets, outages)
 
     next = instant_end(events, done)
@@ -132,7 +126,6 @@ pub fn trace(network: Network, events: [Event]) -> Trace {
 
   var unfinished = List<Unfinished>()
   for node, onset in onsets {
-    invariant every out in unfinished { out.node < node and onsets[out.node] == out.onset }
     invariant every n in 0..onsets.size {
       every micros: Int {
         unfinished.count(out => out.covers(n, micros))
@@ -205,7 +198,6 @@ fn advance(
 
   var touched = List<Size>()
   for applied, event in instant {
-    invariant identical(grid.network, old grid.network)
     invariant grid.changes == old grid.changes + changes_of(instant[..applied])
     invariant not has_contradiction(grid.network, old grid.changes, instant[..applied])
 

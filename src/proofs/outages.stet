@@ -1,3 +1,4 @@
+// Why taking the log an instant at a time gives each outage once, and whole.
 part of outages
 
 proof fn contradiction_joins(network: Network, events: [Event], done: Int, next: Int) {
@@ -76,10 +77,7 @@ proof fn power_between(network: Network, events: [Event], done: Int, node: Int, 
   claim has_power_at(network, events, node, micros)
     == has_power_after(network, changes_of(events[..done]), node)
 
-  filter_all(events[..done], event => event.at.micros() <= micros)
   filter_none(events[done..], event => event.at.micros() <= micros)
-  filter_join(events[..done], events[done..], event => event.at.micros() <= micros)
-  prove identical(events.filter(event => event.at.micros() <= micros), events[..done])
 }
 
 // What `advance` does to one instant keeps the whole trace right.
@@ -129,10 +127,8 @@ proof fn one_more_instant(
       and has_power_at(network, events, node, now) == (after[node] is none)
   } by {
     power_between(network, events, done, node, now - 1)
-    power_between(network, events, next, node, now)
   }
 
-  prove every outage in ended { after[outage.node] is none }
   prove every node, onset in after {
     every micros: Int {
       if micros >= events[0].at.micros() and is_settled(events, next, micros) {
@@ -141,13 +137,10 @@ proof fn one_more_instant(
     }
   } by {
     if micros >= now {
-      power_between(network, events, next, node, micros)
       prove outages.count(outage => outage.covers(node, micros)) == 0
-      prove ended.count(outage => outage.covers(node, micros)) == 0
     } else if open_count(before[node], micros) == 1 {
+      // An earlier moment moves from the open outage to the one that has just ended, if one has.
       count_same(ended, outage => outage.covers(node, micros), outage => outage.node == node)
-    } else {
-      prove ended.count(outage => outage.covers(node, micros)) == 0
     }
   }
 }
