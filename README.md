@@ -67,14 +67,24 @@ All are UTF-8 CSV with a header. Columns may come in any order, and extra ones a
 **The history** has the columns `date,saidi`, in minutes. Every day before the period with a SAIDI above zero is used, and there have to be at least two. The standard suggests five years.
 
 ## What's checked
+The proofs begin once the files' rows have been read, and stop before anything is printed.
+
 **Proved:**
 - After any switching, faults and repairs, a section has power exactly when closed switches and sections with no fault join it to a substation with no fault.
-- At each time in the log, a section that stays dark keeps the outage it has. One whose power is back ends exactly one outage, which runs from when it lost power until then.
-- The outages that count are exactly those that have customers, are long enough and began in the period. There are no figures if one that began by the period's end has no end.
-- A day's customer interruptions and minutes are those of the outages that began on it, in full. The totals with major event days have every outage that counts, and those without have all but the ones that began on such days.
+- A network is only accepted if all of its customers have power in the normal state. Each is served once, by the system and by their own feeder.
+- The log is replayed in order of time. The replay refuses it exactly when it opens an open switch, closes a closed one or repairs what has no fault.
+- From the log's first event on, each moment that a section spends without power is in exactly one outage, and each moment with power is in none. An outage runs from when its section lost power until it got it back, and has the date of an event at its start. Working out that date in the time zone is only tested.
+- The outages that count are exactly those that have customers, are long enough and began in the period. There are no figures if one that began by the period's end has no end. Only `--from` and `--to` can leave an event out of the period.
+- A day's customer interruptions and minutes are those of the outages that began on it, in full.
+- The threshold's formula is given each day of the history that's before the period and has a SAIDI above zero, and no other. The formula itself is only tested.
+- A day is major only if the whole system's SAIDI for it exceeds the threshold, and always if it does so by more than 2 parts in 10¹².
+- The totals with major event days have every outage that counts, and those without have all but the ones that began on such days. So do each feeder's, for its own customers, and the feeders' totals add up to the system's.
+- SAIFI, SAIDI and CAIDI are their totals divided as defined above, to within rounding. Which totals and customers go in which row of the report is only tested.
 
-**Only tested:** reading the files and local times, replaying the log in order and gathering its outages, the threshold and the comparison with it, dividing the totals into indices, sorting them by feeder, the warnings and what's printed. The three commands' output is compared with a slow model's, on generated networks with loops and ties.
+**Only tested,** besides the above: reading the files and local times, keeping the written order of events that share a time, passing the options and each stage's answer to the next, the warnings, and what's printed.
 
-**Checked as it runs:** indexes and arithmetic, which would stop the program and not give a wrong figure.
+The three commands' output, and which faults get a warning, are compared with a slow model's. It generates networks with loops and ties, logs that are out of order, five real clock changes, events a millisecond either side of midnight and of the shortest outage, periods, histories and multiples.
 
-A year with 200,000 sections, 2 million customers and 240,000 events takes about a second and 500 MB.
+**Checked as it runs:** indexes and arithmetic, and that the threshold is a number from zero up. A failure would stop the program and not give a wrong figure.
+
+A year with 200,000 sections, 2 million customers and 240,000 events takes about a second and 400 MB.
