@@ -60,3 +60,12 @@ test "an action has to suit a part of the network" {
   expect problem_with("2026-03-01 10:00,fault,T")
     == `log.csv:2: "T" isn't a section or a substation`
 }
+
+test "a log that has both local times and UTC needs a zone" {
+  rows = "2026-03-01 10:00,open,S2\n2026-03-01 17:00Z,close,S2"
+  expect problem_with(rows)
+    == "log.csv:3: this time is in UTC and the one at log.csv:2 is local, so give --zone"
+
+  events = read_rows(rows, "America/Chicago")
+  expect events[1].at - events[0].at == 1h
+}
