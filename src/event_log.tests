@@ -69,3 +69,34 @@ test "a log that has both local times and UTC needs a zone" {
   events = read_rows(rows, "America/Chicago")
   expect events[1].at - events[0].at == 1h
 }
+
+table Suffix | text: Str {
+  local      | ""
+  utc        | "Z"
+  zero       | "+00:00"
+  central    | "-06:00"
+}
+
+// Reads each time from a file of its own, and returns how long after the earliest each one is.
+fn spacing(times: [(u8, Suffix)], local_zone: Zone?) -> List<Duration> {
+  files = times.map(((hour, suffix)) => File {
+    name: "log.csv",
+    text: "time,action,name\n2026-03-01 {(hour % 24).zero_pad(2)}:00{suffix.text},fault,B",
+  })
+
+  events = read(files, sample_network(), local_zone)
+  events.map(event => event.at - events[0].at)
+}
+
+test "leaving out a zone whose clocks don't change never changes how long anything took" (
+  times: List<(u8, Suffix)>,
+) {
+  without_zone = spacing(times, none) catch problem {
+    expect problem.message.contains("give --zone")
+    expect times.any(each => each.1 is not :local)
+      and times.any(each => each.1 is :local | :central)
+    return
+  }
+
+  expect without_zone == spacing(times, tzdata.load("Asia/Tokyo") else panic("it exists"))
+}
