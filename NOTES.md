@@ -26,5 +26,5 @@
 - A SAIDI within one part in 10¹² of the threshold equals it, so rounding can't make a day major.
 - The multiple can't be negative.
 - CAIDI is shown as n/a when there were no interruptions.
-- A local time that the clocks skipped is refused, and so is one that they showed twice, unless it has an offset. An offset other than zero needs `--zone`.
+- A local time that the clocks skipped is refused, and so is one that they showed twice, unless it has an offset. An offset other than zero needs `--zone`, and so do logs that have both local times and UTC.
 - Names have to match in case. Headers, kinds and actions needn't.

@@ -18,13 +18,11 @@ pub fn read(files: [File], network: Network, local_zone: Zone?) -> List<Event> {
   claim if succeeds { is_in_order(result) }
 
   clock = local_zone else Zone.new_utc()
-  var events = List<Event>()
+  var events = List<Event>(), clocks = ClocksSeen {}
   for file in files {
     file.each_row(["time", "action", "name"], (place, cells) => {
       written = read_time(place, cells[0])
-      if local_zone is none and written.offset is some(offset) and offset != 0 {
-        fail place.problem("this time has an offset, so give --zone to say when midnight is")
-      }
+      if local_zone is none { clocks.add(place, written.offset) }
 
       at = moment_of(place, written, clock)
       change = read_change(place, network, cells[1], cells[2])
@@ -34,6 +32,30 @@ pub fn read(files: [File], network: Network, local_zone: Zone?) -> List<Event> {
 
   events.sort_by_int(event => event.at.micros())
   events
+}
+
+// Where a log with no zone has had a local time, and one in UTC. It can't have both, since nothing
+// says how far apart those clocks are.
+data ClocksSeen { local: Place? = none, utc: Place? = none }
+
+fn ClocksSeen.add(edit self, place: Place, offset: Int?) {
+  match offset {
+    none => {
+      if @utc is some(other) {
+        fail place.problem("this time is local and the one at {other} is in UTC, so give --zone")
+      }
+
+      @local = place
+    }
+    some(0) => {
+      if @local is some(other) {
+        fail place.problem("this time is in UTC and the one at {other} is local, so give --zone")
+      }
+
+      @utc = place
+    }
+    else => fail place.problem("this time has an offset, so give --zone to say when midnight is")
+  }
 }
 
 fn read_time(place: Place, cell: Str) -> zone.ParsedTime {

@@ -12,6 +12,7 @@ pub const customers: [Int; 7] = [0, 0, 1, 10, 0, 100, 1000]
 // Howe goes back half an hour, and St John's goes back to the day before.
 pub table WallClock | zone_name: Str?       | change: Str            | before: Int | after: Int {
   unchanging        | none                  | "2026-03-02T00:00:00Z" | 0           | 0
+  utc               | "UTC"                 | "2026-03-02T00:00:00Z" | 0           | 0
   spring            | "America/Chicago"     | "2026-03-08T08:00:00Z" | -360        | -300
   autumn            | "America/Chicago"     | "2026-11-01T07:00:00Z" | -300        | -360
   havana            | "America/Havana"      | "2026-03-08T05:00:00Z" | -300        | -240
@@ -45,9 +46,9 @@ pub fn WallClock.listed(self, at: Moment) -> Text {
   zone.format("%F %T", @face(at)) + @offset_text(at)
 }
 
-// A time has its offset only if the clock showed it twice, and some are written in UTC.
+// A time has its offset only if the clock showed it twice. With a zone, some are written in UTC.
 fn WallClock.logged(self, at: Moment, is_utc: Bool) -> Text {
-  if is_utc { return "{at}" }
+  if is_utc and @zone_name is not none { return "{at}" }
   repeated = (@before - @after) * 1m
   is_ambiguous = @changes_at() - repeated <= at < @changes_at() + repeated
   "{@face(at)}".replace("Z", if is_ambiguous { @offset_text(at) } else { "" })
