@@ -104,3 +104,8 @@ test "a fault can be joined to live line at either end of a switch" {
   log = one_day_log(["10:00,fault,{section}", "10:00,open,{supply}", "11:00,close,T"])
   expect warnings_of(log).map(line => line.contains(`by "T" after log.csv:4`)) == [true]
 }
+
+test "a one-second reclose needs none, even just as the shortest outage runs out" {
+  log = one_day_log(["10:00,fault,B", "10:00,open,CB1", "10:04:59,close,CB1", "10:05,open,CB1"])
+  expect warnings_of(log) == []
+}
