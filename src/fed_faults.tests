@@ -109,3 +109,23 @@ test "a one-second reclose needs none, even just as the shortest outage runs out
   log = one_day_log(["10:00,fault,B", "10:00,open,CB1", "10:04:59,close,CB1", "10:05,open,CB1"])
   expect warnings_of(log) == []
 }
+
+type Minutes = Int where 0 <= it <= 9
+
+test "how long a fault is fed decides its warning, and not when" (
+  tripped_after: Minutes,
+  open_for: Minutes,
+  closed_for: Minutes,
+  shortest: Minutes,
+) {
+  reclosed = tripped_after + 1 + open_for
+  log = one_day_log([
+    "10:00,fault,B",
+    "10:{tripped_after.zero_pad(2)},open,CB1",
+    "10:{reclosed.zero_pad(2)},close,CB1",
+    "10:{(reclosed + closed_for).zero_pad(2)},{each("open,CB1", "open,S1", "repair,B")}",
+  ])
+
+  longest = max(tripped_after, closed_for)
+  expect warnings_of(log, shortest * 1m).is_empty() == (longest == 0 or longest < shortest)
+}
