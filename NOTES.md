@@ -18,7 +18,7 @@
 - Events with the same time take effect together, so a state that lasts no time neither begins an outage nor breaks one. Power that returns for any longer does break it.
 - Those events still have to make sense in the order they're written. Opening an open switch, closing a closed one and repairing what has no fault are refused.
 - Each fault needs its own repair, even if there are several on one section.
-- A fault gets one warning if its section is joined to live line when the shortest outage has passed, or later stays joined for that long, or is left joined where the log ends. It gets none if it came after the period, or if that stretch ended before the period. A substation's fault gets none.
+- A fault gets one warning if its section then stays joined to live line for as long as the shortest outage without a break, or is left joined where the log ends. It gets none if it came after the period, or if that stretch ended before the period. A substation's fault gets none.
 - Every section with customers has to have power in the normal state. Loops, and sections with two supplies, are allowed.
 - The customers served are those in the network's files, for the whole period. They count toward their own feeder, whichever one supplies them.
 - Major event days are decided for the whole system, and the same days are set aside for each feeder. A feeder with no customers isn't listed.

@@ -109,7 +109,7 @@ fn Watch.take_overdue(
 // A trip is often logged a moment after its cause. So a fault has `shortest` in which to be cut
 // off, and has that long again each time that it's joined to live line afterward.
 fn is_too_long(fault: Moment, fed_from: Moment, fed_until: Moment, shortest: Duration) -> Bool {
-  timed_from = if fed_from - fault < shortest { fault } else { fed_from }
+  timed_from = max(fault, fed_from)
   fed_until > timed_from and fed_until - timed_from >= shortest
 }
 

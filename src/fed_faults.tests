@@ -55,9 +55,10 @@ test "closing onto a fault needs none if the trip is logged" {
     .is_empty()
 }
 
-test "a fault that's fed when its first allowance runs out gets one, whatever came between" {
+test "a fault that's fed again within its first allowance is timed from then" {
   log = one_day_log(["10:00,fault,B", "10:01,open,S1", "10:04,close,S1", "10:06,repair,B"])
-  expect warnings_of(log).size == 1
+  expect warnings_of(log).is_empty()
+  expect warnings_of(log.replace("10:06", "10:09")).size == 1
 }
 
 test "a fault stays fed while one supply takes over from another" {

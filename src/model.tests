@@ -253,7 +253,7 @@ fn Model.is_left_fed(self, fault: Moment, node: Int, first_day: Date) -> Bool {
     if snapshot.faults[node] == 0 { break }
     if not snapshot.feeds_fault(node) { continue }
     end = since_fault[at..].first_where(later => not later.feeds_fault(node))?.at else return true
-    is_overdue = snapshot.at < fault + @shortest <= end or end - snapshot.at >= @shortest
+    is_overdue = end - snapshot.at >= @shortest
     has_period_begun = @snapshots.any(each => each.at <= end and @clock.day(each.at) >= first_day)
     if is_overdue and has_period_begun { return true }
   }
