@@ -22,3 +22,15 @@ test "a damaged file is refused with its line" {
     message: "f.csv:3: a row has a different number of cells than the header",
   }
 }
+
+test "other columns are ignored even if they share a name" {
+  expect rows("a,note,b,Note\n1,x,2,y\n") == ["f.csv:2 1|2"]
+}
+
+test "a blank row is skipped above the header too, and whatever its length" {
+  expect rows(each(",\na,b\n1,2\n", "a,b\n  \n1,2\n")) == ["f.csv:3 1|2"]
+}
+
+test "a mistake in the header has the header's own line" {
+  expect rows("\n\na,c\n") fails Problem { message: `f.csv:3: the header has no column "b"` }
+}
