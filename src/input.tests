@@ -34,3 +34,46 @@ test "a blank row is skipped above the header too, and whatever its length" {
 test "a mistake in the header has the header's own line" {
   expect rows("\n\na,c\n") fails Problem { message: `f.csv:3: the header has no column "b"` }
 }
+
+table Heading | text: Str {
+  a           | "a"
+  upper_a     | " A"
+  b           | "b"
+  note        | "note"
+  upper_note  | "NOTE "
+  empty       | ""
+  space       | " "
+}
+
+table BlankRow | text: Str {
+  empty        | ""
+  spaces       | " \t"
+  comma        | ","
+  commas       | ", ,,"
+}
+
+type Headings = List<Heading> where it.size <= 6
+
+test "a file is read if it has each column once, whatever else it has" (
+  others: Headings,
+  above: List<BlankRow>,
+  below: List<BlankRow>,
+) {
+  headings = [Heading.b] + others
+  header = headings.map(heading => heading.text).join(",")
+  row = headings.map(heading => heading.name.trim_prefix("upper_")).join(",")
+  text = above.map(blank => "{blank.text}\n").join("")
+    + "{header}\n"
+    + below.map(blank => "{blank.text}\n").join("")
+    + row
+
+  if headings.count(each => each is :a | :upper_a) == 1 and not others.has(:b) {
+    expect rows(text) == ["f.csv:{above.size + below.size + 2} a|b"]
+
+    // A stray comma may have moved the cells to other columns.
+    expect rows("{text},x") fails Problem { .. }
+  } else {
+    found = rows(text) catch problem { [problem.message] }
+    expect found[0].starts_with("f.csv:{above.size + 1}: ")
+  }
+}
