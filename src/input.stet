@@ -24,19 +24,36 @@ pub fn File.each_row(self, columns: [Str], handle: fn(Place, [Str]) fails Proble
 }
 
 fn File.read_rows(self, columns: [Str], handle: fn(Place, [Str]) fails Problem) {
-  var reader = csv.named_reader(@text, ',')
-  reader.rename_columns(name => name.trim().lower_ascii())
+  var reader = csv.reader(@text, ',')
+  _ = next_filled_row(edit reader)
+  names = reader.row.map(name => name.trim().lower_ascii())
+  header = Place { file: @name, line: reader.line }
+  positions = columns.map(column => find_column(header, names, column))
 
-  var positions = List<Size>()
-  for column in columns {
-    position = reader.names.find_where(name => name == column)
-      else fail Place { file: @name, line: 1 }.problem("the header has no column \"{column}\"")
-    positions.push(position)
+  while next_filled_row(edit reader) {
+    place = Place { file: @name, line: reader.line }
+    if reader.row.size != names.size {
+      fail place.problem("a row has a different number of cells than the header")
+    }
+
+    handle(place, positions.map(at => reader.row[at].trim()))
   }
+}
 
+// Returns false if there isn't one. Spreadsheets save a blank row as a line of commas.
+fn next_filled_row(edit reader: csv.Reader) -> Bool {
   while reader.next() {
-    // Spreadsheets save a blank row as a line of commas.
-    if reader.row.all(cell => cell.is_blank()) { continue }
-    handle(Place { file: @name, line: reader.line }, positions.map(at => reader.row[at].trim()))
+    if reader.row.any(cell => not cell.is_blank()) { return true }
   }
+
+  false
+}
+
+fn find_column(header: Place, names: [Text], column: Str) -> Size {
+  if names.count(name => name == column) > 1 {
+    fail header.problem("the header has more than one column \"{column}\"")
+  }
+
+  names.find_where(name => name == column)
+    else fail header.problem("the header has no column \"{column}\"")
 }
