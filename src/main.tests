@@ -160,3 +160,14 @@ test "a mistake on the command line exits with 2" with scenarios {
     expect outcome.exit_code == 2 and outcome.stdout == ""
   })
 }
+
+test "a name can't split a warning, or hide what's printed after it" with scenarios {
+  with_tool(() => {
+    name = "\"C{each("\n", "\u{1b}[8m", "\t", "\r", "\u{202e}")}x\""
+    write_file("net.csv", two_feeders.replace(",C,", ",{name},").replace(",C\n", ",{name}\n"))
+    write_file("log.csv", one_day_log(["10:00,fault,{name}", "10:10,repair,{name}"]))
+    stderr = run_command("daily net.csv --log log.csv --shortest 5m").stderr
+    expect stderr.starts_with(`reliability: warning: log.csv:2: the fault on "C`)
+    expect not stderr.trim_suffix("\n").char_list().any(char => char.is_unsafe_to_print())
+  })
+}
