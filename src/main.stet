@@ -61,7 +61,10 @@ fn load_study(options: Options, network: [cli.File]) -> Study {
   }
 
   study = Study(network.map(read_file), options.log.map(read_file), choices)
-  for warning in study.warnings { io.print_error("reliability: warning: {warning}") }
+  for warning in study.warnings {
+    Log.line("reliability: warning: {system.unquoted_line(warning)}")
+  }
+
   study
 }
 

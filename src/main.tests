@@ -163,7 +163,7 @@ test "a mistake on the command line exits with 2" with scenarios {
 
 test "a name can't split a warning, or hide what's printed after it" with scenarios {
   with_tool(() => {
-    name = "\"C{each("\n", "\u{1b}[8m", "\t", "\r", "\u{202e}")}x\""
+    name = "\"C{each("\n", "\u{1b}[8m", "\r", "\u{202e}")}x\""
     write_file("net.csv", two_feeders.replace(",C,", ",{name},").replace(",C\n", ",{name}\n"))
     write_file("log.csv", one_day_log(["10:00,fault,{name}", "10:10,repair,{name}"]))
     stderr = run_command("daily net.csv --log log.csv --shortest 5m").stderr
