@@ -171,3 +171,11 @@ test "a name can't split a warning, or hide what's printed after it" with scenar
     expect not stderr.trim_suffix("\n").char_list().any(char => char.is_unsafe_to_print())
   })
 }
+
+test "--from after --to is a wrong option, and not a mistake in the files" with scenarios {
+  with_tool(() => {
+    expect run_command(
+      "daily net.csv --log log.csv --shortest 5m --from 2026-03-02 --to 2026-03-01"
+    ) == refused(2, "--from is after --to (see --help)")
+  })
+}
