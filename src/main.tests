@@ -179,3 +179,15 @@ test "--from after --to is a wrong option, and not a mistake in the files" with 
     ) == refused(2, "--from is after --to (see --help)")
   })
 }
+
+test "with good files, any period either works or is a wrong option" with scenarios {
+  with_tool(() => {
+    write_storm()
+    days = ["2026-02-28", "2026-03-01", "2026-03-09"]
+    (from, to) = (each(0..3), each(0..3))
+    inputs = "net.csv --log log.csv --shortest 5m"
+    command = each("{storm_report} --multiple 1", "daily {inputs}", "outages {inputs}")
+    outcome = run_command("{command} --from {days[from]} --to {days[to]}")
+    expect outcome.exit_code == if from <= to { 0 } else { 2 }
+  })
+}
