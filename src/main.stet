@@ -19,7 +19,7 @@ data Options {
   from: Date?,         // the period's first day, by default the log's
   to: Date?,           // the period's last day, by default the log's
   zone: Text?,         // the local time zone, such as America/Chicago
-}
+} where not (from is some(first) and to is some(last) and first > last), "--from is after --to"
 
 Options is cli.Cli {
   command as "COMMAND",
