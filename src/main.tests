@@ -191,3 +191,13 @@ test "with good files, any period either works or is a wrong option" with scenar
     expect outcome.exit_code == if from <= to { 0 } else { 2 }
   })
 }
+
+test "outages keeps the log's fractions of a second" with scenarios {
+  with_tool(() => {
+    write_file("log.csv", one_day_log(["10:00:00.1,open,S2", "10:00:00.7,close,S2"]))
+    expect run_command("outages net.csv --log log.csv --shortest 500ms") == printed("""
+      section,feeder,customers,start,end,minutes
+      C,F1,300,2026-03-01 10:00:00.100,2026-03-01 10:00:00.700,0.010
+      """)
+  })
+}
