@@ -1,5 +1,6 @@
 // Compares every command's output with that of the slow model in model.tests.
 import tzdata
+import zone { Zone }
 import ./input { File, Problem }
 import ./listings
 import ./model { Halves, History, Hours, Model, ModelOutage, PastDays, Scenario, customers }
@@ -26,7 +27,18 @@ fn system_row(label: Str, outages: [ModelOutage]) -> Text {
     + minutes(outages).to_fixed(1).with_commas()
 }
 
+fn read_back(cell: Str?) -> Moment? {
+  written = try zone.parse_iso8601(try cell)
+  if written.moment_in(Zone.new_utc()) is :unique(at) { at } else { none }
+}
+
 fn check_listings(study: Study, model: Model, days: [Date], outages: [ModelOutage]) {
+  // However the times are written, they read back as the same moments.
+  for at, line in listings.outages(study).lines()[1..] {
+    expect read_back(line.split(',').get(3)) == outages[at].start
+    expect read_back(line.split(',').get(4)) == outages[at].end
+  }
+
   expect listings.outages(study).lines()[1..].join("\n")
     == outages
       .map(outage => {
