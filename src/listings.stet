@@ -25,8 +25,8 @@ pub fn outages(study: Study) -> Text {
 
 fn local_time(study: Study, at: Moment) -> Text {
   match study.choices.local_zone {
-    some(local) => local.format("%F %T%:z", at)
-    none => zone.format("%F %T", at)
+    some(local) => local.format("%F %T%.f%:z", at)
+    none => zone.format("%F %T%.f", at)
   }
 }
 

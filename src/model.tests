@@ -43,7 +43,7 @@ fn WallClock.offset_text(self, at: Moment) -> Text {
 }
 
 pub fn WallClock.listed(self, at: Moment) -> Text {
-  zone.format("%F %T", @face(at)) + @offset_text(at)
+  zone.format("%F %T%.f", @face(at)) + @offset_text(at)
 }
 
 // A time has its offset only if the clock showed it twice. With a zone, some are written in UTC.
