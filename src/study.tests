@@ -1,6 +1,7 @@
+import tasks
 import ./input { Problem }
 import ./listings
-import ./samples { staged_restoration, two_feeders }
+import ./samples { date, staged_restoration, two_feeders }
 
 // Changes one byte of the text, or cuts it off there.
 fn damaged(text: Str, position: u16, new_byte: u8?) -> Text {
@@ -20,3 +21,34 @@ test "a damaged file is either understood or refused" (is_log: Bool, position: u
   study = Study([network], [log], choices) catch Problem(_) { return }
   expect listings.outages(study).lines().size == 1 + study.interruptions.size
 }
+
+// Makes two changes to a feeder of 1,000 sections, `length` apart, 200 times over from March 1.
+// Returns how many outages count. The files are under 100 KB, and it's given 4 MB.
+fn count_in_little_memory(
+  length: Duration,
+  changes: (Str, Str) = ("open,R1", "close,R1"),
+  customers: Int = 1,
+  day: Str = "2026-03-01",
+) -> Int {
+  var network = "{two_feeders}\nsubstation,N0,,,,\n"
+  for n in 1..=1000 {
+    network.add("section,N{n},F,{customers},,\nswitch,R{n},,,N{n - 1},N{n}\n")
+  }
+
+  var log = "time,action,name\n"
+  for n in 0..200 {
+    start = date("2026-03-01").start_of_day() + length * 2 * n
+    log.add("{start},{changes.0}\n{start + length},{changes.1}\n")
+  }
+
+  choices = Choices { shortest: 5m, from: date(day), to: date(day), local_zone: none }
+  tasks.isolated(limits: tasks.Limits { memory: 4_000_000 }, () => {
+    Study(
+      [File { name: "net.csv", text: network }],
+      [File { name: "log.csv", text: log }],
+      choices,
+    ).interruptions.size
+  })
+}
+
+test "a recloser's blinks don't fill memory" { expect count_in_little_memory(2s) == 0 }
