@@ -23,7 +23,7 @@ test "a damaged file is either understood or refused" (is_log: Bool, position: u
 }
 
 // Makes two changes to a feeder of 1,000 sections, `length` apart, 200 times over from March 1.
-// Returns how many outages count. The files are under 100 KB, and it's given 4 MB.
+// Returns how many outages count. The files are under 100 KB, and it's given 1.5 MB.
 fn count_in_little_memory(
   length: Duration,
   changes: (Str, Str) = ("open,R1", "close,R1"),
@@ -42,7 +42,7 @@ fn count_in_little_memory(
   }
 
   choices = Choices { shortest: 5m, from: date(day), to: date(day), local_zone: none }
-  tasks.isolated(limits: tasks.Limits { memory: 4_000_000 }, () => {
+  tasks.isolated(limits: tasks.Limits { memory: 1_500_000 }, () => {
     Study(
       [File { name: "net.csv", text: network }],
       [File { name: "log.csv", text: log }],
@@ -52,3 +52,18 @@ fn count_in_little_memory(
 }
 
 test "a recloser's blinks don't fill memory" { expect count_in_little_memory(2s) == 0 }
+
+type Reason = too_short | no_time | no_customers | too_early | too_late
+
+test "an outage that doesn't count takes no memory, whatever the reason" {
+  changes = each(("open,R1", "close,R1"), ("fault,N0", "repair,N0"))
+  count = match each(Reason.all) {
+    :too_short => count_in_little_memory(299s, changes)
+    :no_time => count_in_little_memory(0s, changes)
+    :no_customers => count_in_little_memory(5m, changes, customers: 0)
+    :too_early => count_in_little_memory(5m, changes, day: "2026-04-01")
+    :too_late => count_in_little_memory(5m, changes, day: "2026-02-01")
+  }
+
+  expect count == 0
+}
