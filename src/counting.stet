@@ -37,29 +37,24 @@ pub fn Period.choose(from: Date?, to: Date?, events: [Event]) -> Period {
 // An outage that counts, with the customers who sat through it and the feeder they belong to.
 pub data Interruption { outage: Outage, feeder: Size, customers: Size }
 
-pub fn counts(outage: Outage, period: Period, shortest: Duration) -> Bool {
+pub fn counts(outage: Outage, network: Network, period: Period, shortest: Duration) -> Bool {
   claim result
-    == (outage.end.micros() - outage.start.micros() >= shortest.micros()
+    == (network.nodes.get(outage.node)?.kind is some(:section(_, customers))
+      and customers > 0
+      and outage.end.micros() - outage.start.micros() >= shortest.micros()
       and period.first <= outage.day
       and outage.day <= period.last)
 
-  outage.length() >= shortest and period.has(outage.day)
+  outage.length() >= shortest
+    and period.has(outage.day)
+    and network.nodes[outage.node].customers() > 0
 }
 
-pub fn interruptions(
-  network: Network,
-  trace: Trace,
-  period: Period,
-  shortest: Duration,
-) -> List<Interruption> {
+// `trace` has kept just the outages that count.
+pub fn interruptions(network: Network, trace: Trace, period: Period) -> List<Interruption> {
   require trace.unfinished.all(out => out.node < network.nodes.size)
 
-  // The outages that count and have customers are kept, each once, and no others.
-  claim if succeeds {
-    result.map(kept => kept.outage) == trace.outages.filter(outage => {
-      counts(outage, period, shortest) and network.nodes[outage.node].customers() > 0
-    })
-  }
+  claim if succeeds { result.map(kept => kept.outage) == trace.kept }
 
   claim if succeeds {
     every kept in result {
@@ -73,9 +68,9 @@ pub fn interruptions(
   }
 
   check_finished(network, trace, period)
-  trace.outages.filter_map(outage => {
-    :section(feeder, customers) = network.nodes[outage.node].kind else return none
-    if customers == 0 or not counts(outage, period, shortest) { return none }
+  trace.kept.map(outage => {
+    :section(feeder, customers) =
+      network.nodes[outage.node].kind else panic("a substation's outage doesn't count")
     Interruption { outage, feeder, customers }
   })
 }

@@ -20,8 +20,13 @@ fn Onset.of(event: Event) -> Onset { Onset { at: event.at, day: event.day } }
 // An outage that's still going on where the log ends.
 pub data Unfinished { node: Size, onset: Onset }
 
-// `outages` are in the order in which they ended.
-pub data Trace { outages: List<Outage>, unfinished: List<Unfinished> }
+// `outages` are all that ended, in that order. There can be far more of them than events, so only
+// those in `kept` are stored.
+pub data Trace {
+  outages: ProofOnly<List<Outage>>,
+  kept: List<Outage>,
+  unfinished: List<Unfinished>,
+}
 
 spec fn changes_of(events: [Event]) -> [Change] { events.map(event => event.change) }
 
@@ -68,9 +73,10 @@ spec fn Unfinished.covers(self, node: Int, micros: Int) -> Bool {
 }
 
 // The network is in its normal state before the first event.
-pub fn trace(network: Network, events: [Event]) -> Trace {
+pub fn trace(network: Network, events: [Event], should_keep: fn(Outage) -> Bool) -> Trace {
   proved require is_in_order(events)
   claim fails == has_contradiction(network, [], events)
+  claim if succeeds { result.kept == result.outages.filter(should_keep) }
 
   // From the first event on, each moment that a node spends without power is in exactly one outage,
   // and each moment with power is in none.
@@ -98,8 +104,9 @@ pub fn trace(network: Network, events: [Event]) -> Trace {
     }
   }
 
-  first = events.first() else return Trace { outages: [], unfinished: [] }
-  var grid = Grid.new(network), outages = List<Outage>()
+  first = events.first() else return Trace { outages: proof_only([]), kept: [], unfinished: [] }
+  var grid = Grid.new(network), kept = List<Outage>()
+  spec var outages = List<Outage>()
 
   // Spare line may have no power in the normal state. It's out from where the log begins.
   var onsets = List<Onset?>.filled_by(network.nodes.size, node => {
@@ -110,6 +117,7 @@ pub fn trace(network: Network, events: [Event]) -> Trace {
   while done < events.size {
     invariant identical(grid.network, network) and grid.changes == changes_of(events[..done])
     invariant are_onsets(network, events, done, onsets)
+    invariant kept == outages.filter(should_keep)
 
     // Until the next event, each dark moment is in an outage that has ended, or in an open one.
     invariant is_covered(network, events, done, onsets, outages)
@@ -120,7 +128,8 @@ pub fn trace(network: Network, events: [Event]) -> Trace {
     ended = advance(network, edit grid, edit onsets, events[done..next])
     prove grid.changes == changes_of(events[..next])
     proof one_more_instant(network, events, done, next, before, onsets, outages, ended)
-    outages.append(ended)
+    spec outages += ended
+    kept.append(ended.filter(should_keep))
     done = next
   }
 
@@ -136,7 +145,7 @@ pub fn trace(network: Network, events: [Event]) -> Trace {
     if onset is some(began) { unfinished.push(Unfinished { node, onset: began }) }
   }
 
-  Trace { outages, unfinished }
+  Trace { outages: proof_only(outages), kept, unfinished }
 }
 
 // Returns where the run of events that share the time of `events[start]` ends.
@@ -210,7 +219,9 @@ fn advance(
       fail event.place.problem("\"{subject(network, event.change)}\" {contradiction.message}")
     }
 
+    // Many events at one time can touch the same nodes over and over.
     touched.append(changed)
+    if touched.size > 2 * onsets.size { touched = List<Size>.filled_by(onsets.size, node => node) }
   }
 
   now = instant[0]

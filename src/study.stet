@@ -7,7 +7,7 @@ import ./fed_faults
 import ./input { File }
 import ./network { Network }
 import ./network_file
-import ./outages
+import ./outages { Outage }
 
 pub data Choices { shortest: Duration, from: Date?, to: Date?, local_zone: Zone? }
 
@@ -15,24 +15,31 @@ pub type Study {
   pub readonly choices: Choices,
   pub readonly network: Network,
   pub readonly period: Period,
+  outages: ProofOnly<List<Outage>>,  // All that were traced, whether or not they count.
   pub readonly interruptions: List<Interruption>,
   pub readonly warnings: List<Text>,
 }
   claim @network.customers > 0
 
-  // Each interruption has its section's own feeder and customers, and counts by the user's choices.
+  // The outages that count by the user's choices are here, each once, and no others.
+  claim @interruptions.map(each => each.outage)
+    == @outages.filter(outage => counting.counts(outage, @network, @period, @choices.shortest))
+
+  // Each interruption has its section's own feeder and customers.
   claim every each in @interruptions {
     @network.nodes.get(each.outage.node)?.kind == :section(each.feeder, each.customers)
       and each.customers > 0
-      and counting.counts(each.outage, @period, @choices.shortest)
   }
 
 pub fn Study.new(network_files: [File], log_files: [File], take choices: Choices) -> Study {
   network = network_file.read(network_files)
   events = event_log.read(log_files, network, choices.local_zone)
   period = Period.choose(choices.from, choices.to, events)
-  trace = outages.trace(network, events)
-  interruptions = counting.interruptions(network, trace, period, choices.shortest)
+  trace = outages.trace(network, events, outage => {
+    counting.counts(outage, network, period, choices.shortest)
+  })
+
+  interruptions = counting.interruptions(network, trace, period)
   warnings = fed_faults.warnings(network, events, period, choices.shortest)
-  Study { choices, network, period, interruptions, warnings }
+  Study { choices, network, period, outages: trace.outages, interruptions, warnings }
 }
