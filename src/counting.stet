@@ -24,6 +24,18 @@ pub fn Period.choose(from: Date?, to: Date?, events: [Event]) -> Period {
     }
   }
 
+  // It's no wider than that, since an earlier start would take days out of the history.
+  claim if succeeds and from is none { events.any(event => event.day == result.first) }
+  claim if succeeds and to is none { events.any(event => event.day == result.last) }
+
+  // It's refused only if there's no such period.
+  claim fails == match (from, to) {
+    (some(start), some(end)) => start > end
+    (some(start), none) => events.all(event => event.day < start)
+    (none, some(end)) => events.all(event => event.day > end)
+    (none, none) => events.is_empty()
+  }
+
   days = events.map(event => event.day)
   (some(first), some(last)) = (from else days.min(), to else days.max())
     else fail Problem { message: "the log is empty, so give both --from and --to" }
