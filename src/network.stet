@@ -56,7 +56,16 @@ pub type Network {
   claim every node in @nodes {
     if node.kind is :section(feeder, _) { feeder < @feeders.size }
   }
-  claim every _, position in @feeder_positions { position < @feeders.size }
+  // No feeder is split in two, and no two are merged.
+  claim every name, at in @feeder_positions { at < @feeders.size and @feeders[at].name == name }
+  claim every at, feeder in @feeders { @feeder_positions.get(feeder.name) == at }
+  // A name finds the part that has it, so an event can't act on another.
+  claim every name, part in @parts {
+    match part {
+      :node(at) => at < @nodes.size and @nodes[at].name == name
+      :switch(at) => at < @switches.size and @switches[at].name == name
+    }
+  }
 
 pub type Refusal = name_taken | too_many_customers | not_a_node(Text) | same_ends
 
@@ -75,11 +84,23 @@ pub fn Network.neighbors(self, node: Size) -> List<Size> {
 }
 
 pub fn Network.add_substation(edit self, name: Str) {
+  claim fails == (old @parts).has(name)
+  claim if succeeds { @nodes == old @nodes + [Node { name, kind: :substation }] }
+
   if @parts.has(name) { fail Refusal.name_taken }
   @add_node(Node { name, kind: :substation })
 }
 
 pub fn Network.add_section(edit self, name: Str, feeder_name: Str, customers: Size) {
+  // The customers go to the feeder with that name.
+  claim fails == ((old @parts).has(name) or old @customers + customers > 1 << 56)
+  claim if succeeds {
+    any at, own in @feeders {
+      own.name == feeder_name
+        and @nodes == old @nodes + [Node { name, kind: :section(at, customers) }]
+    }
+  }
+
   if @parts.has(name) { fail Refusal.name_taken }
   if Size.of(@customers + customers) is none { fail Refusal.too_many_customers }
 
@@ -106,6 +127,15 @@ pub fn Network.add_switch(
   to_name: Str,
   is_normally_closed: Bool,
 ) {
+  claim if succeeds {
+    @switches.last() is some(added)
+      and @switches == old @switches + [added]
+      and added.name == name
+      and @nodes[added.from].name == from_name
+      and @nodes[added.to].name == to_name
+      and added.is_normally_closed == is_normally_closed
+  }
+
   if @parts.has(name) { fail Refusal.name_taken }
   some(:node(from)) = @find(from_name) else fail Refusal.not_a_node(from_name)
   some(:node(to)) = @find(to_name) else fail Refusal.not_a_node(to_name)
