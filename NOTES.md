@@ -5,6 +5,8 @@
 - **Which standard deviation?** The sample's (dividing by n − 1), as in the standard's worked example.
 - **Does a fault trip anything by itself?** No. The faulted section has no power and passes none on, and a breaker or a fuse opens only when the log says so. A faulted section that's left joined to live line gets a warning.
 - **What about an outage that the log never ends?** Its minutes are unknown, so the run is refused, and not reported too low. It's let through if it began after the period, or if the section has no customers.
+- **Should an unlikely date be questioned?** None is. A restoration with a mistyped year, or an export's 9999-12-31 for "not yet", counts in full and can make its day major. A period that the log doesn't reach is reported as having no outages. The alternative is a warning or a refusal, which needs a limit from the owner.
+- **Should a log that's all in UTC need `--zone`?** It doesn't, and its days then end at midnight UTC, which can change which days are major. The alternative is to ask for `--zone UTC` from those who mean that.
 
 ## Rules that must always hold
 1. A customer has power exactly when closed switches and sections with no fault join them to a substation with no fault, on whichever feeder.
@@ -27,4 +29,7 @@
 - The multiple can't be negative.
 - CAIDI is shown as n/a when there were no interruptions.
 - A local time that the clocks skipped is refused, and so is one that they showed twice, unless it has an offset. An offset other than zero needs `--zone`, and so do logs that have both local times and UTC.
+- Times are kept to the microsecond. 24:00 and 23:59:60 are both the next day's midnight.
+- Blank rows are skipped. A row with more or fewer cells than the header is refused, and so is a header that has a needed column twice.
+- `outages` puts a ' before a name that a spreadsheet would run as a formula, and otherwise lists names as they are. Messages and the report make their control characters harmless.
 - Names have to match in case. Headers, kinds and actions needn't.

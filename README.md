@@ -71,20 +71,21 @@ The proofs begin once the files' rows have been read, and stop before anything i
 
 **Proved:**
 - After any switching, faults and repairs, a section has power exactly when closed switches and sections with no fault join it to a substation with no fault.
+- Each part is added to the network with the name, feeder, customers and ends that it was given, and a name never finds another part.
 - A network is only accepted if all of its customers have power in the normal state. Each is served once, by the system and by their own feeder.
 - The log is replayed in order of time. The replay refuses it exactly when it opens an open switch, closes a closed one or repairs what has no fault.
 - From the log's first event on, each moment that a section spends without power is in exactly one outage, and each moment with power is in none. An outage runs from when its section lost power until it got it back, and has the date of an event at its start. Working out that date in the time zone is only tested.
-- The outages that count are exactly those that have customers, are long enough and began in the period. There are no figures if one that began by the period's end has no end. Only `--from` and `--to` can leave an event out of the period.
+- The outages that count are exactly those that have customers, are long enough and began in the period. There are no figures if one that began by the period's end has no end. The period runs from the log's earliest day to its latest, except where `--from` or `--to` says otherwise.
 - A day's customer interruptions and minutes are those of the outages that began on it, in full.
 - The threshold's formula is given each day of the history that's before the period and has a SAIDI above zero, and no other. The formula itself is only tested.
 - A day is major only if the whole system's SAIDI for it exceeds the threshold, and always if it does so by more than 2 parts in 10¹².
 - The totals with major event days have every outage that counts, and those without have all but the ones that began on such days. So do each feeder's, for its own customers, and the feeders' totals add up to the system's.
 - SAIFI, SAIDI and CAIDI are their totals divided as defined above, to within rounding. Which totals and customers go in which row of the report is only tested.
 
-**Only tested,** besides the above: reading the files and local times, keeping the written order of events that share a time, passing the options and each stage's answer to the next, the warnings, and what's printed.
+**Only tested,** besides the above: reading the files and local times, accepting every sound network, that sorting the log keeps every event and the written order of those that share a time, that the replay ends, the memory it takes, passing the options and each stage's answer to the next, the warnings, and what's printed.
 
 The three commands' output, and which faults get a warning, are compared with a slow model's. It generates networks with loops and ties, logs that are out of order, five real clock changes, events a millisecond either side of midnight and of the shortest outage, periods, histories and multiples.
 
 **Checked as it runs:** indexes and arithmetic, and that the threshold is a number from zero up. A failure would stop the program and not give a wrong figure.
 
-A year with 200,000 sections, 2 million customers and 240,000 events takes about a second and 400 MB.
+A year with 2,000 feeders of 100 sections, 2 million customers and 240,000 events takes about a second and 400 MB. Memory grows with the files and the outages that count. Each event takes time for the sections whose supply it changes, and for their switches. So 40,000 blinks of 1,000-section feeders take about 7 seconds, and opening and closing each of 20,000 switches on a single section takes about 5.
