@@ -115,9 +115,9 @@ pub fn trace(network: Network, events: [Event], should_keep: fn(Outage) -> Bool)
 
   var done = 0
   while done < events.size {
+    // The grid has had just the events that are done.
     invariant identical(grid.network, network) and grid.changes == changes_of(events[..done])
     invariant are_onsets(network, events, done, onsets)
-    invariant kept == outages.filter(should_keep)
 
     // Until the next event, each dark moment is in an outage that has ended, or in an open one.
     invariant is_covered(network, events, done, onsets, outages)

@@ -137,6 +137,7 @@ proof fn one_more_instant(
     }
   } by {
     if micros >= now {
+      // No outage that had already ended reaches this far.
       prove outages.count(outage => outage.covers(node, micros)) == 0
     } else if open_count(before[node], micros) == 1 {
       // An earlier moment moves from the open outage to the one that has just ended, if one has.
