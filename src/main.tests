@@ -201,3 +201,14 @@ test "outages keeps the log's fractions of a second" with scenarios {
       """)
   })
 }
+
+test "an export's 9999-12-31 for \"not yet\" is refused by every command" with scenarios {
+  with_tool(() => {
+    write_storm()
+    write_file("log.csv", one_day_log(["10:00,open,S2"]) + "9999-12-31 23:59:59,close,S2")
+    inputs = "net.csv --log log.csv --shortest 5m"
+    command = each("outages {inputs}", "{storm_report} --multiple 1", "daily {inputs}")
+    expect run_command("{command} --to 2026-03-01 --zone America/Chicago")
+      == refused(1, "log.csv:3: this time's local day isn't in a year from 1980 to 2099")
+  })
+}
