@@ -16,6 +16,7 @@ pub spec fn is_in_order(events: [Event]) -> Bool { events.sorted((a, b) => a.at 
 // With no `local_zone`, times are read on a clock that never changes.
 pub fn read(files: [File], network: Network, local_zone: Zone?) -> List<Event> {
   claim if succeeds { is_in_order(result) }
+  claim if succeeds { every event in result { 1980 <= event.day.year <= 2099 } }
 
   clock = local_zone else Zone.new_utc()
   var events = List<Event>(), clocks = ClocksSeen {}
