@@ -15,6 +15,7 @@
 4. A day is a major event day only if its SAIDI exceeds the threshold, and only earlier days with a SAIDI above zero set the threshold.
 5. Setting major event days aside takes out those days' outages and nothing else. None is lost or counted twice.
 6. Files that contradict themselves or each other are refused, and never turned into numbers.
+7. Every time that `outages` lists is the same moment as a time in the log.
 
 ## Other rules
 - Events with the same time take effect together, so a state that lasts no time neither begins an outage nor breaks one. Power that returns for any longer does break it.

@@ -57,7 +57,7 @@ All are UTF-8 CSV with a header. Columns may come in any order, and extra ones a
 | `switch` | `from`, `to` | a breaker, recloser, fuse or switch that's normally closed, between two sections or substations |
 | `tie` | `from`, `to` | a switch that's normally open |
 
-**The log** has the columns `time,action,name`. A time looks like `2026-03-01 14:05` or `2026-03-01T14:05:30-06:00`, and the rows may be in any order of time. The network is in its normal state before the first event.
+**The log** has the columns `time,action,name`. A time looks like `2026-03-01 14:05` or `2026-03-01T14:05:30-06:00`, and the rows may be in any order of time. The network is in its normal state before the first event. A time whose local day is before 1980-01-01 or after 2099-12-31 is refused as a mistake, even outside the period. The history's dates, `--from` and `--to` have no such limit.
 
 | Action | Names | Effect |
 |-|-|-|

@@ -8,6 +8,10 @@ import ./network { Network }
 // `day` is the local date at the time `at`.
 pub data Event { at: Moment, day: time.Date, change: Change, place: Place }
 
+// A time outside these years is a mistake, or an export's way of saying "not yet".
+const first_year = 1980
+const last_year = 2099
+
 type Action = open | close | fault | repair
 
 pub spec fn is_in_order(events: [Event]) -> Bool { events.sorted((a, b) => a.at < b.at) }
@@ -16,7 +20,9 @@ pub spec fn is_in_order(events: [Event]) -> Bool { events.sorted((a, b) => a.at 
 // With no `local_zone`, times are read on a clock that never changes.
 pub fn read(files: [File], network: Network, local_zone: Zone?) -> List<Event> {
   claim if succeeds { is_in_order(result) }
-  claim if succeeds { every event in result { 1980 <= event.day.year <= 2099 } }
+  claim if succeeds {
+    every event in result { 1980 <= event.day.year <= 2099 }
+  }
 
   clock = local_zone else Zone.new_utc()
   var events = List<Event>(), clocks = ClocksSeen {}
@@ -25,9 +31,9 @@ pub fn read(files: [File], network: Network, local_zone: Zone?) -> List<Event> {
       written = read_time(place, cells[0])
       if local_zone is none { clocks.add(place, written.offset) }
 
-      at = moment_of(place, written, clock)
+      (at, day) = moment_and_day(place, written, clock)
       change = read_change(place, network, cells[1], cells[2])
-      events.push(Event { at, day: clock.to_local(at).date, change, place })
+      events.push(Event { at, day, change, place })
     })
   }
 
@@ -65,9 +71,17 @@ fn read_time(place: Place, cell: Str) -> zone.ParsedTime {
   fail place.problem("\"{cell}\" isn't a time such as 2026-03-01 14:05 or 2026-03-01T14:05:30")
 }
 
-fn moment_of(place: Place, written: zone.ParsedTime, clock: Zone) -> Moment {
-  match written.moment_in(clock) {
-    :unique(at) => at
+fn moment_and_day(place: Place, written: zone.ParsedTime, clock: Zone) -> (Moment, time.Date) {
+  found = written.moment_in(clock)
+  day = if found is :unique(at) { clock.to_local(at).date } else { written.local_time().date }
+
+  // This comes first, since adding an offset wouldn't mend a time in the wrong year.
+  if not first_year <= day.year <= last_year {
+    fail place.problem("this time's local day isn't in a year from {first_year} to {last_year}")
+  }
+
+  match found {
+    :unique(at) => (at, day)
     :ambiguous(_, _) =>
       fail place.problem("the clocks showed this time twice, so add its offset, as in 01:30-05:00")
     :skipped(_, _) => fail place.problem("the clocks skipped this time")

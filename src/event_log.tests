@@ -46,6 +46,31 @@ test "a time isn't guessed at" {
   expect problem_with("2026-03-01T23:30Z,open,S1") == "nothing"
 }
 
+const wrong_year = "log.csv:2: this time's local day isn't in a year from 1980 to 2099"
+
+test "a time's local day has to be from 1980 to 2099" {
+  zone_name = each(none, some("America/Chicago"), some("Asia/Tokyo"))
+  for cell in ["1980-01-01 00:00", "1979-12-31 24:00", "2099-12-31 23:59:59.999999"] {
+    expect problem_with("{cell},open,S1", zone_name) == "nothing"
+  }
+
+  for cell in ["1979-12-31 23:59:59.999999", "2099-12-31 24:00", "9999-12-31 23:59:60"] {
+    expect problem_with("{cell},open,S1", zone_name) == wrong_year
+  }
+}
+
+test "it's the local day's year that matters, and not the written one" {
+  expect problem_with("2100-01-01 05:59Z,open,S1", "America/Chicago") == "nothing"
+  expect problem_with("2100-01-01 06:00Z,open,S1", "America/Chicago") == wrong_year
+  expect problem_with("1980-01-01 05:59Z,open,S1", "America/Chicago") == wrong_year
+  expect problem_with("1979-12-31 15:00Z,open,S1", "Asia/Tokyo") == "nothing"
+}
+
+test "a wrong year is named even if the clocks skipped or repeated that time" {
+  cell = each("1976-04-25 02:30", "1976-10-31 01:30")
+  expect problem_with("{cell},open,S1", "America/Chicago") == wrong_year
+}
+
 test "a malformed time is refused" {
   cell = each("", "2026-03-01", "2026-02-30 10:00", "3/1/2026 10:00", "2026-03-01 25:00")
   expect problem_with("{cell},open,S1").starts_with("log.csv:2: \"{cell}\" isn't a time")

@@ -212,3 +212,38 @@ test "an export's 9999-12-31 for \"not yet\" is refused by every command" with s
       == refused(1, "log.csv:3: this time's local day isn't in a year from 1980 to 2099")
   })
 }
+
+test "a log can run from 1980 to 2099, in local days" with scenarios {
+  with_tool(() => {
+    write_file(
+      "log.csv",
+      """
+        time,action,name
+        1980-01-01 00:00,open,S2
+        1980-01-01 00:30,close,S2
+        2099-12-31 23:00,open,CB2
+        2100-01-01 05:59Z,close,CB2
+        """,
+    )
+    expect run_command("outages net.csv --log log.csv --shortest 5m --zone America/Chicago")
+      == printed("""
+        section,feeder,customers,start,end,minutes
+        C,F1,300,1980-01-01 00:00:00-06:00,1980-01-01 00:30:00-06:00,30.000
+        D,F2,400,2099-12-31 23:00:00-06:00,2099-12-31 23:59:00-06:00,59.000
+        """)
+  })
+}
+
+test "the years are limited outside the period too, but only in the log" with scenarios {
+  with_tool(() => {
+    write_file("past.csv", "date,saidi\n1900-01-01,1\n1979-12-31,10\n9999-12-31,5")
+    command = "report net.csv --log log.csv --history past.csv --multiple 2.5 --shortest 5m"
+    expect run_command("{command} --from 2026-01-01 --to 9999-12-31").exit_code == 0
+    expect run_command("outages net.csv --log log.csv --shortest 5m --from 0000-01-01").exit_code
+      == 0
+
+    write_file("log.csv", "time,action,name\n1979-12-31 23:59,open,S2\n2026-03-01 11:00,close,S2")
+    expect run_command("{command} --from 2026-01-01 --to 2026-12-31")
+      == refused(1, "log.csv:2: this time's local day isn't in a year from 1980 to 2099")
+  })
+}
