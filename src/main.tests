@@ -247,3 +247,16 @@ test "the years are limited outside the period too, but only in the log" with sc
       == refused(1, "log.csv:2: this time's local day isn't in a year from 1980 to 2099")
   })
 }
+
+test "adding a microsecond to --shortest leaves out an outage of exactly that long" with scenarios {
+  with_tool(() => {
+    log = one_day_log([
+      "10:00,open,S2", "10:05,close,S2", "11:00,open,S2", "11:05:00.000001,close,S2",
+    ])
+    write_file("log.csv", log)
+    expect run_command("outages net.csv --log log.csv --shortest 5m1us") == printed("""
+      section,feeder,customers,start,end,minutes
+      C,F1,300,2026-03-01 11:00:00,2026-03-01 11:05:00.000001,5.000
+      """)
+  })
+}
