@@ -41,7 +41,7 @@ SAIFI is customer interruptions per customer served, SAIDI is interrupted minute
 | `--shortest TIME` | The shortest outage that counts, such as `5m` or `90s`. One of exactly this length counts. IEEE 1366 counts only those of more than five minutes, so to match it, add a microsecond: `--shortest 5m1us`. |
 | `--multiple N` | The threshold for a major event day is exp(mean + N × standard deviation), over the logarithms of past nonzero daily SAIDI. The standard uses 2.5. |
 | `--from DATE`, `--to DATE` | The period's first and last days, by default those of the log. An outage belongs wholly to the day it began, even if it ends after the period. |
-| `--zone NAME` | The local time zone, which sets midnight and the clock changes. Without it, times are read on a clock that never changes. |
+| `--zone NAME` | The local time zone, which sets midnight and the clock changes. Without it, times are read on a clock that never changes, and a log is refused if any time has an offset, even `Z` or `+00:00`. For days that end at midnight UTC, give `--zone UTC`. |
 
 It exits with 1 for a mistake in the files, with 2 for a wrong option or a file that it can't read, and with 3 if it can't print.
 

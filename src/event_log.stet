@@ -17,19 +17,24 @@ type Action = open | close | fault | repair
 pub spec fn is_in_order(events: [Event]) -> Bool { events.sorted((a, b) => a.at < b.at) }
 
 // Returns the events in order of time. Those with the same time stay in the order they were given.
-// With no `local_zone`, times are read on a clock that never changes.
+// With no `local_zone`, times are read on a clock that never changes, and can't have an offset.
 pub fn read(files: [File], network: Network, local_zone: Zone?) -> List<Event> {
   claim if succeeds { is_in_order(result) }
   claim if succeeds {
     every event in result { 1980 <= event.day.year <= 2099 }
   }
 
+  // Midnight is never guessed: a time with an offset gets a day only in the user's own zone.
+  claim before moment_and_day(_, written, _) { written.offset is none or local_zone is not none }
+
   clock = local_zone else Zone.new_utc()
-  var events = List<Event>(), clocks = ClocksSeen {}
+  var events = List<Event>()
   for file in files {
     file.each_row(["time", "action", "name"], (place, cells) => {
       written = read_time(place, cells[0])
-      if local_zone is none { clocks.add(place, written.offset) }
+      if written.offset is not none and local_zone is none {
+        fail place.problem("this time has an offset, so give --zone to say when midnight is")
+      }
 
       (at, day) = moment_and_day(place, written, clock)
       change = read_change(place, network, cells[1], cells[2])
@@ -39,30 +44,6 @@ pub fn read(files: [File], network: Network, local_zone: Zone?) -> List<Event> {
 
   events.sort_by_int(event => event.at.micros())
   events
-}
-
-// Where a log with no zone has had a local time, and one in UTC. It can't have both, since nothing
-// says how far apart those clocks are.
-data ClocksSeen { local: Place? = none, utc: Place? = none }
-
-fn ClocksSeen.add(edit self, place: Place, offset: Int?) {
-  match offset {
-    none => {
-      if @utc is some(other) {
-        fail place.problem("this time is local and the one at {other} is in UTC, so give --zone")
-      }
-
-      @local = place
-    }
-    some(0) => {
-      if @local is some(other) {
-        fail place.problem("this time is in UTC and the one at {other} is local, so give --zone")
-      }
-
-      @utc = place
-    }
-    else => fail place.problem("this time has an offset, so give --zone to say when midnight is")
-  }
 }
 
 fn read_time(place: Place, cell: Str) -> zone.ParsedTime {

@@ -41,9 +41,13 @@ test "a time isn't guessed at" {
   expect problem_with("2026-11-01 01:30-05:00,open,S1", "America/Chicago") == "nothing"
   expect problem_with("2026-03-08 02:30,open,S1", "America/Chicago")
     == "log.csv:2: the clocks skipped this time"
-  expect problem_with("2026-03-01T23:30-06:00,open,S1")
+}
+
+test "any offset needs a zone, even one of zero" {
+  row = "2026-03-01T23:30{each("-06:00", "Z", "z", "+00:00", "-00:00", "+0000", " +00")},open,S1"
+  expect problem_with(row)
     == "log.csv:2: this time has an offset, so give --zone to say when midnight is"
-  expect problem_with("2026-03-01T23:30Z,open,S1") == "nothing"
+  expect problem_with(row, "UTC") == "nothing"
 }
 
 const wrong_year = "log.csv:2: this time's local day isn't in a year from 1980 to 2099"
@@ -89,7 +93,7 @@ test "an action has to suit a part of the network" {
 test "a log that has both local times and UTC needs a zone" {
   rows = "2026-03-01 10:00,open,S2\n2026-03-01 17:00Z,close,S2"
   expect problem_with(rows)
-    == "log.csv:3: this time is in UTC and the one at log.csv:2 is local, so give --zone"
+    == "log.csv:3: this time has an offset, so give --zone to say when midnight is"
 
   events = read_rows(rows, "America/Chicago")
   expect events[1].at - events[0].at == 1h
@@ -119,9 +123,9 @@ test "leaving out a zone whose clocks don't change never changes how long anythi
   without_zone = spacing(times, none) catch problem {
     expect problem.message.contains("give --zone")
     expect times.any(each => each.1 is not :local)
-      and times.any(each => each.1 is :local | :central)
     return
   }
 
+  expect times.all(each => each.1 is :local)
   expect without_zone == spacing(times, tzdata.load("Asia/Tokyo") else panic("it exists"))
 }

@@ -260,3 +260,34 @@ test "adding a microsecond to --shortest leaves out an outage of exactly that lo
       """)
   })
 }
+
+test "a log that's all in UTC has no figures until it's given a zone" with scenarios {
+  with_tool(() => {
+    write_storm()
+    write_file(
+      "log.csv",
+      """
+        time,action,name
+        2026-03-01 23:00Z,open,S2
+        2026-03-02 00:10Z,close,S2
+        2026-03-02 01:00Z,open,S2
+        2026-03-02 02:10Z,close,S2
+        """,
+    )
+    inputs = "net.csv --log log.csv --shortest 5m"
+    for command in ["daily {inputs}", "outages {inputs}", "{storm_report} --multiple 1"] {
+      expect run_command(command)
+        == refused(1, "log.csv:2: this time has an offset, so give --zone to say when midnight is")
+    }
+
+    expect run_command("daily {inputs} --zone UTC") == printed("""
+      date,saidi,customer_interruptions,customer_minutes
+      2026-03-01,21,300,21000.000
+      2026-03-02,21,300,21000.000
+      """)
+    expect run_command("daily {inputs} --zone America/Chicago") == printed("""
+      date,saidi,customer_interruptions,customer_minutes
+      2026-03-01,42,600,42000.000
+      """)
+  })
+}

@@ -41,7 +41,7 @@ fn count_in_little_memory(
     log.add("{start},{changes.0}\n{start + length},{changes.1}\n")
   }
 
-  choices = Choices { shortest: 5m, from: date(day), to: date(day), local_zone: none }
+  choices = Choices { shortest: 5m, from: date(day), to: date(day), local_zone: Zone.new_utc() }
   tasks.isolated(limits: tasks.Limits { memory: 1_500_000 }, () => {
     Study(
       [File { name: "net.csv", text: network }],
