@@ -45,6 +45,10 @@ SAIFI is customer interruptions per customer served, SAIDI is interrupted minute
 
 It exits with 1 for a mistake in the files, with 2 for a wrong option or a file that it can't read, and with 3 if it can't print.
 
+Warnings go to standard error, and never change a figure or the exit code. Every command warns of:
+- **A fault that stays joined to live line,** since its trip may be missing from the log.
+- **A period with no events,** since it may be the wrong year's log.
+
 ## The files
 All are UTF-8 CSV with a header. Columns may come in any order, and extra ones are ignored. You can give several network files, such as one for each feeder, and repeat `--log` and `--history`.
 

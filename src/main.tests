@@ -291,3 +291,24 @@ test "a log that's all in UTC has no figures until it's given a zone" with scena
       """)
   })
 }
+
+test "a period with no events gets a warning from every command, and its zeros" with scenarios {
+  with_tool(() => {
+    write_storm()
+    period = "--from 2027-03-01 --to 2027-03-02"
+    inputs = "net.csv --log log.csv --shortest 5m {period}"
+    stderr = "reliability: warning: the log has no events in the period, 2027-03-01 to 2027-03-02\n"
+    expect run_command("daily {inputs}") == CommandResult {
+      stdout: "date,saidi,customer_interruptions,customer_minutes\n"
+        + "2027-03-01,0,0,0.000\n2027-03-02,0,0,0.000\n",
+      stderr,
+    }
+
+    expect run_command("outages {inputs}")
+      == CommandResult { stdout: "section,feeder,customers,start,end,minutes\n", stderr }
+
+    outcome = run_command("{storm_report} --multiple 1 {period}")
+    expect outcome.exit_code == 0 and outcome.stderr == stderr
+    expect outcome.stdout.contains("With major event days     0.0000  0.0000    n/a")
+  })
+}

@@ -217,6 +217,10 @@ pub fn Model.period(self) -> (Date, Date)? {
   if first <= last { (first, last) } else { none }
 }
 
+pub fn Model.has_events(self, first: Date, last: Date) -> Bool {
+  @snapshots.any(snapshot => first <= @clock.day(snapshot.at) <= last)
+}
+
 // Returns every outage that has customers, by when it began.
 pub fn Model.outages(self) -> List<ModelOutage> {
   var found = List<ModelOutage>()

@@ -135,6 +135,15 @@ test "the warnings match the model" (scenario: Scenario) {
   (first, last) = model.period() else return
   if model.outages().any(outage => outage.end is none and outage.day <= last) { return }
 
-  expect study_of(model).warnings.map(warning => Text(warning.split('"').get(1) else ""))
-    == model.fed_faults(first, last).map(node => "N{node}")
+  var of_dates = List<Text>()
+  if not model.has_events(first, last) {
+    of_dates.push("the log has no events in the period, {first} to {last}")
+  }
+
+  warnings = study_of(model).warnings
+  fed_faults = model.fed_faults(first, last).map(node => "N{node}")
+  expect warnings.size == fed_faults.size + of_dates.size
+  expect warnings[..fed_faults.size].map(warning => Text(warning.split('"').get(1) else ""))
+    == fed_faults
+  expect warnings[fed_faults.size..] == of_dates
 }

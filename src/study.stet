@@ -8,6 +8,7 @@ import ./input { File }
 import ./network { Network }
 import ./network_file
 import ./outages { Outage }
+import ./unlikely_dates
 
 pub data Choices { shortest: Duration, from: Date?, to: Date?, local_zone: Zone? }
 
@@ -40,6 +41,8 @@ pub fn Study.new(network_files: [File], log_files: [File], take choices: Choices
   })
 
   interruptions = counting.interruptions(network, trace, period)
-  warnings = fed_faults.warnings(network, events, period, choices.shortest)
+  var warnings = fed_faults.warnings(network, events, period, choices.shortest)
+  if unlikely_dates.empty_period_warning(events, period) is some(warning) { warnings.push(warning) }
+
   Study { choices, network, period, outages: trace.outages, interruptions, warnings }
 }
