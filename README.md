@@ -47,6 +47,7 @@ It exits with 1 for a mistake in the files, with 2 for a wrong option or a file 
 
 Warnings go to standard error, and never change a figure or the exit code. Every command warns of:
 - **A fault that stays joined to live line,** since its trip may be missing from the log.
+- **Outages of more than 14 days** (20,160 minutes) that have customers and reach into the period, whether or not they count, since a date may be mistyped. One warning says how many there are, and gives the longest.
 - **A period with no events,** since it may be the wrong year's log.
 
 ## The files

@@ -6,8 +6,12 @@ import ./samples { date, one_day_log, sample_events, sample_network, staged_rest
 fn counted(log: Str, shortest: Duration = 5m, last: Str = "2026-03-01") -> List<Size> {
   network = sample_network()
   period = Period { first: date("2026-03-01"), last: date(last) }
-  trace =
-    outages.trace(network, sample_events(log), each => counts(each, network, period, shortest))
+  trace = outages.trace(
+    network,
+    sample_events(log),
+    each => counts(each, network, period, shortest),
+    _ => false,
+  )
   interruptions(network, trace, period).map(interruption => interruption.customers)
 }
 

@@ -46,6 +46,14 @@ pub fn read(files: [File], network: Network, local_zone: Zone?) -> List<Event> {
   events
 }
 
+// Writes a time as the log could have it: in local time, and with its offset if there's a zone.
+pub fn time_text(at: Moment, local_zone: Zone?) -> Text {
+  match local_zone {
+    some(local) => local.format("%F %T%.f%:z", at)
+    none => zone.format("%F %T%.f", at)
+  }
+}
+
 fn read_time(place: Place, cell: Str) -> zone.ParsedTime {
   // A date alone would be read as midnight, but it's likelier to have lost its time in an export.
   if cell.has(':') and zone.parse_iso8601(cell) is some(written) { return written }

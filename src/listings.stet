@@ -1,6 +1,6 @@
 // The CSV that shows what's behind the indices.
 import csv
-import zone
+import ./event_log
 import ./indices { Totals }
 import ./study { Study }
 
@@ -14,20 +14,13 @@ pub fn outages(study: Study) -> Text {
       study.network.nodes[outage.node].name,
       study.network.feeders[interruption.feeder].name,
       "{interruption.customers}",
-      local_time(study, outage.start),
-      local_time(study, outage.end),
+      event_log.time_text(outage.start, study.choices.local_zone),
+      event_log.time_text(outage.end, study.choices.local_zone),
       (outage.length().float_seconds() / 60).to_fixed(3),
     ])
   }
 
   out.take_text()
-}
-
-fn local_time(study: Study, at: Moment) -> Text {
-  match study.choices.local_zone {
-    some(local) => local.format("%F %T%.f%:z", at)
-    none => zone.format("%F %T%.f", at)
-  }
 }
 
 // Lists every day of the period. This is the history for a later period, so SAIDI isn't rounded:

@@ -312,3 +312,47 @@ test "a period with no events gets a warning from every command, and its zeros" 
     expect outcome.stdout.contains("With major event days     0.0000  0.0000    n/a")
   })
 }
+
+const year_2026 = "--from 2026-01-01 --to 2026-12-31"
+
+test "very long outages get one warning from every command, and count in full" with scenarios {
+  with_tool(() => {
+    write_storm()
+    write_file(
+      "log.csv",
+      """
+        time,action,name
+        2026-03-01 10:00,open,S2
+        2026-03-15 10:01,close,S2
+        2026-04-01 08:00,open,CB2
+        2026-05-01 09:00,close,CB2
+        """,
+    )
+    inputs = "net.csv --log log.csv --shortest 5m {year_2026}"
+    stderr = "reliability: warning: 2 outages last more than 14 days, so a date may be mistyped: "
+      + "the longest is from 2026-04-01 08:00:00 to 2026-05-01 09:00:00, on \"D\"\n"
+    expect run_command("outages {inputs}") == CommandResult {
+      stdout: "section,feeder,customers,start,end,minutes\n"
+        + "C,F1,300,2026-03-01 10:00:00,2026-03-15 10:01:00,20161.000\n"
+        + "D,F2,400,2026-04-01 08:00:00,2026-05-01 09:00:00,43260.000\n",
+      stderr,
+    }
+
+    for command in ["daily {inputs}", "report {inputs} --history past.csv --multiple 1"] {
+      outcome = run_command(command)
+      expect outcome.exit_code == 0 and outcome.stderr == stderr
+      expect outcome.stdout.contains("17304")
+    }
+  })
+}
+
+test "a mistyped start that moves an outage out of the period gets a warning" with scenarios {
+  with_tool(() => {
+    write_file("log.csv", "time,action,name\n2025-03-01 10:00,open,S2\n2026-03-01 11:00,close,S2")
+    expect run_command("outages net.csv --log log.csv --shortest 5m {year_2026}") == CommandResult {
+      stdout: "section,feeder,customers,start,end,minutes\n",
+      stderr: "reliability: warning: 1 outage lasts more than 14 days, so a date may be mistyped: "
+        + "it is from 2025-03-01 10:00:00 to 2026-03-01 11:00:00, on \"C\"\n",
+    }
+  })
+}

@@ -237,6 +237,16 @@ pub fn Model.outages(self) -> List<ModelOutage> {
   found
 }
 
+// Returns the outages of more than 14 days that reach into the period, by when they began.
+pub fn Model.very_long_outages(self, first: Date, last: Date) -> List<ModelOutage> {
+  @outages().filter(outage => {
+    outage.end is some(end)
+      and outage.ms() > 20_160 * 60_000
+      and outage.day <= last
+      and @clock.day(end) >= first
+  })
+}
+
 fn Snapshot.feeds_fault(self, node: Int) -> Bool {
   @faults[node] > 0 and @links.any(link => {
     link.is_closed

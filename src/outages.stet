@@ -20,11 +20,38 @@ fn Onset.of(event: Event) -> Onset { Onset { at: event.at, day: event.day } }
 // An outage that's still going on where the log ends.
 pub data Unfinished { node: Size, onset: Onset }
 
+// How many outages there are of some kind, and the longest. Of equally long ones that's the
+// earliest, and then the first in the network's files.
+pub data Tally { count: Size = 0, longest: Outage? = none }
+
+spec fn Tally.is_of(self, outages: [Outage]) -> Bool {
+  @count == outages.size and match @longest {
+    none => outages.size == 0
+    some(longest) => outages.has(longest) and every other in outages { is_ranked(longest, other) }
+  }
+}
+
+spec fn is_ranked(first: Outage, second: Outage) -> Bool {
+  lead = (first.end.micros() - first.start.micros()) - (second.end.micros() - second.start.micros())
+  lead > 0
+    or (lead == 0 and first.start < second.start)
+    or (lead == 0 and first.start == second.start and first.node <= second.node)
+}
+
+fn Tally.add(edit self, outage: Outage) {
+  @count += 1
+  if @longest is some(longest) and longest.rank() <= outage.rank() { return }
+  @longest = outage
+}
+
+fn Outage.rank(self) -> (Duration, Moment, Size) { (-@length(), @start, @node) }
+
 // `outages` are all that ended, in that order. There can be far more of them than events, so only
-// those in `kept` are stored.
+// those in `kept` are stored, and `tally` sums up another kind without storing them.
 pub data Trace {
   outages: ProofOnly<List<Outage>>,
   kept: List<Outage>,
+  tally: Tally,
   unfinished: List<Unfinished>,
 }
 
@@ -73,10 +100,16 @@ spec fn Unfinished.covers(self, node: Int, micros: Int) -> Bool {
 }
 
 // The network is in its normal state before the first event.
-pub fn trace(network: Network, events: [Event], should_keep: fn(Outage) -> Bool) -> Trace {
+pub fn trace(
+  network: Network,
+  events: [Event],
+  should_keep: fn(Outage) -> Bool,
+  should_tally: fn(Outage) -> Bool,
+) -> Trace {
   proved require is_in_order(events)
   claim fails == has_contradiction(network, [], events)
   claim if succeeds { result.kept == result.outages.filter(should_keep) }
+  claim if succeeds { result.tally.is_of(result.outages.filter(should_tally)) }
 
   // From the first event on, each moment that a node spends without power is in exactly one outage,
   // and each moment with power is in none.
@@ -104,8 +137,9 @@ pub fn trace(network: Network, events: [Event], should_keep: fn(Outage) -> Bool)
     }
   }
 
-  first = events.first() else return Trace { outages: proof_only([]), kept: [], unfinished: [] }
-  var grid = Grid.new(network), kept = List<Outage>()
+  first = events.first()
+    else return Trace { outages: proof_only([]), kept: [], tally: Tally {}, unfinished: [] }
+  var grid = Grid.new(network), kept = List<Outage>(), tally = Tally {}
   spec var outages = List<Outage>()
 
   // Spare line may have no power in the normal state. It's out from where the log begins.
@@ -121,6 +155,7 @@ pub fn trace(network: Network, events: [Event], should_keep: fn(Outage) -> Bool)
 
     // Until the next event, each dark moment is in an outage that has ended, or in an open one.
     invariant is_covered(network, events, done, onsets, outages)
+    invariant tally.is_of(outages.filter(should_tally))
 
     next = instant_end(events, done)
     proof contradiction_joins(network, events, done, next)
@@ -128,6 +163,12 @@ pub fn trace(network: Network, events: [Event], should_keep: fn(Outage) -> Bool)
     ended = advance(network, edit grid, edit onsets, events[done..next])
     prove grid.changes == changes_of(events[..next])
     proof one_more_instant(network, events, done, next, before, onsets, outages, ended)
+    for seen, outage in ended {
+      invariant tally.is_of(outages.filter(should_tally) + ended[..seen].filter(should_tally))
+
+      if should_tally(outage) { tally.add(outage) }
+    }
+
     spec outages += ended
     kept.append(ended.filter(should_keep))
     done = next
@@ -145,7 +186,7 @@ pub fn trace(network: Network, events: [Event], should_keep: fn(Outage) -> Bool)
     if onset is some(began) { unfinished.push(Unfinished { node, onset: began }) }
   }
 
-  Trace { outages: proof_only(outages), kept, unfinished }
+  Trace { outages: proof_only(outages), kept, tally, unfinished }
 }
 
 // Returns where the run of events that share the time of `events[start]` ends.

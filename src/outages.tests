@@ -6,7 +6,7 @@ import ./samples { one_day_log, sample_events, sample_network, staged_restoratio
 // Returns each outage as its section, its start and its minutes, sorted.
 fn outages_in(log: Str) -> List<Text> {
   network = sample_network()
-  trace(network, sample_events(log), _ => true).kept
+  trace(network, sample_events(log), _ => true, _ => false).kept
     .map(outage => {
       "{network.nodes[outage.node].name} {zone.format("%H:%M", outage.start)} {outage.length() / 1m}"
     })
@@ -41,7 +41,7 @@ test "customers on a borrowed supply lose power with the feeder that lends it" {
 
 test "an outage that crosses midnight is one outage, of the day that it began" {
   events = sample_events("time,action,name\n2026-03-01 23:59,open,S2\n2026-03-03 00:09,close,S2")
-  expect trace(sample_network(), events, _ => true).kept
+  expect trace(sample_network(), events, _ => true, _ => false).kept
       .map(outage => "{outage.day} {outage.length() / 1m}")
     == ["2026-03-01 1450"]
 }
@@ -49,7 +49,7 @@ test "an outage that crosses midnight is one outage, of the day that it began" {
 test "an outage that the log doesn't end is kept apart" {
   events = sample_events(one_day_log(["10:00,open,S2", "11:00,fault,C"]))
   onset = Onset { at: events[0].at, day: events[0].day }
-  traced = trace(sample_network(), events, _ => true)
+  traced = trace(sample_network(), events, _ => true, _ => false)
   expect traced.kept == [] and traced.unfinished == [Unfinished { node: 4, onset }]
 }
 
@@ -57,7 +57,7 @@ test "spare line is out from the first event until it's switched in" {
   spare = File { name: "net.csv", text: "{two_feeders}\nsection,X,F1,0,,\ntie,TX,,,C,X" }
   network = network_file.read([spare])
   log = File { name: "log.csv", text: one_day_log(["10:00,close,T", "10:30,close,TX"]) }
-  expect trace(network, event_log.read([log], network, none), _ => true).kept
+  expect trace(network, event_log.read([log], network, none), _ => true, _ => false).kept
       .map(outage => outage.length())
     == [30m]
 }

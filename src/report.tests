@@ -130,16 +130,31 @@ test "the listings and the report match the model" (
   }
 }
 
+fn date_warnings(model: Model, first: Date, last: Date) -> List<Text> {
+  var warnings = List<Text>()
+  long = model.very_long_outages(first, last)
+  if long.first_where(outage => long.all(other => other.ms() <= outage.ms())) is some(longest) {
+    (start, end) = (longest.start, longest.start + longest.ms() * 1ms)
+    warnings.push(
+      "{long.size} {if long.size == 1 { "outage lasts" } else { "outages last" }} more than 14 days, "
+        + "so a date may be mistyped: {if long.size == 1 { "it" } else { "the longest" }} is from "
+        + "{model.clock.listed(start)} to {model.clock.listed(end)}, on \"N{longest.node}\""
+    )
+  }
+
+  if not model.has_events(first, last) {
+    warnings.push("the log has no events in the period, {first} to {last}")
+  }
+
+  warnings
+}
+
 test "the warnings match the model" (scenario: Scenario) {
   model = Model(scenario)
   (first, last) = model.period() else return
   if model.outages().any(outage => outage.end is none and outage.day <= last) { return }
 
-  var of_dates = List<Text>()
-  if not model.has_events(first, last) {
-    of_dates.push("the log has no events in the period, {first} to {last}")
-  }
-
+  of_dates = date_warnings(model, first, last)
   warnings = study_of(model).warnings
   fed_faults = model.fed_faults(first, last).map(node => "N{node}")
   expect warnings.size == fed_faults.size + of_dates.size

@@ -36,12 +36,21 @@ pub fn Study.new(network_files: [File], log_files: [File], take choices: Choices
   network = network_file.read(network_files)
   events = event_log.read(log_files, network, choices.local_zone)
   period = Period.choose(choices.from, choices.to, events)
-  trace = outages.trace(network, events, outage => {
-    counting.counts(outage, network, period, choices.shortest)
-  })
+  clock = choices.local_zone else Zone.new_utc()
+  trace = outages.trace(
+    network,
+    events,
+    outage => counting.counts(outage, network, period, choices.shortest),
+    outage => unlikely_dates.is_very_long(outage, network, period, clock),
+  )
 
   interruptions = counting.interruptions(network, trace, period)
   var warnings = fed_faults.warnings(network, events, period, choices.shortest)
+  if unlikely_dates.long_outages_warning(trace.tally, network, choices.local_zone)
+      is some(warning) {
+    warnings.push(warning)
+  }
+
   if unlikely_dates.empty_period_warning(events, period) is some(warning) { warnings.push(warning) }
 
   Study { choices, network, period, outages: trace.outages, interruptions, warnings }

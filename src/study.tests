@@ -29,6 +29,8 @@ fn count_in_little_memory(
   changes: (Str, Str) = ("open,R1", "close,R1"),
   customers: Int = 1,
   day: Str = "2026-03-01",
+  last_day: Str? = none,
+  shortest: Duration = 5m,
 ) -> Int {
   var network = "{two_feeders}\nsubstation,N0,,,,\n"
   for n in 1..=1000 {
@@ -41,7 +43,13 @@ fn count_in_little_memory(
     log.add("{start},{changes.0}\n{start + length},{changes.1}\n")
   }
 
-  choices = Choices { shortest: 5m, from: date(day), to: date(day), local_zone: Zone.new_utc() }
+  choices = Choices {
+    shortest,
+    from: date(day),
+    to: date(last_day else day),
+    local_zone: Zone.new_utc(),
+  }
+
   tasks.isolated(limits: tasks.Limits { memory: 1_500_000 }, () => {
     Study(
       [File { name: "net.csv", text: network }],
@@ -53,7 +61,7 @@ fn count_in_little_memory(
 
 test "a recloser's blinks don't fill memory" { expect count_in_little_memory(2s) == 0 }
 
-type Reason = too_short | no_time | no_customers | too_early | too_late
+type Reason = too_short | no_time | no_customers | too_early | too_late | very_long_but_too_short
 
 test "an outage that doesn't count takes no memory, whatever the reason" {
   changes = each(("open,R1", "close,R1"), ("fault,N0", "repair,N0"))
@@ -63,6 +71,8 @@ test "an outage that doesn't count takes no memory, whatever the reason" {
     :no_customers => count_in_little_memory(5m, changes, customers: 0)
     :too_early => count_in_little_memory(5m, changes, day: "2026-04-01")
     :too_late => count_in_little_memory(5m, changes, day: "2026-02-01")
+    :very_long_but_too_short =>
+      count_in_little_memory(15 * 24h, changes, last_day: "2099-12-31", shortest: 16 * 24h)
   }
 
   expect count == 0

@@ -1,6 +1,40 @@
 // Warns of dates that could be right, but are likelier to be mistakes.
+import zone { Zone }
 import ./counting { Period }
-import ./event_log { Event }
+import ./event_log { Event, time_text }
+import ./network { Network }
+import ./outages { Outage, Tally }
+
+const long_days = 14
+
+// Whether the outage needs a warning. It needn't count, since a mistyped start can be what moved it
+// out of the period.
+pub fn is_very_long(outage: Outage, network: Network, period: Period, clock: Zone) -> Bool {
+  claim result
+    == (network.nodes.get(outage.node)?.kind is some(:section(_, customers))
+      and customers > 0
+      and outage.end.micros() - outage.start.micros() > 20_160 * 60_000_000
+      and outage.day <= period.last
+      and clock.to_local(outage.end).date >= period.first)
+
+  outage.length() > long_days * 24h
+    and network.nodes[outage.node].customers() > 0
+    and outage.day <= period.last
+    and clock.to_local(outage.end).date >= period.first
+}
+
+// The name comes last, since a line of standard error is cut off if it's very long.
+pub fn long_outages_warning(very_long: Tally, network: Network, local_zone: Zone?) -> Text? {
+  longest = try very_long.longest
+  (how_many, which) = match very_long.count {
+    1 => ("1 outage lasts", "it")
+    else => ("{very_long.count} outages last", "the longest")
+  }
+
+  (start, end) = (time_text(longest.start, local_zone), time_text(longest.end, local_zone))
+  "{how_many} more than {long_days} days, so a date may be mistyped: {which} is from {start} to "
+    + "{end}, on \"{network.nodes[longest.node].name}\""
+}
 
 // The wrong year's log would otherwise give a perfect report.
 pub fn empty_period_warning(events: [Event], period: Period) -> Text? {

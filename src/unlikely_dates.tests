@@ -3,11 +3,18 @@ import ./input { File }
 import ./samples { date, two_feeders }
 import ./study { Choices, Study }
 
-fn warnings_of(rows: [Str], from: Str, to: Str) -> List<Text> {
+// X is a section with no customers.
+fn warnings_of(
+  rows: [Str],
+  from: Str = "2026-01-01",
+  to: Str = "2026-12-31",
+  shortest: Duration = 5m,
+) -> List<Text> {
+  network = File { name: "net.csv", text: "{two_feeders}\nsection,X,F1,0,,\nswitch,SX,,,North,X" }
   log = File { name: "log.csv", text: "time,action,name\n{rows.join("\n")}" }
   local_zone = tzdata.load("America/Chicago")
-  choices = Choices { shortest: 5m, from: date(from), to: date(to), local_zone }
-  Study([File { name: "net.csv", text: two_feeders }], [log], choices).warnings
+  choices = Choices { shortest, from: date(from), to: date(to), local_zone }
+  Study([network], [log], choices).warnings
 }
 
 test "a period gets a warning if the log is before it, after it, around it or empty" {
@@ -26,4 +33,59 @@ test "one event on the period's first or last local day is enough, even if nobod
   for cell in ["2026-02-28 23:59:59.999999", "2026-03-02 24:00", "2026-03-01 05:59Z"] {
     expect warnings_of(["{cell},close,T"], "2026-03-01", "2026-03-02").size == 1
   }
+}
+
+fn is_warned_of(start: Str, end: Str) -> Bool {
+  warnings_of(["{start},open,S2", "{end},close,S2"]).any(warning => warning.contains("14 days"))
+}
+
+test "an outage gets a warning if more than 14 days really passed" {
+  expect not is_warned_of("2026-06-01 10:00", "2026-06-15 10:00")
+  expect is_warned_of("2026-06-01 10:00", "2026-06-15 10:00:00.000001")
+
+  // The clocks go forward on March 8, and back on November 1.
+  expect not is_warned_of("2026-03-01 10:00", "2026-03-15 11:00")
+  expect is_warned_of("2026-10-25 10:00", "2026-11-08 09:01")
+}
+
+test "a very long outage has to reach the period, by local days" {
+  expect is_warned_of("2025-03-01 10:00", "2026-01-01 00:00")
+  expect not is_warned_of("2025-03-01 10:00", "2025-12-31 23:59:59.999999")
+  expect is_warned_of("2026-12-31 23:59:59.999999", "2027-03-01 10:00")
+  expect not is_warned_of("2027-01-01 00:00", "2027-03-01 10:00")
+}
+
+test "it needs customers, but needn't be long enough to count" {
+  expect warnings_of(["2026-06-01 10:00,open,SX", "2026-07-01 10:00,close,SX"]) == []
+  expect warnings_of(["2026-06-01 10:00,open,S2", "2026-07-01 10:00,close,S2"], shortest: 1000h)
+    == [
+      "1 outage lasts more than 14 days, so a date may be mistyped: it is from "
+        + `2026-06-01 10:00:00-05:00 to 2026-07-01 10:00:00-05:00, on "C"`,
+    ]
+}
+
+test "a tie goes to the earliest outage, and then to the first section in the files" {
+  july = [
+    "2026-07-01 10:00,fault,C",
+    "2026-07-01 10:00,open,S1",
+    "2026-07-21 10:00,repair,C",
+    "2026-07-21 10:00,close,S1",
+  ]
+  expect warnings_of(july) == [
+    "2 outages last more than 14 days, so a date may be mistyped: the longest is from "
+      + `2026-07-01 10:00:00-05:00 to 2026-07-21 10:00:00-05:00, on "B"`,
+  ]
+
+  june = ["2026-06-01 10:00,open,CB2", "2026-06-21 10:00,close,CB2"]
+  expect warnings_of(july[..] + june[..]) == [
+    "3 outages last more than 14 days, so a date may be mistyped: the longest is from "
+      + `2026-06-01 10:00:00-05:00 to 2026-06-21 10:00:00-05:00, on "D"`,
+  ]
+}
+
+test "an outage that runs right through a period with no events gets both warnings" {
+  warnings = warnings_of(["2025-03-01 10:00,open,S2", "2027-03-01 10:00,close,S2"])
+  expect warnings.size == 2
+    and warnings[0].contains("14 days")
+    and warnings[1].contains("no events")
 }
