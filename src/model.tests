@@ -79,6 +79,12 @@ pub data Scenario {
   to: DayNumber?,
 }
 
+// Moves a scenario's dates by 14 days at a time. The steps at those positions wait that long in
+// place of their own wait. With only three, the log ends before the clocks change again.
+pub data Fortnights { waits: LongWaits = [], period_delay: Delay = 0 }
+type LongWaits = List<u8> where it.size <= 3
+type Delay = Int where 0 <= it <= 2
+
 // How things stand once all the events at one time have happened.
 data Snapshot { at: Moment, power: List<Bool>, faults: List<Int>, links: List<Link> }
 
@@ -100,7 +106,7 @@ pub data ModelOutage { node: Int, day: Date, start: Moment, end: Moment? }
 
 pub fn ModelOutage.ms(self) -> Int { ((@end else panic("it has ended")) - @start).ms() }
 
-pub fn Model.new(scenario: Scenario) -> Model {
+pub fn Model.new(scenario: Scenario, fortnights: Fortnights = Fortnights {}) -> Model {
   var links = List<Link>()
   for node in 2..node_count {
     links.push(Link { from: scenario.parents[node - 2] % node, to: node, is_closed: true })
@@ -111,8 +117,8 @@ pub fn Model.new(scenario: Scenario) -> Model {
   var model = Model {
     clock,
     shortest: scenario.shortest.0 * if scenario.shortest.1 { 1h } else { 1m },
-    from: scenario.from.map(number => clock.day_number(number)),
-    to: scenario.to.map(number => clock.day_number(number)),
+    from: scenario.from.map(number => clock.day_number(number + 14 * fortnights.period_delay)),
+    to: scenario.to.map(number => clock.day_number(number + 14 * fortnights.period_delay)),
     network: network_file(links),
     now: clock.changes_at() - 30h,
     links,
@@ -120,8 +126,13 @@ pub fn Model.new(scenario: Scenario) -> Model {
 
   var steps = copy scenario.steps
   if scenario.more_steps is some(more) { steps.extend(more) }
-  for step in steps {
-    model.wait(step.wait, step.nudge)
+  for at, step in steps {
+    if fortnights.waits.any(position => Int(position) % steps.size == at) {
+      model.now += 20_160m + step.nudge * 1ms
+    } else {
+      model.wait(step.wait, step.nudge)
+    }
+
     model.act(step.action, step.is_utc)
   }
 

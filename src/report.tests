@@ -3,7 +3,9 @@ import tzdata
 import zone { Zone }
 import ./input { File, Problem }
 import ./listings
-import ./model { Halves, History, Hours, Model, ModelOutage, PastDays, Scenario, customers }
+import ./model {
+  Fortnights, Halves, History, Hours, Model, ModelOutage, PastDays, Scenario, customers,
+}
 import ./study { Choices }
 
 fn interrupted(outages: [ModelOutage]) -> Int { outages.sum(outage => customers[outage.node]) }
@@ -98,13 +100,7 @@ fn refusal_of(model: Model) -> Text {
   "nothing"
 }
 
-test "the listings and the report match the model" (
-  scenario: Scenario,
-  past: PastDays,
-  multiple: Halves,
-  limit: Hours,
-) {
-  model = Model(scenario)
+fn check_figures(model: Model, past: PastDays, multiple: Halves, limit: Hours) {
   (first, last) = model.period() else {
     expect refusal_of(model).starts_with("the period would begin on")
       or refusal_of(model).starts_with("the log is empty")
@@ -130,6 +126,15 @@ test "the listings and the report match the model" (
   }
 }
 
+test "the listings and the report match the model" (
+  scenario: Scenario,
+  past: PastDays,
+  multiple: Halves,
+  limit: Hours,
+) {
+  check_figures(Model(scenario), past, multiple, limit)
+}
+
 fn date_warnings(model: Model, first: Date, last: Date) -> List<Text> {
   var warnings = List<Text>()
   long = model.very_long_outages(first, last)
@@ -149,8 +154,7 @@ fn date_warnings(model: Model, first: Date, last: Date) -> List<Text> {
   warnings
 }
 
-test "the warnings match the model" (scenario: Scenario) {
-  model = Model(scenario)
+fn check_warnings(model: Model) {
   (first, last) = model.period() else return
   if model.outages().any(outage => outage.end is none and outage.day <= last) { return }
 
@@ -161,4 +165,16 @@ test "the warnings match the model" (scenario: Scenario) {
   expect warnings[..fed_faults.size].map(warning => Text(warning.split('"').get(1) else ""))
     == fed_faults
   expect warnings[fed_faults.size..] == of_dates
+}
+
+test "the warnings match the model" (scenario: Scenario) { check_warnings(Model(scenario)) }
+
+test "with waits of about 14 days, the warnings and the figures still match the model" (
+  scenario: Scenario,
+  fortnights: Fortnights,
+  past: PastDays,
+) {
+  model = Model(scenario, fortnights)
+  check_warnings(model)
+  check_figures(model, past, 5, 0)
 }
