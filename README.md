@@ -72,12 +72,13 @@ All are UTF-8 CSV with a header. Columns may come in any order, and extra ones a
 **The history** has the columns `date,saidi`, in minutes. Every day before the period with a SAIDI above zero is used, and there have to be at least two. The standard suggests five years.
 
 ## What's checked
-The proofs begin once the files' rows have been read, and stop before anything is printed.
+The proofs begin once the files' cells have been parsed, and stop before anything is printed.
 
 **Proved:**
 - After any switching, faults and repairs, a section has power exactly when closed switches and sections with no fault join it to a substation with no fault.
 - Each part is added to the network with the name, feeder, customers and ends that it was given, and a name never finds another part.
 - A network is only accepted if all of its customers have power in the normal state. Each is served once, by the system and by their own feeder.
+- A log is only accepted if every event's day is from 1980 to 2099, and a time with an offset is never given a day without a zone. Accepting the other times is only tested.
 - The log is replayed in order of time. The replay refuses it exactly when it opens an open switch, closes a closed one or repairs what has no fault.
 - From the log's first event on, each moment that a section spends without power is in exactly one outage, and each moment with power is in none. An outage runs from when its section lost power until it got it back, and has the date of an event at its start. Working out that date in the time zone is only tested.
 - The outages that count are exactly those that have customers, are long enough and began in the period. There are no figures if one that began by the period's end has no end. The period runs from the log's earliest day to its latest, except where `--from` or `--to` says otherwise.
@@ -86,10 +87,12 @@ The proofs begin once the files' rows have been read, and stop before anything i
 - A day is major only if the whole system's SAIDI for it exceeds the threshold, and always if it does so by more than 2 parts in 10¹².
 - The totals with major event days have every outage that counts, and those without have all but the ones that began on such days. So do each feeder's, for its own customers, and the feeders' totals add up to the system's.
 - SAIFI, SAIDI and CAIDI are their totals divided as defined above, to within rounding. Which totals and customers go in which row of the report is only tested.
+- An outage is picked for the 14-day warning exactly when it has customers, lasts more than 20,160 minutes, began by the period's last day and ended on or after its first. Those picked are counted once each, and the longest is found, or in a tie the earliest and then the first in the network. Putting that in the warning is only tested.
+- The warning of a period with no events is made exactly when no event's day is in the period.
 
-**Only tested,** besides the above: reading the files and local times, accepting every sound network, that sorting the log keeps every event and the written order of those that share a time, that the replay ends, the memory it takes, passing the options and each stage's answer to the next, the warnings, and what's printed.
+**Only tested,** besides the above: reading the files and local times, accepting every sound network, that sorting the log keeps every event and the written order of those that share a time, that the replay ends, the memory it takes, passing the options and each stage's answer to the next, which faults get a warning, that warnings change no figure or exit code, that listed times are the log's, and the rest of what's printed.
 
-The three commands' output, and which faults get a warning, are compared with a slow model's. It generates networks with loops and ties, logs that are out of order, five real clock changes, events a millisecond either side of midnight and of the shortest outage, periods, histories and multiples.
+The three commands' output, and the warnings, are compared with a slow model's. It generates networks with loops and ties, logs that are out of order, five real clock changes, events a millisecond either side of midnight, of the shortest outage and of 14 days, periods, histories and multiples. Listed times are also read back for generated years and zones.
 
 **Checked as it runs:** indexes and arithmetic, and that the threshold is a number from zero up. A failure would stop the program and not give a wrong figure.
 
