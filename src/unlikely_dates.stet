@@ -23,7 +23,7 @@ pub fn is_very_long(outage: Outage, network: Network, period: Period, clock: Zon
     and clock.to_local(outage.end).date >= period.first
 }
 
-// The name comes last, since a line of standard error is cut off if it's very long.
+// One warning stands for them all, since a single mistyped date can affect thousands of sections.
 pub fn long_outages_warning(very_long: Tally, network: Network, local_zone: Zone?) -> Text? {
   longest = try very_long.longest
   (how_many, which) = match very_long.count {
