@@ -1,18 +1,21 @@
 # Notes
 
 ## Open questions about the spec
-- **Should digits below a microsecond be listed?** They're dropped as the log is read, so a time that's logged as 10:00:00.1234567 is listed as 10:00:00.123456. Rule 7 is taken to mean the same moment to the microsecond. The alternatives are to refuse such a log, or to keep nanoseconds throughout.
+None.
 
 ## Rules that must always hold
 1. A customer has power exactly when closed switches and sections with no fault join them to a substation with no fault, on whichever feeder.
 2. A customer counts once for each unbroken outage, however many switching steps it spans, and their minutes stop when their own power returns.
-3. An outage counts if it's at least as long as the shortest that the user gave, and all of it belongs to the day on which it began.
+3. An outage counts if it's at least as long as the shortest that the user gave, unless its cause is excluded. All of it belongs to the day on which it began.
 4. A day is a major event day only if its SAIDI exceeds the threshold, and only earlier days with a SAIDI above zero set the threshold.
 5. Setting major event days aside takes out those days' outages and nothing else. None is lost or counted twice.
 6. Files that contradict themselves or each other are refused, and never turned into numbers.
-7. Every time that `outages` lists is the same moment as a time in the log.
+7. Every time that `outages` lists is the same moment as a time in the log, to the microsecond.
 8. A warning never changes a figure or the exit code.
 9. If any time in the log has an offset, there are no figures until the user has said which zone sets midnight.
+10. Every outage has exactly one cause. The causes' customer interruptions and minutes add up exactly to the system's, with and without major event days.
+11. What's excluded and what's left add up exactly to the totals with major event days that there would be with nothing excluded. No cause moves an outage's start or end.
+12. Without `--by-cause` and `--exclude`, no answer depends on what a `cause` column holds.
 
 ## Other rules
 - Events with the same time take effect together, so a state that lasts no time neither begins an outage nor breaks one. Power that returns for any longer does break it.
@@ -33,7 +36,14 @@
 - CAIDI is shown as n/a when there were no interruptions.
 - A local time that the clocks skipped is refused, and so is one that they showed twice, unless it has an offset.
 - Any offset needs `--zone`, even `Z` or `+00:00`. That's asked for before the time's year is looked at, since its local day depends on the zone.
-- Times are kept to the microsecond. 24:00 and 23:59:60 are both the next day's midnight.
-- Blank rows are skipped. A row with more or fewer cells than the header is refused, and so is a header that has a needed column twice.
-- `outages` puts a ' before a name that a spreadsheet would run as a formula, and otherwise lists names as they are. Messages and the report make their control characters harmless.
+- Times are kept to the microsecond, and further digits are dropped. 24:00 and 23:59:60 are both the next day's midnight.
+- Blank rows are skipped. A row with more or fewer cells than the header is refused, and so is a header that has a needed column twice. Two `cause` columns are refused only with `--by-cause` or `--exclude`.
+- `outages` puts a ' before a name or a cause that a spreadsheet would run as a formula, and otherwise lists them as they are. Messages and the report make their control characters harmless.
 - Names have to match in case. Headers, kinds and actions needn't.
+- Rows that share a time in different logs are in the order of the `--log` options.
+- A repair doesn't say which fault it mends. So while a place has any fault left, its latest `fault` row is the one that an `open` can take its cause from. If the row that's chosen has no cause, that gives `unknown`, even if an earlier one has a cause.
+- `unknown` is a cause like any other: it can be excluded, and it stands if it's written on an `open`.
+- Causes are trimmed like any other cell, of ASCII spaces, tabs and line breaks. A no-break space stays.
+- The table by cause has the most customer minutes first, with major event days. Ties there, and the excluded causes everywhere, go by name in code point order. If no outage counts, it has only its headings.
+- An excluded cause takes out only outages that would otherwise have counted, on any day. If there are none, it gets a row of zeros and one warning, even if the log has that cause.
+- Excluding changes neither the period, the customers served, the other warnings nor the refusal of an outage that never ends.
