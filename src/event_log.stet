@@ -1,12 +1,15 @@
 // Reads the log of faults and switching.
 import time
 import zone { Zone }
+import ./causes { Cause, Causes }
 import ./grid { Change }
 import ./input { File, Place }
 import ./network { Network }
 
-// `day` is the local date at the time `at`.
-pub data Event { at: Moment, day: time.Date, change: Change, place: Place }
+// `day` is the local date at the time `at`. `cause` is what's written on a fault or an open.
+pub data Event { at: Moment, day: time.Date, change: Change, cause: Cause?, place: Place }
+
+pub data EventLog { events: List<Event>, causes: Causes }
 
 // A time outside these years is a mistake, or an export's way of saying "not yet".
 const first_year = 1980
@@ -18,17 +21,24 @@ pub spec fn is_in_order(events: [Event]) -> Bool { events.sorted((a, b) => a.at 
 
 // Returns the events in order of time. Those with the same time stay in the order they were given.
 // With no `local_zone`, times are read on a clock that never changes, and can't have an offset.
-pub fn read(files: [File], network: Network, local_zone: Zone?) -> List<Event> {
-  claim if succeeds { is_in_order(result) }
+// Unless it `needs_causes`, that column is ignored like any other, so it can't get a log refused.
+pub fn read(
+  files: [File],
+  network: Network,
+  local_zone: Zone?,
+  needs_causes: Bool = false,
+) -> EventLog {
+  claim if succeeds { is_in_order(result.events) }
   claim if succeeds {
-    every event in result { 1980 <= event.day.year <= 2099 }
+    every event in result.events { 1980 <= event.day.year <= 2099 }
   }
 
   // Midnight is never guessed: a time with an offset gets a day only in the user's own zone.
   claim before moment_and_day(_, written, _) { written.offset is none or local_zone is not none }
 
   clock = local_zone else Zone.new_utc()
-  var events = List<Event>()
+  optional: List<Str> = if needs_causes { ["cause"] } else { [] }
+  var events = List<Event>(), causes = Causes.new()
   for file in files {
     file.each_row(["time", "action", "name"], (place, cells) => {
       written = read_time(place, cells[0])
@@ -38,12 +48,18 @@ pub fn read(files: [File], network: Network, local_zone: Zone?) -> List<Event> {
 
       (at, day) = moment_and_day(place, written, clock)
       change = read_change(place, network, cells[1], cells[2])
-      events.push(Event { at, day, change, place })
-    })
+      cause = if needs_causes and change is :fault(_) | :open(_) {
+        causes.add(cells[3])
+      } else {
+        none
+      }
+
+      events.push(Event { at, day, change, cause, place })
+    }, optional)
   }
 
   events.sort_by_int(event => event.at.micros())
-  events
+  EventLog { events, causes }
 }
 
 // Writes a time as the log could have it: in local time, and with its offset if there's a zone.

@@ -3,7 +3,11 @@ import ./samples { sample_network }
 
 fn read_rows(rows: Str, zone_name: Str? = none) -> List<Event> {
   file = File { name: "log.csv", text: "time,action,name\n{rows}" }
-  read([file], sample_network(), zone_name.map(name => tzdata.load(name) else panic("it exists")))
+  read(
+    [file],
+    sample_network(),
+    zone_name.map(name => tzdata.load(name) else panic("it exists")),
+  ).events
 }
 
 fn problem_with(row: Str, zone_name: Str? = none) -> Text {
@@ -113,7 +117,7 @@ fn spacing(times: [(u8, Suffix)], local_zone: Zone?) -> List<Duration> {
     text: "time,action,name\n2026-03-01 {(hour % 24).zero_pad(2)}:00{suffix.text},fault,B",
   })
 
-  events = read(files, sample_network(), local_zone)
+  events = read(files, sample_network(), local_zone).events
   events.map(event => event.at - events[0].at)
 }
 
@@ -128,4 +132,38 @@ test "leaving out a zone whose clocks don't change never changes how long anythi
 
   expect times.all(each => each.1 is :local)
   expect without_zone == spacing(times, tzdata.load("Asia/Tokyo") else panic("it exists"))
+}
+
+// Returns the cause that's written on each row, or "-".
+fn written_causes(texts: [Str], needs_causes: Bool = true) -> List<Text> {
+  files = texts.map(text => File { name: "log.csv", text })
+  log = read(files, sample_network(), none, needs_causes)
+  log.events.map(event => event.cause.map(cause => log.causes.names[cause]) else "-")
+}
+
+test "a cause is read from faults and opens only, trimmed and with A to Z in lower case" {
+  log = """
+    time,action,name, Cause
+    2026-03-01 10:00,fault,B, Fallen TREE\t
+    2026-03-01 10:01,open,S1,ÉCLAIR
+    2026-03-01 10:02,open,S2,\t
+    2026-03-01 10:03,repair,B,crew
+    2026-03-01 10:04,close,S1,crew
+    """
+
+  expect written_causes([log]) == ["fallen tree", "Éclair", "-", "-", "-"]
+}
+
+test "one log may have causes while another has no such column" {
+  with_causes = "cause,time,action,name\ntree,2026-03-01 10:00,fault,B"
+  without = "time,action,name\n2026-03-01 10:00,fault,C"
+  expect written_causes([with_causes, without]) == ["tree", "-"]
+}
+
+test "two cause columns are refused only if causes are needed" {
+  log = "time,action,name,cause,CAUSE\n2026-03-01 10:00,fault,B,tree,wind"
+  expect written_causes([log], needs_causes: false) == ["-"]
+  expect written_causes([log]) fails input.Problem {
+    message: `log.csv:1: the header has more than one column "cause"`,
+  }
 }

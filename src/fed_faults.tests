@@ -94,8 +94,11 @@ test "a period that has begun doesn't stop because the clocks go back to the day
     """
 
   network = sample_network()
-  events =
-    event_log.read([File { name: "log.csv", text }], network, tzdata.load("America/St_Johns"))
+  events = event_log.read(
+    [File { name: "log.csv", text }],
+    network,
+    tzdata.load("America/St_Johns"),
+  ).events
   day = date("2009-11-01")
   expect warnings(network, events, Period { first: day, last: day }, 5m).size == 1
 }

@@ -16,19 +16,32 @@ pub data Problem { message: Text }
 pub fn Place.problem(self, message: Str) -> Problem { Problem { message: "{self}: {message}" } }
 
 // Passes each row's cells in `columns` to `handle`, in that order and without the spaces around
-// them. The file may have its columns in any order and any case, and may have others.
-pub fn File.each_row(self, columns: [Str], handle: fn(Place, [Str]) fails Problem) {
-  @read_rows(columns, handle) catch csv.ParseError(e) {
+// them. The file may have its columns in any order and any case, and may have others. The cells in
+// `optional` come after those, and are empty if the file has no such column.
+pub fn File.each_row(
+  self,
+  columns: [Str],
+  handle: fn(Place, [Str]) fails Problem,
+  optional: [Str] = [],
+) {
+  @read_rows(columns, optional, handle) catch csv.ParseError(e) {
     fail Place { file: @name, line: e.line }.problem(e.kind.message().text())
   }
 }
 
-fn File.read_rows(self, columns: [Str], handle: fn(Place, [Str]) fails Problem) {
+fn File.read_rows(self, columns: [Str], optional: [Str], handle: fn(Place, [Str]) fails Problem) {
   var reader = csv.reader(@text, ',')
   _ = next_filled_row(edit reader)
   names = reader.row.map(name => name.trim().lower_ascii())
   header = Place { file: @name, line: reader.line }
-  positions = columns.map(column => find_column(header, names, column))
+  var positions = List<Size?>()
+  for column in columns {
+    at = find_column(header, names, column)
+      else fail header.problem("the header has no column \"{column}\"")
+    positions.push(at)
+  }
+
+  for column in optional { positions.push(find_column(header, names, column)) }
 
   while next_filled_row(edit reader) {
     place = Place { file: @name, line: reader.line }
@@ -36,7 +49,11 @@ fn File.read_rows(self, columns: [Str], handle: fn(Place, [Str]) fails Problem) 
       fail place.problem("a row has a different number of cells than the header")
     }
 
-    handle(place, positions.map(at => reader.row[at].trim()))
+    handle(place, positions.map(found => if found is some(at) {
+      reader.row[at].trim()
+    } else {
+      ""
+    }))
   }
 }
 
@@ -49,11 +66,10 @@ fn next_filled_row(edit reader: csv.Reader) -> Bool {
   false
 }
 
-fn find_column(header: Place, names: [Text], column: Str) -> Size {
+fn find_column(header: Place, names: [Text], column: Str) -> Size? {
   if names.count(name => name == column) > 1 {
     fail header.problem("the header has more than one column \"{column}\"")
   }
 
   names.find_where(name => name == column)
-    else fail header.problem("the header has no column \"{column}\"")
 }

@@ -46,7 +46,7 @@ pub const staged_restoration = """
   """
 
 pub fn sample_events(log: Str) -> List<Event> {
-  event_log.read([File { name: "log.csv", text: log }], sample_network(), none)
+  event_log.read([File { name: "log.csv", text: log }], sample_network(), none).events
 }
 
 // Makes a log from rows such as "10:00,open,S1", all on March 1.

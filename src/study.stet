@@ -34,7 +34,7 @@ pub type Study {
 
 pub fn Study.new(network_files: [File], log_files: [File], take choices: Choices) -> Study {
   network = network_file.read(network_files)
-  events = event_log.read(log_files, network, choices.local_zone)
+  events = event_log.read(log_files, network, choices.local_zone).events
   period = Period.choose(choices.from, choices.to, events)
   clock = choices.local_zone else Zone.new_utc()
   trace = outages.trace(
