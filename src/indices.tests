@@ -28,7 +28,14 @@ test "an outage that crosses midnight belongs wholly to the day that it began" {
 
 test "the most customers can be out for the longest time" {
   (first, last) = (date("0000-01-01"), date("9999-12-31"))
-  outage = Outage { node: 0, day: first, start: first.start_of_day(), end: last.start_of_day() }
+  outage = Outage {
+    node: 0,
+    day: first,
+    start: first.start_of_day(),
+    end: last.start_of_day(),
+    cause: 0,
+  }
+
   totals = by_day([Interruption { outage, feeder: 0, customers: 1 << 56 }])[first]
   expect totals.saidi(1 << 56) == 3_652_424 * 24 * 60
 }

@@ -1,5 +1,7 @@
 // Replays the log, to find each unbroken stretch that a node spent without power.
 import time
+import ./blame { Blame }
+import ./causes { Cause }
 import ./event_log { Event, is_in_order }
 import ./grid { Change, Grid }
 import ./network { Network }
@@ -8,14 +10,14 @@ import ./switching { contradicts, has_power_after }
 part proofs/outages
 
 // `day` is the local date of `start`.
-pub data Outage { node: Size, day: time.Date, start: Moment, end: Moment }
+pub data Outage { node: Size, day: time.Date, start: Moment, end: Moment, cause: Cause }
 
 pub fn Outage.length(self) -> Duration { @end - @start }
 
-// When a node lost power.
-pub data Onset { at: Moment, day: time.Date }
+// When a node lost power, and why.
+pub data Onset { at: Moment, day: time.Date, cause: Cause }
 
-fn Onset.of(event: Event) -> Onset { Onset { at: event.at, day: event.day } }
+fn Onset.of(event: Event, cause: Cause) -> Onset { Onset { at: event.at, day: event.day, cause } }
 
 // An outage that's still going on where the log ends.
 pub data Unfinished { node: Size, onset: Onset }
@@ -140,11 +142,12 @@ pub fn trace(
   first = events.first()
     else return Trace { outages: proof_only([]), kept: [], tally: Tally {}, unfinished: [] }
   var grid = Grid.new(network), kept = List<Outage>(), tally = Tally {}
+  var blame = Blame(events, network.nodes.size)
   spec var outages = List<Outage>()
 
   // Spare line may have no power in the normal state. It's out from where the log begins.
   var onsets = List<Onset?>.filled_by(network.nodes.size, node => {
-    if grid.has_power(node) { none } else { Onset.of(first) }
+    if grid.has_power(node) { none } else { Onset.of(first, causes.unknown) }
   })
 
   var done = 0
@@ -160,7 +163,7 @@ pub fn trace(
     next = instant_end(events, done)
     proof contradiction_joins(network, events, done, next)
     spec before = onsets
-    ended = advance(network, edit grid, edit onsets, events[done..next])
+    ended = advance(network, edit grid, edit blame, edit onsets, done, events[done..next])
     prove grid.changes == changes_of(events[..next])
     proof one_more_instant(network, events, done, next, before, onsets, outages, ended)
     for seen, outage in ended {
@@ -207,13 +210,15 @@ spec fn is_in_step(grid: Grid, onsets: [Onset?]) -> Bool {
     and every node, onset in onsets { (onset is none) == grid.has_power(node) }
 }
 
-// Applies the events that share one time, and returns the outages that they end. Power is only
-// looked at once they've all been applied, so a state that lasts no time neither begins an outage
-// nor breaks one in two.
+// Applies the events that share one time, which begin at `first_row` of the log, and returns the
+// outages that they end. Power is only looked at once they've all been applied, so a state that
+// lasts no time neither begins an outage nor breaks one in two.
 fn advance(
   network: Network,
   edit grid: Grid,
+  edit blame: Blame,
   edit onsets: List<Onset?>,
+  first_row: Size,
   instant: [Event],
 ) -> List<Outage> {
   proved require is_in_step(grid, onsets)
@@ -226,7 +231,11 @@ fn advance(
   claim if succeeds {
     every node, before in old onsets {
       grid.has_power(node)
-        or onsets[node] == (before else Onset { at: instant[0].at, day: instant[0].day })
+        or onsets[node] == before
+        or (onsets[node] is some(onset)
+          and before is none
+          and onset.at == instant[0].at
+          and onset.day == instant[0].day)
     }
   }
 
@@ -241,7 +250,8 @@ fn advance(
   claim if succeeds {
     every outage in result {
       outage.node < onsets.size
-        and (old onsets)[outage.node] == Onset { at: outage.start, day: outage.day }
+        and (old onsets)[outage.node]
+          == Onset { at: outage.start, day: outage.day, cause: outage.cause }
         and outage.end == instant[0].at
     }
   }
@@ -260,12 +270,16 @@ fn advance(
       fail event.place.problem("\"{subject(network, event.change)}\" {contradiction.message}")
     }
 
+    blame.record(first_row + applied, grid, changed)
+
     // Many events at one time can touch the same nodes over and over.
     touched.append(changed)
     if touched.size > 2 * onsets.size { touched = List<Size>.filled_by(onsets.size, node => node) }
   }
 
   now = instant[0]
+  begun = touched.filter(node => onsets[node] is none and not grid.has_power(node))
+  trips = blame.find_trips(grid, begun)
   var ended = List<Outage>()
   for done, node in touched {
     invariant every n, onset in onsets {
@@ -277,7 +291,7 @@ fn advance(
         or if grid.has_power(n) {
           onsets[n] is none
         } else {
-          before is none and onsets[n] == Onset { at: now.at, day: now.day }
+          before is none and onsets[n] == Onset.of(now, blame.cause(n, trips))
         }
     }
 
@@ -287,9 +301,9 @@ fn advance(
     }
 
     if not grid.has_power(node) {
-      if onsets[node] is none { onsets[node] = Onset.of(now) }
+      if onsets[node] is none { onsets[node] = Onset.of(now, blame.cause(node, trips)) }
     } else if onsets[node].take() is some(onset) {
-      ended.push(Outage { node, day: onset.day, start: onset.at, end: now.at })
+      ended.push(Outage { node, day: onset.day, start: onset.at, end: now.at, cause: onset.cause })
     }
   }
 

@@ -48,7 +48,7 @@ test "an outage that crosses midnight is one outage, of the day that it began" {
 
 test "an outage that the log doesn't end is kept apart" {
   events = sample_events(one_day_log(["10:00,open,S2", "11:00,fault,C"]))
-  onset = Onset { at: events[0].at, day: events[0].day }
+  onset = Onset { at: events[0].at, day: events[0].day, cause: causes.unknown }
   traced = trace(sample_network(), events, _ => true, _ => false)
   expect traced.kept == [] and traced.unfinished == [Unfinished { node: 4, onset }]
 }

@@ -102,7 +102,11 @@ proof fn one_more_instant(
       == if has_power_after(network, changes_of(events[..next]), node) {
         none
       } else {
-        some(before[node] else Onset { at: events[done].at, day: events[done].day })
+        some(before[node] else Onset {
+          at: events[done].at,
+          day: events[done].day,
+          cause: onset?.cause else causes.unknown,
+        })
       }
   }
 
@@ -113,7 +117,7 @@ proof fn one_more_instant(
 
   require every outage in ended {
     outage.node < before.size
-      and before[outage.node] == Onset { at: outage.start, day: outage.day }
+      and before[outage.node] == Onset { at: outage.start, day: outage.day, cause: outage.cause }
       and outage.end == events[done].at
   }
 
