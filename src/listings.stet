@@ -7,17 +7,23 @@ import ./study { Study }
 // Lists the interruptions by when they began, and then in the order of the network's files.
 pub fn outages(study: Study) -> Text {
   var out = csv.Writer.for_people(',', line_ending: :lf)
-  out.write_row(["section", "feeder", "customers", "start", "end", "minutes"])
+  var header: List<Text> = ["section", "feeder", "customers", "start", "end", "minutes"]
+  if study.choices.is_by_cause { header.push("cause") }
+  out.write_row(header)
+
   for interruption in study.interruptions.sorted_by(each => (each.outage.start, each.outage.node)) {
     outage = interruption.outage
-    out.write_row([
+    var row: List<Text> = [
       study.network.nodes[outage.node].name,
       study.network.feeders[interruption.feeder].name,
       "{interruption.customers}",
       event_log.time_text(outage.start, study.choices.local_zone),
       event_log.time_text(outage.end, study.choices.local_zone),
       (outage.length().float_seconds() / 60).to_fixed(3),
-    ])
+    ]
+
+    if study.choices.is_by_cause { row.push(study.causes.names[outage.cause]) }
+    out.write_row(row)
   }
 
   out.take_text()

@@ -14,12 +14,15 @@ import ./study { Choices, Study }
 // Calculates SAIFI, SAIDI and CAIDI from a network's feeders and a log of faults and switching.
 data Options {
   command: Command,
-  log: Files,          // CSV of time,action,name
+  log: Files,          // CSV of time,action,name, and optionally cause
   shortest: Shortest,  // the shortest outage that counts, such as 5m or 90s
   from: Date?,         // the period's first day, by default the log's
   to: Date?,           // the period's last day, by default the log's
   zone: Text?,         // the local time zone, such as America/Chicago
-} where not (from is some(first) and to is some(last) and first > last), "--from is after --to"
+  by_cause: Bool,      // show the causes, in report and outages
+}
+  where not (from is some(first) and to is some(last) and first > last), "--from is after --to",
+    not (by_cause and command is :daily(_)), "daily doesn't take --by-cause"
 
 Options is cli.Cli {
   command as "COMMAND",
@@ -58,6 +61,7 @@ fn load_study(options: Options, network: [cli.File]) -> Study {
     from: options.from,
     to: options.to,
     local_zone: options.zone.map(name => find_zone(name)),
+    is_by_cause: options.by_cause,
   }
 
   study = Study(network.map(read_file), options.log.map(read_file), choices)

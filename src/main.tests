@@ -356,3 +356,144 @@ test "a mistyped start that moves an outage out of the period gets a warning" wi
     }
   })
 }
+
+test "--by-cause lists a fault's cause for each trip onto it" with scenarios {
+  with_tool(() => {
+    write_file(
+      "log.csv",
+      """
+        time,action,name,cause
+        2026-03-01 10:00,open,CB2,Planned
+        2026-03-01 10:00,open,CB1,
+        2026-03-01 10:00,fault,B, Tree 
+        2026-03-01 10:15:00,close,CB1,
+        2026-03-01 10:15:30,open,CB1,
+        2026-03-01 10:20,open,S1,
+        2026-03-01 10:30,close,CB1,animal
+        2026-03-01 11:00,close,CB2,
+        2026-03-01 12:50,repair,B,
+        2026-03-01 13:00,close,S1,
+        """,
+    )
+    expect run_command("outages net.csv --log log.csv --shortest 5m --by-cause") == printed("""
+      section,feeder,customers,start,end,minutes,cause
+      A,F1,100,2026-03-01 10:00:00,2026-03-01 10:15:00,15.000,tree
+      B,F1,200,2026-03-01 10:00:00,2026-03-01 13:00:00,180.000,tree
+      C,F1,300,2026-03-01 10:00:00,2026-03-01 13:00:00,180.000,tree
+      D,F2,400,2026-03-01 10:00:00,2026-03-01 11:00:00,60.000,planned
+      A,F1,100,2026-03-01 10:15:30,2026-03-01 10:30:00,14.500,tree
+      """)
+  })
+}
+
+fn fed_fault_warning(line: Int, when: Str = "") -> Text {
+  "reliability: warning: log.csv:{line}: the fault on \"C\" stays joined to live line by \"S2\"{when}, "
+    + "so a trip may be missing from the log\n"
+}
+
+test "--by-cause lists the cause of the row that began each outage" with scenarios {
+  with_tool(() => {
+    write_file(
+      "log.csv",
+      """
+        time,action,name,cause
+        2026-04-01 08:00,open,S2,planned
+        2026-04-01 08:00,close,T,
+        2026-04-01 08:00,fault,South,supply
+        2026-04-01 09:00,repair,South,
+        2026-04-01 09:30,close,S2,
+        2026-04-01 09:30,open,T,
+        2026-04-02 08:00,open,S2,planned
+        2026-04-02 09:00,fault,C,"dig-in, by others"
+        2026-04-02 10:00,close,S2,
+        2026-04-02 12:00,repair,C,
+        2026-04-03 08:00,open,CB2,
+        2026-04-03 08:00,fault,South,supply
+        2026-04-03 08:30,repair,South,
+        2026-04-03 08:30,close,CB2,
+        2026-04-04 08:00,fault,C,"dig-in, by others"
+        2026-04-04 08:10,fault,C,fire
+        2026-04-04 08:20,open,S1,
+        2026-04-04 09:00,repair,C,
+        2026-04-04 09:00,repair,C,
+        2026-04-04 09:00,close,S1,
+        """,
+    )
+    outcome = run_command("outages net.csv --log log.csv --shortest 5m --by-cause")
+    expect outcome.exit_code == 0 and outcome.stdout == """
+      section,feeder,customers,start,end,minutes,cause
+      C,F1,300,2026-04-01 08:00:00,2026-04-01 09:00:00,60.000,supply
+      D,F2,400,2026-04-01 08:00:00,2026-04-01 09:00:00,60.000,supply
+      C,F1,300,2026-04-02 08:00:00,2026-04-02 12:00:00,240.000,planned
+      D,F2,400,2026-04-03 08:00:00,2026-04-03 08:30:00,30.000,supply
+      C,F1,300,2026-04-04 08:00:00,2026-04-04 09:00:00,60.000,"dig-in, by others"
+      B,F1,200,2026-04-04 08:20:00,2026-04-04 09:00:00,40.000,fire
+
+      """
+    expect outcome.stderr
+      == fed_fault_warning(9, " after log.csv:10") + fed_fault_warning(16) + fed_fault_warning(17)
+  })
+}
+
+test "--by-cause lists unknown where no fault explains an open yet" with scenarios {
+  with_tool(() => {
+    write_file(
+      "log.csv",
+      """
+        time,action,name,cause
+        2026-05-01 08:00,open,CB2,
+        2026-05-01 08:25,fault,D,vehicle
+        2026-05-01 09:00,open,S2,
+        2026-05-01 09:10,close,S2,
+        2026-05-01 10:00,repair,D,
+        2026-05-01 10:00,close,CB2,
+        2026-05-02 08:00,fault,C,tree
+        2026-05-02 08:00,open,S1,safety
+        2026-05-02 08:30,repair,C,
+        2026-05-02 08:30,close,S1,
+        2026-05-03 08:00,fault,C,
+        2026-05-03 08:20,repair,C,tree
+        """,
+    )
+    outcome = run_command("outages net.csv --log log.csv --shortest 5m --by-cause")
+    expect outcome.exit_code == 0 and outcome.stdout == """
+      section,feeder,customers,start,end,minutes,cause
+      D,F2,400,2026-05-01 08:00:00,2026-05-01 10:00:00,120.000,unknown
+      C,F1,300,2026-05-01 09:00:00,2026-05-01 09:10:00,10.000,unknown
+      B,F1,200,2026-05-02 08:00:00,2026-05-02 08:30:00,30.000,safety
+      C,F1,300,2026-05-02 08:00:00,2026-05-02 08:30:00,30.000,tree
+      C,F1,300,2026-05-03 08:00:00,2026-05-03 08:20:00,20.000,unknown
+
+      """
+    expect outcome.stderr == fed_fault_warning(12)
+  })
+}
+
+// Makes a log from rows such as "10:00,open,S1,planned", all on March 1.
+fn log_with_causes(rows: [Str]) -> Text { one_day_log(rows).replace("name\n", "name,cause\n") }
+
+test "a cause isn't listed as a formula" with scenarios {
+  with_tool(() => {
+    write_file("log.csv", log_with_causes(["10:00,open,S2,=A1", "11:00,close,S2,"]))
+    expect run_command("outages net.csv --log log.csv --shortest 5m --by-cause").stdout
+      .ends_with(`,"60.000","'=a1"` + "\n")
+  })
+}
+
+test "daily refuses --by-cause" with scenarios {
+  with_tool(() => {
+    expect run_command("daily net.csv --log log.csv --shortest 5m --by-cause")
+      == refused(2, "daily doesn't take --by-cause (see --help)")
+  })
+}
+
+test "unless causes are asked for, even two cause columns change nothing" with scenarios {
+  with_tool(() => {
+    write_storm()
+    inputs = "net.csv --log log.csv --shortest 5m"
+    command = each("{storm_report} --multiple 1", "daily {inputs}", "outages {inputs}")
+    before = run_command(command)
+    write_file("log.csv", staged_restoration.lines().map(row => "{row},cause,Cause\n").join(""))
+    expect before.exit_code == 0 and run_command(command) == before
+  })
+}

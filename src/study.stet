@@ -1,8 +1,9 @@
 // Takes the user's files as far as the interruptions that every command reports on.
 import time { Date }
 import zone { Zone }
+import ./causes { Causes }
 import ./counting { Interruption, Period }
-import ./event_log
+import ./event_log { EventLog }
 import ./fed_faults
 import ./input { File }
 import ./network { Network }
@@ -10,11 +11,18 @@ import ./network_file
 import ./outages { Outage }
 import ./unlikely_dates
 
-pub data Choices { shortest: Duration, from: Date?, to: Date?, local_zone: Zone? }
+pub data Choices {
+  shortest: Duration,
+  from: Date?,
+  to: Date?,
+  local_zone: Zone?,
+  is_by_cause: Bool = false,
+}
 
 pub type Study {
   pub readonly choices: Choices,
   pub readonly network: Network,
+  pub readonly causes: Causes,
   pub readonly period: Period,
   outages: ProofOnly<List<Outage>>,  // All that were traced, whether or not they count.
   pub readonly interruptions: List<Interruption>,
@@ -34,7 +42,8 @@ pub type Study {
 
 pub fn Study.new(network_files: [File], log_files: [File], take choices: Choices) -> Study {
   network = network_file.read(network_files)
-  events = event_log.read(log_files, network, choices.local_zone).events
+  EventLog { events, causes } =
+    event_log.read(log_files, network, choices.local_zone, choices.is_by_cause)
   period = Period.choose(choices.from, choices.to, events)
   clock = choices.local_zone else Zone.new_utc()
   trace = outages.trace(
@@ -53,5 +62,5 @@ pub fn Study.new(network_files: [File], log_files: [File], take choices: Choices
 
   if unlikely_dates.empty_period_warning(events, period) is some(warning) { warnings.push(warning) }
 
-  Study { choices, network, period, outages: trace.outages, interruptions, warnings }
+  Study { choices, network, causes, period, outages: trace.outages, interruptions, warnings }
 }
