@@ -59,8 +59,19 @@ pub type Hours = Int where 0 <= it <= 9
 data Link { from: NodeNumber, to: NodeNumber, is_closed: Bool }
 type ExtraLinks = List<Link> where it.size <= 4
 
+// What a row's `cause` cell holds, and the cause that it names.
+pub table Written | cell: Str | cause: Str? {
+  empty           | ""        | none
+  spaces          | "  "      | none
+  tree            | "tree"    | "tree"
+  loud_tree       | " TREE "  | "tree"
+  wind            | "Wind"    | "wind"
+  eclair          | "Éclair"  | "Éclair"
+  unknown         | "unknown" | "unknown"
+}
+
 // `nudge` is in milliseconds, so that events fall on both sides of each boundary.
-data Step { wait: Wait, nudge: Nudge, action: Action, is_utc: Bool }
+pub data Step { wait: Wait, nudge: Nudge, action: Action, is_utc: Bool, written: Written? }
 type Wait = no_time | hours(Hours) | minutes(Hours) | the_shortest | until_midnight | until_change
 type Nudge = Int where -1 <= it <= 1
 type Action = toggle(u8) | fault(NodeNumber) | repair(NodeNumber)
@@ -79,6 +90,26 @@ pub data Scenario {
   to: DayNumber?,
 }
 
+// Returns a scenario in which every outage counts, time passes only after every few of these
+// steps, and no switch has a cause.
+pub fn Scenario.crowded(self, steps: [Step], pause: Hours) -> Scenario {
+  var crowd = copy steps
+  for at, edit step in crowd {
+    step.wait = if at % (2 + pause) == 0 { :hours(1) } else { :no_time }
+    if step.action is :toggle(_) { step.written = none }
+  }
+
+  Scenario {
+    ..self,
+    steps: crowd,
+    more_steps: none,
+    is_left_broken: false,
+    shortest: (0, false),
+    from: none,
+    to: none,
+  }
+}
+
 // Moves a scenario's dates by 14 days at a time. The steps at those positions wait that long in
 // place of their own wait. With only three, the log ends before the clocks change again.
 pub data Fortnights { waits: LongWaits = [], period_delay: Delay = 0 }
@@ -88,21 +119,25 @@ type Delay = Int where 0 <= it <= 2
 // How things stand once all the events at one time have happened.
 data Snapshot { at: Moment, power: List<Bool>, faults: List<Int>, links: List<Link> }
 
+// A row of the log, with the nodes that it took from power to none.
+data Row { at: Moment, opened: Int?, faulted: Int?, cause: Text?, cut: List<Int> }
+
 pub type Model {
   pub clock: WallClock,
   pub shortest: Duration,
   pub from: Date?,
   pub to: Date?,
+  pub is_by_cause: Bool = false,
   pub network: File,
   now: Moment,
   links: List<Link>,
   faults: List<Int> = List.filled(node_count, 0),
   snapshots: List<Snapshot> = [],
-  logged_faults: List<(Moment, Int)> = [],
+  logged: List<Row> = [],
   rows: List<Text> = [],  // The log's rows for each snapshot.
 }
 
-pub data ModelOutage { node: Int, day: Date, start: Moment, end: Moment? }
+pub data ModelOutage { node: Int, day: Date, start: Moment, end: Moment?, cause: Text }
 
 pub fn ModelOutage.ms(self) -> Int { ((@end else panic("it has ended")) - @start).ms() }
 
@@ -133,7 +168,7 @@ pub fn Model.new(scenario: Scenario, fortnights: Fortnights = Fortnights {}) -> 
       model.wait(step.wait, step.nudge)
     }
 
-    model.act(step.action, step.is_utc)
+    model.act(step.action, step.is_utc, step.written else :empty)
   }
 
   if not scenario.is_left_broken { model.restore_everyone() }
@@ -155,7 +190,7 @@ fn network_file(links: [Link]) -> File {
 
 // The log is out of order: it's dealt into two files, and each runs backward in time.
 pub fn Model.logs(self) -> List<File> {
-  var texts: List<Text> = ["time,action,name\n", "time,action,name\n"]
+  var texts: List<Text> = List.filled(2, "time,action,name,cause\n")
   for at, rows in reverse @rows { texts[at % 2].add(rows) }
   [File { name: "a.csv", text: texts[0] }, File { name: "b.csv", text: texts[1] }]
 }
@@ -173,16 +208,19 @@ fn Model.wait(edit self, wait: Wait, nudge: Nudge) {
   @now = max(@now, until + nudge * 1ms)
 }
 
-fn Model.act(edit self, action: Action, is_utc: Bool = false) {
+fn Model.act(edit self, action: Action, is_utc: Bool = false, written: Written = :wind) {
+  had_power = @power()
+  var row = Row { at: @now, opened: none, faulted: none, cause: written.cause, cut: [] }
   change = match action {
     :toggle(number) => {
       at = Int(number) % @links.size
       @links[at].is_closed = not @links[at].is_closed
+      if not @links[at].is_closed { row.opened = at }
       "{if @links[at].is_closed { "close" } else { "open" }},S{at}"
     }
     :fault(node) => {
       @faults[node] += 1
-      @logged_faults.push((@now, node))
+      row.faulted = node
       "fault,N{node}"
     }
     :repair(first_choice) => {
@@ -193,10 +231,16 @@ fn Model.act(edit self, action: Action, is_utc: Bool = false) {
     }
   }
 
+  power = @power()
+  row.cut = nodes().filter(node => had_power[node] and not power[node])
+  @logged.push(row)
+
   if @snapshots.last()?.at == @now { _ = @snapshots.pop() } else { @rows.push("") }
-  @snapshots.push(Snapshot { at: @now, power: @power(), faults: @faults, links: @links })
-  @rows[@rows.size - 1].add("{@clock.logged(@now, is_utc)},{change}\n")
+  @snapshots.push(Snapshot { at: @now, power, faults: @faults, links: @links })
+  @rows[@rows.size - 1].add("{@clock.logged(@now, is_utc)},{change},{written.cell}\n")
 }
+
+fn nodes() -> List<Int> { List.filled_by(node_count, node => node) }
 
 fn Model.power(self) -> List<Bool> {
   var power = List.filled_by(node_count, node => node < 2 and @faults[node] == 0)
@@ -232,15 +276,51 @@ pub fn Model.has_events(self, first: Date, last: Date) -> Bool {
   @snapshots.any(snapshot => first <= @clock.day(snapshot.at) <= last)
 }
 
+// If the node's outage began with the snapshot at this position, returns the row that began it.
+fn Model.beginning_row(self, at: Int, node: Int) -> Int? {
+  had_power = at == 0 or @snapshots[at - 1].power[node]
+  if not had_power or @snapshots[at].power[node] { return none }
+  @logged.find_last_where(row => row.at == @snapshots[at].at and row.cut.has(node))
+    else panic("a row took its power")
+}
+
+// Returns the cause of the outages that this row began.
+fn Model.cause(self, at: Int, row: Int) -> Text {
+  if @logged[row].cause is some(written) { return written }
+  opened = @logged[row].opened else return "unknown"
+  snapshot = @snapshots[at]
+  begun = nodes().filter(node => @beginning_row(at, node) == row)
+  var places = copy begun
+  for number, link in snapshot.links {
+    if number != opened and not link.is_closed { continue }
+    if begun.has(link.from) { places.push(link.to) }
+    if begun.has(link.to) { places.push(link.from) }
+  }
+
+  latest = @logged.last_where(each => {
+    each.at <= snapshot.at
+      and each.faulted is some(place)
+      and places.has(place)
+      and snapshot.faults[place] > 0
+  })
+
+  latest?.cause else "unknown"
+}
+
 // Returns every outage that has customers, by when it began.
 pub fn Model.outages(self) -> List<ModelOutage> {
   var found = List<ModelOutage>()
   for at, snapshot in @snapshots {
     for node in 0..node_count {
-      had_power = at == 0 or @snapshots[at - 1].power[node]
-      if customers[node] > 0 and had_power and not snapshot.power[node] {
+      if customers[node] > 0 and @beginning_row(at, node) is some(row) {
         end = @snapshots[at..].first_where(later => later.power[node])?.at
-        found.push(ModelOutage { node, day: @clock.day(snapshot.at), start: snapshot.at, end })
+        found.push(ModelOutage {
+          node,
+          day: @clock.day(snapshot.at),
+          start: snapshot.at,
+          end,
+          cause: @cause(at, row),
+        })
       }
     }
   }
@@ -267,7 +347,8 @@ fn Snapshot.feeds_fault(self, node: Int) -> Bool {
 
 // Returns the section of each fault that gets a warning, by the rule in NOTES.md.
 pub fn Model.fed_faults(self, first: Date, last: Date) -> List<Int> {
-  @logged_faults
+  @logged
+    .filter_map(row => row.faulted.map(node => (row.at, node)))
     .filter(((at, node)) => node >= 2 and @clock.day(at) <= last and @is_left_fed(at, node, first))
     .map(((_, node)) => node)
 }

@@ -4,7 +4,7 @@ import zone { Zone }
 import ./input { File, Problem }
 import ./listings
 import ./model {
-  Fortnights, Halves, History, Hours, Model, ModelOutage, PastDays, Scenario, customers,
+  Fortnights, Halves, History, Hours, Model, ModelOutage, PastDays, Scenario, Step, customers,
 }
 import ./study { Choices }
 
@@ -47,6 +47,7 @@ fn check_listings(study: Study, model: Model, days: [Date], outages: [ModelOutag
         "N{outage.node},F{outage.node % 2},{customers[outage.node]},"
           + "{model.clock.listed(outage.start)},{model.clock.listed(outage.start + outage.ms() * 1ms)},"
           + (F64(outage.ms()) / 1000 / 60).to_fixed(3)
+          + if model.is_by_cause { ",{outage.cause}" } else { "" }
       })
       .join("\n")
 
@@ -91,7 +92,14 @@ fn check_report(study: Study, days: [Date], outages: [ModelOutage], history: His
 
 fn study_of(model: Model) -> Study {
   local_zone = model.clock.zone_name.map(name => tzdata.load(name) else panic("it exists"))
-  choices = Choices { shortest: model.shortest, from: model.from, to: model.to, local_zone }
+  choices = Choices {
+    shortest: model.shortest,
+    from: model.from,
+    to: model.to,
+    local_zone,
+    is_by_cause: model.is_by_cause,
+  }
+
   Study([model.network], model.logs(), choices)
 }
 
@@ -177,4 +185,21 @@ test "with waits of about 14 days, the warnings and the figures still match the 
   model = Model(scenario, fortnights)
   check_warnings(model)
   check_figures(model, past, 5, 0)
+}
+
+test "by cause, the listings and the report match the model" (scenario: Scenario, past: PastDays) {
+  var model = Model(scenario)
+  model.is_by_cause = true
+  check_figures(model, past, 1, 0)
+}
+
+// Trips turn on what else happens at their own time, so here most rows share one.
+test "with many rows at each time, the causes still match the model" (
+  scenario: Scenario,
+  steps: [Step; 30],
+  pause: Hours,
+) {
+  var model = Model(scenario.crowded(steps, pause))
+  model.is_by_cause = true
+  check_figures(model, [], 1, 0)
 }
