@@ -1,17 +1,19 @@
 // Works out every total in the report, so that the report only has to divide and print them.
 import time { Date }
-import ./indices { Comparison, Totals, are_daily_totals, are_feeder_totals }
+import ./indices { Comparison, Totals, are_daily_totals, are_group_totals }
 import ./major_days { Threshold }
 import ./study { Study }
 
 part proofs/figures
 
-// `days` has the days on which an interruption began, and `feeders` is in the network's order.
+// `days` has the days on which an interruption began. `feeders` is in the network's order, and
+// `causes` in the study's.
 pub data Figures {
   days: Map<Date, Totals>,
   major_days: Set<Date>,
   system: Comparison,
   feeders: List<Comparison>,
+  causes: List<Comparison>,
 }
 
 pub fn Figures.new(study: Study, threshold: Threshold) -> Figures {
@@ -31,7 +33,7 @@ pub fn Figures.new(study: Study, threshold: Threshold) -> Figures {
   // Those are the days that are set aside, for the system and for each feeder's own customers.
   claim result.system.is_of(study.interruptions, result.major_days)
   claim result.feeders.size == study.network.feeders.size
-  claim are_feeder_totals(result.feeders, study.interruptions, result.major_days)
+  claim are_group_totals(result.feeders, :feeder, study.interruptions, result.major_days)
 
   // The feeders add up to the system, and leaving out those with no customers loses nothing.
   claim result.system.is_total_of(result.feeders)
@@ -39,10 +41,16 @@ pub fn Figures.new(study: Study, threshold: Threshold) -> Figures {
     feeder.customers > 0 or result.feeders[at] == Comparison {}
   }
 
+  // So do the causes, and the same days are set aside for each.
+  claim result.causes.size == study.causes.names.size
+  claim are_group_totals(result.causes, :cause, study.interruptions, result.major_days)
+  claim result.system.is_total_of(result.causes)
+
   days = indices.by_day(study.interruptions)
   major = threshold.major_days(days, study.network.customers)
   system = indices.compare(study.interruptions, major)
-  feeders = indices.by_feeder(study.interruptions, study.network.feeders.size, major)
+  feeders = indices.by_group(study.interruptions, :feeder, study.network.feeders.size, major)
+  causes = indices.by_group(study.interruptions, :cause, study.causes.names.size, major)
   proof unserved_feeders_have_none(study)
-  Figures { days, major_days: major, system, feeders }
+  Figures { days, major_days: major, system, feeders, causes }
 }

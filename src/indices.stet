@@ -125,32 +125,44 @@ pub fn compare(interruptions: [Interruption], major_days: Set<Date>) -> Comparis
   comparison
 }
 
+pub type Grouping = feeder | cause
+
 // Customers stay with their own feeder while another supplies them.
-pub spec fn are_feeder_totals(
-  feeders: [Comparison],
-  interruptions: [Interruption],
-  major_days: Set<Date>,
-) -> Bool {
-  every at, feeder in feeders {
-    feeder.is_of(interruptions.filter(each => each.feeder == at), major_days)
+fn Grouping.group_of(self, interruption: Interruption) -> Size {
+  match self {
+    :feeder => interruption.feeder
+    :cause => interruption.outage.cause
   }
 }
 
-pub fn by_feeder(
+pub spec fn are_group_totals(
+  groups: [Comparison],
+  grouping: Grouping,
   interruptions: [Interruption],
-  feeder_count: Size,
+  major_days: Set<Date>,
+) -> Bool {
+  every at, group in groups {
+    group.is_of(interruptions.filter(each => grouping.group_of(each) == at), major_days)
+  }
+}
+
+// Returns each feeder's or each cause's totals, by its position.
+pub fn by_group(
+  interruptions: [Interruption],
+  grouping: Grouping,
+  group_count: Size,
   major_days: Set<Date>,
 ) -> List<Comparison> {
-  claim result.size == feeder_count
-  claim are_feeder_totals(result, interruptions, major_days)
+  claim result.size == group_count
+  claim are_group_totals(result, grouping, interruptions, major_days)
   claim add_up(result, interruptions, major_days)
 
-  var feeders = List.filled(feeder_count, Comparison {})
+  var groups = List.filled(group_count, Comparison {})
   for done, interruption in interruptions {
-    spec before = feeders
-    feeders[interruption.feeder].add(interruption, major_days)
-    proof feeders_one_more(before, feeders, interruptions[..done], interruption, major_days)
+    spec before = groups
+    groups[grouping.group_of(interruption)].add(interruption, major_days)
+    proof groups_one_more(before, groups, grouping, interruptions[..done], interruption, major_days)
   }
 
-  feeders
+  groups
 }

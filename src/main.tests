@@ -497,3 +497,99 @@ test "unless causes are asked for, even two cause columns change nothing" with s
     expect before.exit_code == 0 and run_command(command) == before
   })
 }
+
+fn write_year_with_causes() {
+  write_file(
+    "log.csv",
+    """
+      time,action,name,cause
+      2026-02-10 09:00,open,S2,planned
+      2026-02-10 11:00,close,S2,
+      2026-03-01 10:00,fault,B,tree
+      2026-03-01 10:00,open,CB1,
+      2026-03-01 10:20,open,S1,
+      2026-03-01 10:30,close,CB1,
+      2026-03-01 10:45,open,S2,
+      2026-03-01 11:00,close,T,
+      2026-03-01 12:50,repair,B,
+      2026-03-01 13:00,close,S1,
+      2026-03-01 13:10,close,S2,
+      2026-03-01 13:11,open,T,
+      2026-05-12 08:00:00,open,CB2,lightning
+      2026-05-12 08:00:20,close,CB2,
+      2026-06-01 12:00,open,CB2,animal
+      2026-06-01 13:30,close,CB2,
+      2026-07-19 20:00,fault,C,tree
+      2026-07-19 20:00,open,S2,
+      2026-07-19 21:00,repair,C,
+      2026-07-19 21:00,close,S2,
+      2026-07-19 22:00,fault,South,supply
+      2026-07-20 04:00,repair,South,
+      """,
+  )
+  write_file(
+    "past.csv",
+    """
+      date,saidi
+      2025-01-14,12
+      2025-02-03,0
+      2025-04-22,3.5
+      2025-06-09,48
+      2025-08-30,9
+      2025-11-17,21
+      """,
+  )
+}
+
+const year_report =
+  "report net.csv --log log.csv --shortest 5m --history past.csv --multiple 2.5 {year_2026}"
+
+test "report gives the indices by cause" with scenarios {
+  with_tool(() => {
+    write_year_with_causes()
+    expect run_command("{year_report} --by-cause") == printed("""
+      Period            2026-01-01 to 2026-12-31
+      Customers served  1,000
+      Shortest outage   5m0s
+      Major event day   SAIDI above 149.4105 minutes
+                        = exp(2.5701 + 2.5 * 0.9746), from 5 past days above zero
+
+      Whole system               SAIFI     SAIDI   CAIDI  Customer interruptions  Customer minutes
+      With major event days     2.0000  291.0000  145.50                   2,000         291,000.0
+      Without major event days  1.3000  129.0000   99.23                   1,300         129,000.0
+
+      Major event days   SAIFI     SAIDI   CAIDI  Customer interruptions  Customer minutes
+      2026-07-19        0.7000  162.0000  231.43                     700         162,000.0
+
+      By feeder, with and without major event days
+                           With      With    With  Without   Without  Without
+      Feeder  Customers   SAIFI     SAIDI   CAIDI    SAIFI     SAIDI    CAIDI
+      F1            600  2.0000  185.0000   92.50   1.5000  155.0000   103.33
+      F2            400  2.0000  450.0000  225.00   1.0000   90.0000    90.00
+
+      By cause, with and without major event days
+                 With      With    With  Without  Without  Without
+      Cause     SAIFI     SAIDI   CAIDI    SAIFI    SAIDI    CAIDI
+      supply   0.4000  144.0000  360.00   0.0000   0.0000      n/a
+      tree     0.9000   75.0000   83.33   0.6000  57.0000    95.00
+      animal   0.4000   36.0000   90.00   0.4000  36.0000    90.00
+      planned  0.3000   36.0000  120.00   0.3000  36.0000   120.00
+      """)
+  })
+}
+
+test "causes are ranked by their exact minutes, and then in code point order" with scenarios {
+  with_tool(() => {
+    write_year_with_causes()
+    var rows = List<Text>()
+    for at, cause in ["😀", "é", "\u{ff5a}", "Z", "É", "a", "_"] {
+      rows.append(["1{at}:00,open,S2,{cause}", "1{at}:30,close,S2,"])
+    }
+
+    rows.append(["20:00,open,S2,zz", "20:30:00.000001,close,S2,"])
+    write_file("log.csv", log_with_causes(rows.map(row => row[..])))
+    lines =
+      run_command("{year_report} --by-cause").stdout.lines().map(line => Text(line.cut(' ').0))
+    expect lines.last_items(9) == ["Cause", "zz", "_", "a", "z", "É", "é", "\u{ff5a}", "😀"]
+  })
+}

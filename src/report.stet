@@ -1,6 +1,7 @@
 // The report for people: the indices with and without major event days.
 import time { Date }
 import unicode { Align }
+import ./causes { Cause }
 import ./figures { Figures }
 import ./indices { Comparison, Totals }
 import ./major_days { Threshold }
@@ -9,12 +10,15 @@ import ./study { Study }
 pub fn text(study: Study, threshold: Threshold) -> Text {
   served = study.network.customers
   figures = Figures(study, threshold)
-  [
+  var parts: List<Text> = [
     heading(study, threshold),
     system_table(figures.system, served),
     major_days_table(figures.major_days, figures.days, served),
     feeder_table(study, figures.feeders),
-  ].join("\n")
+  ]
+
+  if study.choices.is_by_cause { parts.push(cause_table(study, figures.causes)) }
+  parts.join("\n")
 }
 
 fn heading(study: Study, threshold: Threshold) -> Text {
@@ -62,6 +66,27 @@ fn feeder_table(study: Study, comparisons: [Comparison]) -> Text {
   }
 
   "By feeder, with and without major event days\n{number_table(rows)}"
+}
+
+// A cause has no customers of its own, so its indices are per customer of the whole system.
+fn cause_table(study: Study, comparisons: [Comparison]) -> Text {
+  var rows: List<List<Text>> = [
+    ["", "With", "With", "With", "Without", "Without", "Without"],
+    ["Cause", "SAIFI", "SAIDI", "CAIDI", "SAIFI", "SAIDI", "CAIDI"],
+  ]
+
+  names = study.causes.names
+  var causes = List<Cause>.filled_by(names.size, cause => cause)
+  causes.retain(cause => comparisons[cause].with_major_days.customer_interruptions > 0)
+  causes.sort_by(cause => (-comparisons[cause].with_major_days.customer_micros, names[cause][..]))
+  for cause in causes {
+    var row: List<Text> = [names[cause]]
+    row.append(index_cells(comparisons[cause].with_major_days, study.network.customers))
+    row.append(index_cells(comparisons[cause].without_major_days, study.network.customers))
+    rows.push(row)
+  }
+
+  "By cause, with and without major event days\n{number_table(rows)}"
 }
 
 fn totals_table(title: Str, served: Size, labeled: [(Text, Totals)]) -> Text {

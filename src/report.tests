@@ -65,6 +65,28 @@ fn threshold_of(study: Study, history: History) -> Threshold {
   Threshold(past, study.period.first, history.multiple)
 }
 
+// Returns the rest of the table that has this heading, or none if there's no such table.
+fn rows_below(lines: [Text], heading: Str) -> List<Text>? {
+  rest = lines[(try lines.find_where(line => line.starts_with(heading))) + 1..]
+  copy rest[..rest.find_where(line => line == "") else rest.size]
+}
+
+fn of_cause(outages: [ModelOutage], cause: Str) -> List<ModelOutage> {
+  outages.filter(outage => outage.cause == cause)
+}
+
+// Every cause that the model can have, in code point order.
+const all_causes: List<Text> = ["tree", "unknown", "wind", "Éclair"]
+
+fn cause_rows(outages: [ModelOutage], normal: [ModelOutage]) -> List<Text> {
+  all_causes
+    .filter(cause => of_cause(outages, cause).size > 0)
+    .sorted_by(cause => -minutes(of_cause(outages, cause)))
+    .map(
+      cause => "{cause} {figures(of_cause(outages, cause), 1111)} {figures(of_cause(normal, cause), 1111)}"
+    )
+}
+
 fn check_report(study: Study, days: [Date], outages: [ModelOutage], history: History) {
   (limit, day_count) = history.threshold() else {
     expect threshold_of(study, history) fails Problem { .. }
@@ -88,6 +110,9 @@ fn check_report(study: Study, days: [Date], outages: [ModelOutage], history: His
     without_major = figures(normal.filter(outage => outage.node % 2 == feeder), served)
     expect lines.has("F{feeder} {served.with_commas()} {with_major} {without_major}")
   }
+
+  expect rows_below(lines, "Cause SAIFI")
+    == if study.choices.is_by_cause { cause_rows(outages, normal) } else { none }
 }
 
 fn study_of(model: Model) -> Study {

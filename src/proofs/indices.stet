@@ -30,19 +30,15 @@ proof fn rounding_is_small(total: F64, count: F64) {
   claim is_ratio(total / 60e6 / count, total, count, 60e6)
 }
 
-// Between them, the feeders have all of these interruptions.
-spec fn add_up(
-  feeders: [Comparison],
-  interruptions: [Interruption],
-  major_days: Set<Date>,
-) -> Bool {
+// Between them, the groups have all of these interruptions.
+spec fn add_up(groups: [Comparison], interruptions: [Interruption], major_days: Set<Date>) -> Bool {
   normal = interruptions.filter(each => not major_days.has(each.outage.day))
-  feeders.sum(part => part.with_major_days.customer_interruptions)
+  groups.sum(part => part.with_major_days.customer_interruptions)
       == interruptions.sum(each => each.customers)
-    and feeders.sum(part => part.with_major_days.customer_micros) == interruptions.sum(exact_micros)
-    and feeders.sum(part => part.without_major_days.customer_interruptions)
+    and groups.sum(part => part.with_major_days.customer_micros) == interruptions.sum(exact_micros)
+    and groups.sum(part => part.without_major_days.customer_interruptions)
       == normal.sum(each => each.customers)
-    and feeders.sum(part => part.without_major_days.customer_micros) == normal.sum(exact_micros)
+    and groups.sum(part => part.without_major_days.customer_micros) == normal.sum(exact_micros)
 }
 
 spec fn is_added(
@@ -70,28 +66,37 @@ proof fn compare_one_more(
   claim after.is_of(done + [next], major_days)
 }
 
-proof fn feeders_one_more(
+proof fn groups_one_more(
   before: [Comparison],
   after: [Comparison],
+  grouping: Grouping,
   done: [Interruption],
   next: Interruption,
   major_days: Set<Date>,
 ) {
-  require are_feeder_totals(before, done, major_days), add_up(before, done, major_days)
-  require next.feeder < before.size, after.size == before.size
-  require identical(after, before.with_item_at(next.feeder, after[next.feeder]))
-  require is_added(after[next.feeder], before[next.feeder], next, major_days)
-  claim are_feeder_totals(after, done + [next], major_days)
+  require are_group_totals(before, grouping, done, major_days), add_up(before, done, major_days)
+  require grouping.group_of(next) < before.size, after.size == before.size
+  require identical(
+    after,
+    before.with_item_at(grouping.group_of(next), after[grouping.group_of(next)]),
+  )
+  require is_added(
+    after[grouping.group_of(next)],
+    before[grouping.group_of(next)],
+    next,
+    major_days,
+  )
+  claim are_group_totals(after, grouping, done + [next], major_days)
   claim add_up(after, done + [next], major_days)
 
-  prove every at, feeder in after {
-    feeder.is_of((done + [next]).filter(each => each.feeder == at), major_days)
+  prove every at, group in after {
+    group.is_of((done + [next]).filter(each => grouping.group_of(each) == at), major_days)
   } by {
-    spec own = done.filter(each => each.feeder == at)
+    spec own = done.filter(each => grouping.group_of(each) == at)
     prove identical(
-      (done + [next]).filter(each => each.feeder == at),
-      if at == next.feeder { own + [next] } else { own },
+      (done + [next]).filter(each => grouping.group_of(each) == at),
+      if at == grouping.group_of(next) { own + [next] } else { own },
     )
-    if at == next.feeder { compare_one_more(before[at], feeder, own, next, major_days) }
+    if at == grouping.group_of(next) { compare_one_more(before[at], group, own, next, major_days) }
   }
 }
