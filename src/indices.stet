@@ -1,6 +1,7 @@
 // Adds up interruptions, and turns the totals into the IEEE 1366 indices.
 import time { Date }
 import ./counting { Interruption }
+import ./outages { Outage }
 
 part proofs/indices
 
@@ -17,9 +18,9 @@ spec fn Totals.is_sum_of(self, interruptions: [Interruption]) -> Bool {
     and @customer_micros == interruptions.sum(exact_micros)
 }
 
-fn Totals.add(edit self, interruption: Interruption) {
-  @customer_interruptions += interruption.customers
-  @customer_micros += i128(interruption.customers) * interruption.outage.length().micros()
+pub fn Totals.add(edit self, outage: Outage, customers: Size) {
+  @customer_interruptions += customers
+  @customer_micros += i128(customers) * outage.length().micros()
 }
 
 // Whether `figure` is `total / count / unit`, to within a few roundings. The ranges have room for
@@ -77,7 +78,8 @@ pub fn by_day(interruptions: [Interruption]) -> Map<Date, Totals> {
     invariant are_daily_totals(days, interruptions[..done])
 
     spec before = days
-    days.get_or_insert(interruption.outage.day, Totals {}).add(interruption)
+    days.get_or_insert(interruption.outage.day, Totals {})
+      .add(interruption.outage, interruption.customers)
     proof one_more(before, days, interruptions[..done], interruption)
   }
 
@@ -104,8 +106,10 @@ pub spec fn Comparison.is_total_of(self, parts: [Comparison]) -> Bool {
 }
 
 fn Comparison.add(edit self, interruption: Interruption, major_days: Set<Date>) {
-  @with_major_days.add(interruption)
-  if not major_days.has(interruption.outage.day) { @without_major_days.add(interruption) }
+  @with_major_days.add(interruption.outage, interruption.customers)
+  if not major_days.has(interruption.outage.day) {
+    @without_major_days.add(interruption.outage, interruption.customers)
+  }
 }
 
 pub fn compare(interruptions: [Interruption], major_days: Set<Date>) -> Comparison {

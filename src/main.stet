@@ -14,12 +14,13 @@ import ./study { Choices, Study }
 // Calculates SAIFI, SAIDI and CAIDI from a network's feeders and a log of faults and switching.
 data Options {
   command: Command,
-  log: Files,          // CSV of time,action,name, and optionally cause
-  shortest: Shortest,  // the shortest outage that counts, such as 5m or 90s
-  from: Date?,         // the period's first day, by default the log's
-  to: Date?,           // the period's last day, by default the log's
-  zone: Text?,         // the local time zone, such as America/Chicago
-  by_cause: Bool,      // show the causes, in report and outages
+  log: Files,                // CSV of time,action,name, and optionally cause
+  shortest: Shortest,        // the shortest outage that counts, such as 5m or 90s
+  from: Date?,               // the period's first day, by default the log's
+  to: Date?,                 // the period's last day, by default the log's
+  zone: Text?,               // the local time zone, such as America/Chicago
+  by_cause: Bool,            // show the causes, in report and outages
+  exclude: List<CauseName>,  // leave out the outages with this cause
 }
   where not (from is some(first) and to is some(last) and first > last), "--from is after --to",
     not (by_cause and command is :daily(_)), "daily doesn't take --by-cause"
@@ -29,7 +30,8 @@ Options is cli.Cli {
   log as "--log FILE",
   from as "--from DATE",
   to as "--to DATE",
-  zone as "--zone NAME"
+  zone as "--zone NAME",
+  exclude as "--exclude CAUSE"
 }
 
 type Command =
@@ -46,6 +48,7 @@ ReportOptions is cli.Cli { history as "--history FILE" }
 
 type Files = List<cli.File> where it.size > 0
 type Shortest = Duration where it >= 0s, "can't be negative"
+type CauseName = Text where not it.trim().is_empty(), "can't be blank"
 
 fn read_file(file: cli.File) -> File { File { name: file.text(), text: io.read_text(file.path()) } }
 
@@ -62,6 +65,7 @@ fn load_study(options: Options, network: [cli.File]) -> Study {
     to: options.to,
     local_zone: options.zone.map(name => find_zone(name)),
     is_by_cause: options.by_cause,
+    excluded: options.exclude.map(name => Text(name)),
   }
 
   study = Study(network.map(read_file), options.log.map(read_file), choices)

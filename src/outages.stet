@@ -3,6 +3,7 @@ import time
 import ./blame { Blame }
 import ./causes { Cause }
 import ./event_log { Event, is_in_order }
+import ./exclusions { Exclusions }
 import ./grid { Change, Grid }
 import ./network { Network }
 import ./switching { contradicts, has_power_after }
@@ -49,10 +50,12 @@ fn Tally.add(edit self, outage: Outage) {
 fn Outage.rank(self) -> (Duration, Moment, Size) { (-@length(), @start, @node) }
 
 // `outages` are all that ended, in that order. There can be far more of them than events, so only
-// those in `kept` are stored, and `tally` sums up another kind without storing them.
+// those in `kept` are stored, while `exclusions` and `tally` sum up other kinds without storing
+// them.
 pub data Trace {
   outages: ProofOnly<List<Outage>>,
   kept: List<Outage>,
+  exclusions: Exclusions,
   tally: Tally,
   unfinished: List<Unfinished>,
 }
@@ -101,16 +104,22 @@ spec fn Unfinished.covers(self, node: Int, micros: Int) -> Bool {
   @node == node and @onset.at.micros() <= micros
 }
 
-// The network is in its normal state before the first event.
+// The network is in its normal state before the first event. An outage that it `should_keep` is
+// taken out instead if its cause is `excluded`.
 pub fn trace(
   network: Network,
   events: [Event],
   should_keep: fn(Outage) -> Bool,
   should_tally: fn(Outage) -> Bool,
+  excluded: [Cause] = [],
 ) -> Trace {
   proved require is_in_order(events)
   claim fails == has_contradiction(network, [], events)
-  claim if succeeds { result.kept == result.outages.filter(should_keep) }
+  claim if succeeds {
+    result.kept
+      == result.outages.filter(should_keep).filter(outage => not excluded.has(outage.cause))
+  }
+
   claim if succeeds { result.tally.is_of(result.outages.filter(should_tally)) }
 
   // From the first event on, each moment that a node spends without power is in exactly one outage,
@@ -139,8 +148,15 @@ pub fn trace(
     }
   }
 
-  first = events.first()
-    else return Trace { outages: proof_only([]), kept: [], tally: Tally {}, unfinished: [] }
+  var exclusions = Exclusions(excluded)
+  first = events.first() else return Trace {
+    outages: proof_only([]),
+    kept: [],
+    exclusions,
+    tally: Tally {},
+    unfinished: [],
+  }
+
   var grid = Grid.new(network), kept = List<Outage>(), tally = Tally {}
   var blame = Blame(events, network.nodes.size)
   spec var outages = List<Outage>()
@@ -173,7 +189,7 @@ pub fn trace(
     }
 
     spec outages += ended
-    kept.append(ended.filter(should_keep))
+    kept.append(exclusions.take_out(ended.filter(should_keep), network))
     done = next
   }
 
@@ -189,7 +205,7 @@ pub fn trace(
     if onset is some(began) { unfinished.push(Unfinished { node, onset: began }) }
   }
 
-  Trace { outages: proof_only(outages), kept, tally, unfinished }
+  Trace { outages: proof_only(outages), kept, exclusions, tally, unfinished }
 }
 
 // Returns where the run of events that share the time of `events[start]` ends.

@@ -10,32 +10,40 @@ import ./study { Study }
 pub fn text(study: Study, threshold: Threshold) -> Text {
   served = study.network.customers
   figures = Figures(study, threshold)
+  excluded = study.exclusions.by_name(study.causes)
   var parts: List<Text> = [
-    heading(study, threshold),
+    heading(study, threshold, excluded.map(((name, _)) => name)),
     system_table(figures.system, served),
     major_days_table(figures.major_days, figures.days, served),
     feeder_table(study, figures.feeders),
   ]
 
   if study.choices.is_by_cause { parts.push(cause_table(study, figures.causes)) }
+  if not excluded.is_empty() {
+    parts.push(totals_table("Excluded causes", served, excluded))
+  }
+
   parts.join("\n")
 }
 
-fn heading(study: Study, threshold: Threshold) -> Text {
+fn heading(study: Study, threshold: Threshold, excluded: [Text]) -> Text {
   zone_note = if study.choices.local_zone?.name() is some(name) { " in {name}" } else { "" }
   formula =
     "exp({threshold.mean.to_fixed(4)} + {threshold.multiple} * {threshold.deviation.to_fixed(4)})"
 
-  unicode.format_table(
-    [
-      ["Period", "{study.period.first} to {study.period.last}{zone_note}"],
-      ["Customers served", study.network.customers.with_commas()],
-      ["Shortest outage", time.format_duration(study.choices.shortest)],
-      ["Major event day", "SAIDI above {threshold.saidi.to_fixed(4)} minutes"],
-      ["", "= {formula}, from {threshold.day_count.with_commas()} past days above zero"],
-    ],
-    [],
-  )
+  var rows: List<List<Text>> = [
+    ["Period", "{study.period.first} to {study.period.last}{zone_note}"],
+    ["Customers served", study.network.customers.with_commas()],
+    ["Shortest outage", time.format_duration(study.choices.shortest)],
+  ]
+
+  if not excluded.is_empty() { rows.push(["Excluded causes", excluded.join(", ")]) }
+  rows.append([
+    ["Major event day", "SAIDI above {threshold.saidi.to_fixed(4)} minutes"],
+    ["", "= {formula}, from {threshold.day_count.with_commas()} past days above zero"],
+  ])
+
+  unicode.format_table(rows, [])
 }
 
 fn system_table(comparison: Comparison, served: Size) -> Text {

@@ -3,7 +3,8 @@ import time { Date }
 import zone { Zone }
 import ./causes { Causes }
 import ./counting { Interruption, Period }
-import ./event_log { EventLog }
+import ./event_log
+import ./exclusions { Exclusions }
 import ./fed_faults
 import ./input { File }
 import ./network { Network }
@@ -17,7 +18,10 @@ pub data Choices {
   to: Date?,
   local_zone: Zone?,
   is_by_cause: Bool = false,
+  excluded: List<Text> = [],  // Causes, as the user wrote them.
 }
+
+fn Choices.needs_causes(self) -> Bool { @is_by_cause or not @excluded.is_empty() }
 
 pub type Study {
   pub readonly choices: Choices,
@@ -26,13 +30,16 @@ pub type Study {
   pub readonly period: Period,
   outages: ProofOnly<List<Outage>>,  // All that were traced, whether or not they count.
   pub readonly interruptions: List<Interruption>,
+  pub readonly exclusions: Exclusions,
   pub readonly warnings: List<Text>,
 }
   claim @network.customers > 0
 
   // The outages that count by the user's choices are here, each once, and no others.
   claim @interruptions.map(each => each.outage)
-    == @outages.filter(outage => counting.counts(outage, @network, @period, @choices.shortest))
+    == @outages
+      .filter(outage => counting.counts(outage, @network, @period, @choices.shortest))
+      .filter(outage => not @exclusions.totals.has(outage.cause))
 
   // Each interruption has its section's own feeder and customers.
   claim every each in @interruptions {
@@ -42,8 +49,10 @@ pub type Study {
 
 pub fn Study.new(network_files: [File], log_files: [File], take choices: Choices) -> Study {
   network = network_file.read(network_files)
-  EventLog { events, causes } =
-    event_log.read(log_files, network, choices.local_zone, choices.is_by_cause)
+  log = event_log.read(log_files, network, choices.local_zone, choices.needs_causes())
+  events = log.events
+  var causes = take log.causes
+  excluded = choices.excluded.filter_map(written => causes.add(written))
   period = Period.choose(choices.from, choices.to, events)
   clock = choices.local_zone else Zone.new_utc()
   trace = outages.trace(
@@ -51,6 +60,7 @@ pub fn Study.new(network_files: [File], log_files: [File], take choices: Choices
     events,
     outage => counting.counts(outage, network, period, choices.shortest),
     outage => unlikely_dates.is_very_long(outage, network, period, clock),
+    excluded,
   )
 
   interruptions = counting.interruptions(network, trace, period)
@@ -61,6 +71,16 @@ pub fn Study.new(network_files: [File], log_files: [File], take choices: Choices
   }
 
   if unlikely_dates.empty_period_warning(events, period) is some(warning) { warnings.push(warning) }
+  warnings.append(trace.exclusions.warnings(causes))
 
-  Study { choices, network, causes, period, outages: trace.outages, interruptions, warnings }
+  Study {
+    choices,
+    network,
+    causes,
+    period,
+    outages: trace.outages,
+    interruptions,
+    exclusions: trace.exclusions,
+    warnings,
+  }
 }

@@ -31,6 +31,7 @@ fn count_in_little_memory(
   day: Str = "2026-03-01",
   last_day: Str? = none,
   shortest: Duration = 5m,
+  excluded: [Text] = [],
 ) -> Int {
   var network = "{two_feeders}\nsubstation,N0,,,,\n"
   for n in 1..=1000 {
@@ -48,6 +49,7 @@ fn count_in_little_memory(
     from: date(day),
     to: date(last_day else day),
     local_zone: Zone.new_utc(),
+    excluded,
   }
 
   tasks.isolated(limits: tasks.Limits { memory: 1_500_000 }, () => {
@@ -61,7 +63,14 @@ fn count_in_little_memory(
 
 test "a recloser's blinks don't fill memory" { expect count_in_little_memory(2s) == 0 }
 
-type Reason = too_short | no_time | no_customers | too_early | too_late | very_long_but_too_short
+type Reason =
+  | too_short
+  | no_time
+  | no_customers
+  | too_early
+  | too_late
+  | very_long_but_too_short
+  | excluded
 
 test "an outage that doesn't count takes no memory, whatever the reason" {
   changes = each(("open,R1", "close,R1"), ("fault,N0", "repair,N0"))
@@ -73,6 +82,7 @@ test "an outage that doesn't count takes no memory, whatever the reason" {
     :too_late => count_in_little_memory(5m, changes, day: "2026-02-01")
     :very_long_but_too_short =>
       count_in_little_memory(15 * 24h, changes, last_day: "2099-12-31", shortest: 16 * 24h)
+    :excluded => count_in_little_memory(5m, changes, last_day: "2026-03-31", excluded: ["unknown"])
   }
 
   expect count == 0
