@@ -128,6 +128,7 @@ pub type Model {
   pub from: Date?,
   pub to: Date?,
   pub is_by_cause: Bool = false,
+  pub excluded: List<Written> = [],  // None is blank.
   pub network: File,
   now: Moment,
   links: List<Link>,
@@ -271,6 +272,8 @@ pub fn Model.period(self) -> (Date, Date)? {
   (first, last) = (try (@from else days.first()), try (@to else days.last()))
   if first <= last { (first, last) } else { none }
 }
+
+pub fn Model.excludes(self, cause: Str) -> Bool { @excluded.any(written => written.cause == cause) }
 
 pub fn Model.has_events(self, first: Date, last: Date) -> Bool {
   @snapshots.any(snapshot => first <= @clock.day(snapshot.at) <= last)

@@ -4,7 +4,8 @@ import zone { Zone }
 import ./input { File, Problem }
 import ./listings
 import ./model {
-  Fortnights, Halves, History, Hours, Model, ModelOutage, PastDays, Scenario, Step, customers,
+  Fortnights, Halves, History, Hours, Model, ModelOutage, PastDays, Scenario, Step, Written,
+  customers,
 }
 import ./study { Choices }
 
@@ -65,6 +66,10 @@ fn threshold_of(study: Study, history: History) -> Threshold {
   Threshold(past, study.period.first, history.multiple)
 }
 
+fn report_lines(study: Study, threshold: Threshold) -> List<Text> {
+  text(study, threshold).lines().map(line => line.words().list().join(" "))
+}
+
 // Returns the rest of the table that has this heading, or none if there's no such table.
 fn rows_below(lines: [Text], heading: Str) -> List<Text>? {
   rest = lines[(try lines.find_where(line => line.starts_with(heading))) + 1..]
@@ -95,7 +100,7 @@ fn check_report(study: Study, days: [Date], outages: [ModelOutage], history: His
 
   threshold = threshold_of(study, history)
   expect (threshold.saidi / limit - 1).abs() < 1e-13 and threshold.day_count == day_count
-  lines = text(study, threshold).lines().map(line => line.words().list().join(" "))
+  lines = report_lines(study, threshold)
 
   // As NOTES.md says, a SAIDI within one part in 10¹² of the threshold equals it.
   major = days.filter(day => minutes(on_day(outages, day)) / 1111 - limit > limit * 1e-12)
@@ -123,6 +128,7 @@ fn study_of(model: Model) -> Study {
     to: model.to,
     local_zone,
     is_by_cause: model.is_by_cause,
+    excluded: model.excluded.map(written => Text(written.cell)),
   }
 
   Study([model.network], model.logs(), choices)
@@ -133,6 +139,26 @@ fn refusal_of(model: Model) -> Text {
   "nothing"
 }
 
+// Returns the outages that count unless their cause is excluded.
+fn would_count(model: Model, first: Date, last: Date) -> List<ModelOutage> {
+  model.outages()
+    .filter(outage => first <= outage.day <= last and outage.ms() >= model.shortest.ms())
+}
+
+fn check_exclusions(study: Study, model: Model, outages: [ModelOutage]) {
+  lines = report_lines(study, threshold_of(study, History.flat(60)))
+  excluded = all_causes.filter(cause => model.excludes(cause))
+  found = lines.filter(line => line.starts_with("Excluded causes"))
+  if excluded.is_empty() {
+    expect found.is_empty()
+    return
+  }
+
+  expect found.size == 2 and found[0] == "Excluded causes {excluded.join(", ")}"
+  expect lines.last_items(excluded.size + 1)
+    == [found[1]] + excluded.map(cause => system_row(cause, of_cause(outages, cause)))
+}
+
 fn check_figures(model: Model, past: PastDays, multiple: Halves, limit: Hours) {
   (first, last) = model.period() else {
     expect refusal_of(model).starts_with("the period would begin on")
@@ -140,14 +166,14 @@ fn check_figures(model: Model, past: PastDays, multiple: Halves, limit: Hours) {
     return
   }
 
-  all = model.outages()
-  if all.any(outage => outage.end is none and outage.day <= last) {
+  if model.outages().any(outage => outage.end is none and outage.day <= last) {
     expect refusal_of(model).contains("is still out where the log ends")
     return
   }
 
-  counted = all.filter(outage => first <= outage.day <= last and outage.ms() >= model.shortest.ms())
+  counted = would_count(model, first, last).filter(outage => not model.excludes(outage.cause))
   study = study_of(model)
+  check_exclusions(study, model, would_count(model, first, last))
   days = first.through(last)
   check_listings(study, model, days, counted)
   check_report(study, days, counted, History(past, multiple))
@@ -191,13 +217,17 @@ fn check_warnings(model: Model) {
   (first, last) = model.period() else return
   if model.outages().any(outage => outage.end is none and outage.day <= last) { return }
 
-  of_dates = date_warnings(model, first, last)
+  outages = would_count(model, first, last)
+  others = date_warnings(model, first, last)
+    + all_causes
+      .filter(cause => model.excludes(cause) and of_cause(outages, cause).is_empty())
+      .map(cause => "excluding \"{cause}\" took nothing out, so it may be mistyped")
   warnings = study_of(model).warnings
   fed_faults = model.fed_faults(first, last).map(node => "N{node}")
-  expect warnings.size == fed_faults.size + of_dates.size
+  expect warnings.size == fed_faults.size + others.size
   expect warnings[..fed_faults.size].map(warning => Text(warning.split('"').get(1) else ""))
     == fed_faults
-  expect warnings[fed_faults.size..] == of_dates
+  expect warnings[fed_faults.size..] == others
 }
 
 test "the warnings match the model" (scenario: Scenario) { check_warnings(Model(scenario)) }
@@ -227,4 +257,18 @@ test "with many rows at each time, the causes still match the model" (
   var model = Model(scenario.crowded(steps, pause))
   model.is_by_cause = true
   check_figures(model, [], 1, 0)
+}
+
+test "with causes excluded, the figures and the warnings match the model" (
+  scenario: Scenario,
+  fortnights: Fortnights,
+  excluded: (Written, Written, Written),
+  is_by_cause: Bool,
+  past: PastDays,
+) {
+  var model = Model(scenario, fortnights)
+  model.is_by_cause = is_by_cause
+  model.excluded = [excluded.0, excluded.1, excluded.2].filter(written => written.cause is not none)
+  check_warnings(model)
+  check_figures(model, past, 1, 0)
 }
