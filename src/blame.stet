@@ -5,7 +5,8 @@ import ./grid { Grid }
 
 pub type Blame {
   events: [Event],
-  last_cuts: List<Size?>,    // For each node, the last row that took it from power to none.
+  has_causes: Bool,  // If no row has one, every outage is unknown, and there's nothing to track.
+  last_cuts: List<Size?>,  // For each node, the last row that took it from power to none.
   last_faults: List<Size?>,  // For each node, its last fault row, whether or not that's repaired.
 }
 
@@ -13,25 +14,32 @@ pub type Blame {
 pub type Trips = Map<Size, Size>
 
 pub fn Blame.new(events: [Event], node_count: Size) -> Blame {
+  has_causes = events.any(event => event.cause is not none)
+  size = if has_causes { node_count } else { 0 }
   Blame {
     events,
-    last_cuts: List<Size?>.filled(node_count, none),
-    last_faults: List<Size?>.filled(node_count, none),
+    has_causes,
+    last_cuts: List<Size?>.filled(size, none),
+    last_faults: List<Size?>.filled(size, none),
   }
 }
 
 // Takes note of the row that `grid` has just applied, by which it `changed` those nodes.
 pub fn Blame.record(edit self, row: Size, grid: Grid, changed: [Size]) {
+  if not @has_causes { return }
   if @events[row].change is :fault(node) { @last_faults[node] = row }
   for node in changed {
     if not grid.has_power(node) { @last_cuts[node] = row }
   }
 }
 
-// `begun` are the nodes whose outages have just begun, now that all rows of one time are recorded.
-pub fn Blame.find_trips(self, grid: Grid, begun: [Size]) -> Trips {
+// Once all rows of one time are recorded, looks from each of the nodes that they `touched` whose
+// outage `has_begun` just then.
+pub fn Blame.find_trips(self, grid: Grid, touched: [Size], has_begun: fn(Size) -> Bool) -> Trips {
   var trips = Trips()
-  for node in begun {
+  if not @has_causes { return trips }
+  for node in touched {
+    if not has_begun(node) { continue }
     row = @last_cut(node)
     if @events[row].cause is none
         and @events[row].change is :open(opened)
@@ -45,6 +53,7 @@ pub fn Blame.find_trips(self, grid: Grid, begun: [Size]) -> Trips {
 
 // Returns the cause of the outage that has just begun on the node.
 pub fn Blame.cause(self, node: Size, trips: Trips) -> Cause {
+  if not @has_causes { return causes.unknown }
   row = @last_cut(node)
   @events[trips.get(row) else row].cause else causes.unknown
 }

@@ -294,8 +294,7 @@ fn advance(
   }
 
   now = instant[0]
-  begun = touched.filter(node => onsets[node] is none and not grid.has_power(node))
-  trips = blame.find_trips(grid, begun)
+  trips = blame.find_trips(grid, touched, node => onsets[node] is none and not grid.has_power(node))
   var ended = List<Outage>()
   for done, node in touched {
     invariant every n, onset in onsets {
