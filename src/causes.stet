@@ -29,3 +29,30 @@ pub fn Causes.add(edit self, written: Str) -> Cause? {
   if cause == @names.size { @names.push(name) }
   cause
 }
+
+pub spec fn is_named(name: Str, written: [Text]) -> Bool {
+  any each in written {
+    not each.trim().is_empty() and each.trim().lower_ascii() == name
+  }
+}
+
+// Returns the causes that are written these ways, and adds any that are new.
+pub fn Causes.add_all(edit self, written: [Text]) -> List<Cause> {
+  claim every cause, name in @names { result.has(cause) == is_named(name, written) }
+  claim every each in written {
+    each.trim().is_empty() or @names.has(each.trim().lower_ascii())
+  }
+
+  var found = List<Cause>()
+  for done, each in written {
+    invariant every cause in found { cause < @names.size and is_named(@names[cause], written) }
+    invariant every earlier in written[..done] {
+      earlier.trim().is_empty()
+        or (@positions.get(earlier.trim().lower_ascii()) is some(cause) and found.has(cause))
+    }
+
+    if @add(each) is some(cause) { found.push(cause) }
+  }
+
+  found
+}

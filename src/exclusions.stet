@@ -5,24 +5,101 @@ import ./indices { Totals }
 import ./network { Network }
 import ./outages { Outage }
 
-// `totals` has each excluded cause, even if it has taken nothing out.
-pub data Exclusions { totals: Map<Cause, Totals> }
+part proofs/exclusions
+
+pub type Exclusions {
+  pub readonly offered: ProofOnly<List<Outage>>,  // All that would count with nothing excluded.
+  // Each excluded cause, even if it has taken nothing out.
+  pub readonly totals: Map<Cause, Totals>,
+}
+
+pub spec fn customers_out(outage: Outage, network: Network) -> Int {
+  if network.nodes.get(outage.node)?.kind is some(:section(_, customers)) { customers } else { 0 }
+}
+
+pub spec fn interruptions_in(outages: [Outage], network: Network) -> Int {
+  outages.sum(outage => customers_out(outage, network))
+}
+
+pub spec fn micros_out(outage: Outage, network: Network) -> Int {
+  customers_out(outage, network) * (outage.end.micros() - outage.start.micros())
+}
+
+pub spec fn micros_in(outages: [Outage], network: Network) -> Int {
+  outages.sum(outage => micros_out(outage, network))
+}
+
+pub spec fn Exclusions.customer_interruptions(self) -> Int {
+  @totals.values().sum(totals => totals.customer_interruptions)
+}
+
+pub spec fn Exclusions.customer_micros(self) -> Int {
+  @totals.values().sum(totals => totals.customer_micros)
+}
+
+pub spec fn Exclusions.left(self) -> [Outage] {
+  @offered.filter(outage => not @totals.has(outage.cause))
+}
+
+spec fn is_share(totals: Totals, cause: Int, outages: [Outage], network: Network) -> Bool {
+  own = outages.filter(outage => outage.cause == cause)
+  totals.customer_interruptions == interruptions_in(own, network)
+    and totals.customer_micros == micros_in(own, network)
+}
+
+// Each excluded cause has taken out all of its own outages, and no others.
+pub spec fn Exclusions.has_shares(self, network: Network) -> Bool {
+  every cause: Cause {
+    if @totals.get(cause) is some(totals) { is_share(totals, cause, @offered, network) }
+  }
+}
+
+// What's excluded and what's left add up to all that was offered.
+pub spec fn Exclusions.adds_up(self, network: Network) -> Bool {
+  @customer_interruptions() + interruptions_in(@left(), network)
+      == interruptions_in(@offered, network)
+    and @customer_micros() + micros_in(@left(), network) == micros_in(@offered, network)
+}
 
 pub fn Exclusions.new(excluded: [Cause]) -> Exclusions {
+  claim result.offered.size == 0
+  claim every cause: Cause {
+    result.totals.get(cause) == if excluded.has(cause) { some(Totals {}) } else { none }
+  }
+
+  claim result.customer_interruptions() == 0 and result.customer_micros() == 0
+
   var totals = Map<Cause, Totals>()
   for cause in excluded { totals[cause] = Totals {} }
-  Exclusions { totals }
+  Exclusions { offered: proof_only([]), totals }
 }
 
 // Takes out those of the outages whose causes are excluded, and returns the rest.
 pub fn Exclusions.take_out(edit self, outages: [Outage], network: Network) -> List<Outage> {
+  proved require @has_shares(network) and @adds_up(network)
+  claim @has_shares(network) and @adds_up(network)
+  claim @offered == old @offered + outages
+  claim every cause: Cause { @totals.has(cause) == (old @totals).has(cause) }
+  claim @left() == (old self).left() + result
+
   var left = List<Outage>()
-  for outage in outages {
+  for done, outage in outages {
+    invariant @has_shares(network) and @adds_up(network)
+    invariant @offered == old @offered + outages[..done]
+    invariant every cause: Cause { @totals.has(cause) == (old @totals).has(cause) }
+    invariant @left() == (old self).left() + left
+
+    spec before = self
+    @offered = proof_only(@offered + [outage])
     if edit @totals.get(outage.cause) is some(totals) {
-      totals.add(outage, network.nodes[outage.node].customers())
+      customers = network.nodes[outage.node].customers()
+      prove customers * outage.length().micros() == micros_out(outage, network)
+      totals.add(outage, customers)
     } else {
       left.push(outage)
     }
+
+    proof one_more(before, self, outage, network)
   }
 
   left

@@ -1,7 +1,10 @@
 // Works out every total in the report, so that the report only has to divide and print them.
 import time { Date }
+import ./counting { Interruption }
+import ./exclusions { interruptions_in, micros_in }
 import ./indices { Comparison, Totals, are_daily_totals, are_group_totals }
 import ./major_days { Threshold }
+import ./network { Network }
 import ./study { Study }
 
 part proofs/figures
@@ -46,11 +49,19 @@ pub fn Figures.new(study: Study, threshold: Threshold) -> Figures {
   claim are_group_totals(result.causes, :cause, study.interruptions, result.major_days)
   claim result.system.is_total_of(result.causes)
 
+  // What's excluded and what's left add up to all that would count with nothing excluded.
+  claim result.system.with_major_days.customer_interruptions
+      + study.exclusions.customer_interruptions()
+    == interruptions_in(study.exclusions.offered, study.network)
+  claim result.system.with_major_days.customer_micros + study.exclusions.customer_micros()
+    == micros_in(study.exclusions.offered, study.network)
+
   days = indices.by_day(study.interruptions)
   major = threshold.major_days(days, study.network.customers)
   system = indices.compare(study.interruptions, major)
   feeders = indices.by_group(study.interruptions, :feeder, study.network.feeders.size, major)
   causes = indices.by_group(study.interruptions, :cause, study.causes.names.size, major)
   proof unserved_feeders_have_none(study)
+  proof same_sums(study.interruptions, study.network)
   Figures { days, major_days: major, system, feeders, causes }
 }

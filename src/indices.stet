@@ -9,7 +9,7 @@ part proofs/indices
 // outages never overlap: under 2^56 customers, each out for under 2^60 microseconds.
 pub data Totals { customer_interruptions: i128 = 0, customer_micros: i128 = 0 }
 
-spec fn exact_micros(each: Interruption) -> Int {
+pub spec fn exact_micros(each: Interruption) -> Int {
   each.customers * (each.outage.end.micros() - each.outage.start.micros())
 }
 

@@ -116,8 +116,11 @@ pub fn trace(
   proved require is_in_order(events)
   claim fails == has_contradiction(network, [], events)
   claim if succeeds {
-    result.kept
-      == result.outages.filter(should_keep).filter(outage => not excluded.has(outage.cause))
+    result.exclusions.offered == result.outages.filter(should_keep)
+      and result.kept == result.exclusions.left()
+      and result.exclusions.has_shares(network)
+      and result.exclusions.adds_up(network)
+      and every cause: Cause { result.exclusions.totals.has(cause) == excluded.has(cause) }
   }
 
   claim if succeeds { result.tally.is_of(result.outages.filter(should_tally)) }
@@ -175,6 +178,9 @@ pub fn trace(
     // Until the next event, each dark moment is in an outage that has ended, or in an open one.
     invariant is_covered(network, events, done, onsets, outages)
     invariant tally.is_of(outages.filter(should_tally))
+    invariant exclusions.offered == outages.filter(should_keep) and kept == exclusions.left()
+    invariant exclusions.has_shares(network) and exclusions.adds_up(network)
+    invariant every cause: Cause { exclusions.totals.has(cause) == excluded.has(cause) }
 
     next = instant_end(events, done)
     proof contradiction_joins(network, events, done, next)

@@ -1,7 +1,7 @@
 // Takes the user's files as far as the interruptions that every command reports on.
 import time { Date }
 import zone { Zone }
-import ./causes { Causes }
+import ./causes { Causes, is_named }
 import ./counting { Interruption, Period }
 import ./event_log
 import ./exclusions { Exclusions }
@@ -36,10 +36,15 @@ pub type Study {
   claim @network.customers > 0
 
   // The outages that count by the user's choices are here, each once, and no others.
-  claim @interruptions.map(each => each.outage)
-    == @outages
-      .filter(outage => counting.counts(outage, @network, @period, @choices.shortest))
-      .filter(outage => not @exclusions.totals.has(outage.cause))
+  claim @exclusions.offered
+    == @outages.filter(outage => counting.counts(outage, @network, @period, @choices.shortest))
+  claim @interruptions.map(each => each.outage) == @exclusions.left()
+  claim @exclusions.has_shares(@network) and @exclusions.adds_up(@network)
+
+  // The excluded causes are the ones that the user named.
+  claim every cause, name in @causes.names {
+    @exclusions.totals.has(cause) == is_named(name, @choices.excluded)
+  }
 
   // Each interruption has its section's own feeder and customers.
   claim every each in @interruptions {
@@ -52,7 +57,7 @@ pub fn Study.new(network_files: [File], log_files: [File], take choices: Choices
   log = event_log.read(log_files, network, choices.local_zone, choices.needs_causes())
   events = log.events
   var causes = take log.causes
-  excluded = choices.excluded.filter_map(written => causes.add(written))
+  excluded = causes.add_all(choices.excluded)
   period = Period.choose(choices.from, choices.to, events)
   clock = choices.local_zone else Zone.new_utc()
   trace = outages.trace(
