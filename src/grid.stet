@@ -62,7 +62,7 @@ pub fn Grid.has_fault(self, node: Size) -> Bool { @conditions.fault_counts[node]
 pub fn Grid.is_closed(self, switch: Size) -> Bool { @conditions.is_closed[switch] }
 
 // Makes the change, and returns a list that has every node that lost or gained power by it. The
-// list may have other nodes too, and may have one twice.
+// list may also have nodes that kept their power, and may have one twice.
 pub fn Grid.apply(edit self, change: Change) -> List<Size> {
   claim identical(@network, old @network)
   claim @changes == if succeeds { old @changes + [change] } else { old @changes }
@@ -71,6 +71,17 @@ pub fn Grid.apply(edit self, change: Change) -> List<Size> {
     every node in 0..@ranks.size {
       (@ranks[node] is none) == ((old @ranks)[node] is none) or result.has(node)
     }
+  }
+
+  claim if succeeds {
+    every node in 0..@ranks.size {
+      (result.has(node) and not @has_power(node))
+        == ((old self).has_power(node) and not @has_power(node))
+    }
+  }
+
+  claim if succeeds {
+    every node in result { node < @ranks.size }
   }
 
   // A change does what it says to its own part, and nothing to any other.
@@ -170,6 +181,8 @@ fn withdraw_power(
     ranks[node] == (old ranks)[node] or (ranks[node] is none and result.has(node))
   }
 
+  claim every node in result { node < ranks.size and (old ranks)[node] is not none }
+
   var lost = List<Size>()
   while pending.pop() is some(node) {
     invariant every n in 0..ranks.size {
@@ -204,6 +217,7 @@ fn spread_power(
   claim every node in 0..ranks.size { is_backed(network, conditions, ranks, node) }
   claim every node in 0..ranks.size { is_served(network, conditions, ranks, node) }
   claim every node in 0..ranks.size { ranks[node] == (old ranks)[node] or result.has(node) }
+  claim every node in result { node < ranks.size and ranks[node] is not none }
 
   var gained = List<Size>()
   while pending.pop() is some(node) {

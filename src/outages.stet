@@ -1,5 +1,6 @@
 // Replays the log, to find each unbroken stretch that a node spent without power.
 import time
+import ./attribution { cause_at, cause_of, changes_before, loses_power }
 import ./blame { Blame }
 import ./causes { Cause }
 import ./event_log { Event, is_in_order }
@@ -151,6 +152,13 @@ pub fn trace(
     }
   }
 
+  // Each has the cause that the rule gives for its beginning.
+  claim if succeeds {
+    every outage in result.outages {
+      outage.cause == cause_at(network, events, outage.node, outage.start)
+    }
+  }
+
   var exclusions = Exclusions(excluded)
   first = events.first() else return Trace {
     outages: proof_only([]),
@@ -161,7 +169,7 @@ pub fn trace(
   }
 
   var grid = Grid.new(network), kept = List<Outage>(), tally = Tally {}
-  var blame = Blame(events, network.nodes.size)
+  var blame = Blame(events, network)
   spec var outages = List<Outage>()
 
   // Spare line may have no power in the normal state. It's out from where the log begins.
@@ -169,11 +177,17 @@ pub fn trace(
     if grid.has_power(node) { none } else { Onset.of(first, causes.unknown) }
   })
 
+  proof spare_line_is_unknown(network, events)
+
   var done = 0
   while done < events.size {
     // The grid has had just the events that are done.
     invariant identical(grid.network, network) and grid.changes == changes_of(events[..done])
     invariant are_onsets(network, events, done, onsets)
+    invariant blame.is_at(network, events, done) and are_explained(network, events, onsets)
+    invariant every outage in outages {
+      outage.cause == cause_at(network, events, outage.node, outage.start)
+    }
 
     // Until the next event, each dark moment is in an outage that has ended, or in an open one.
     invariant is_covered(network, events, done, onsets, outages)
@@ -188,6 +202,7 @@ pub fn trace(
     ended = advance(network, edit grid, edit blame, edit onsets, done, events[done..next])
     prove grid.changes == changes_of(events[..next])
     proof one_more_instant(network, events, done, next, before, onsets, outages, ended)
+    proof still_explained(network, events, done, next, before, onsets)
     for seen, outage in ended {
       invariant tally.is_of(outages.filter(should_tally) + ended[..seen].filter(should_tally))
 
@@ -244,6 +259,13 @@ fn advance(
   instant: [Event],
 ) -> List<Outage> {
   proved require is_in_step(grid, onsets)
+  proved require blame.follows(grid) and first_row == grid.changes.size
+  proved require first_row + instant.size <= blame.events.size
+    and instant == blame.events[first_row..first_row + instant.size]
+  claim if succeeds {
+    blame.is_at(grid.network, old blame.events, first_row + instant.size)
+  }
+
   claim if succeeds { is_in_step(grid, onsets) }
   claim identical(grid.network, old grid.network)
   claim if succeeds { grid.changes == old grid.changes + changes_of(instant) }
@@ -257,7 +279,9 @@ fn advance(
         or (onsets[node] is some(onset)
           and before is none
           and onset.at == instant[0].at
-          and onset.day == instant[0].day)
+          and onset.day == instant[0].day
+          and onset.cause
+            == cause_of(grid.network, old blame.events, first_row, first_row + instant.size, node))
     }
   }
 
@@ -283,6 +307,10 @@ fn advance(
     invariant grid.changes == old grid.changes + changes_of(instant[..applied])
     invariant not has_contradiction(grid.network, old grid.changes, instant[..applied])
 
+    invariant blame.is_at(grid.network, old blame.events, first_row + applied)
+    invariant grid.changes == changes_before(old blame.events, first_row + applied)
+    invariant every node in touched { node < onsets.size }
+
     // Only a touched node can be out of step, so the loop below needn't visit any other.
     invariant every node, onset in onsets {
       (onset is none) == grid.has_power(node) or touched.has(node)
@@ -300,7 +328,12 @@ fn advance(
   }
 
   now = instant[0]
-  trips = blame.find_trips(grid, touched, node => onsets[node] is none and not grid.has_power(node))
+  trips = blame.find_trips(
+    grid,
+    touched,
+    node => onsets[node] is none and not grid.has_power(node),
+    proof_only(first_row),
+  )
   var ended = List<Outage>()
   for done, node in touched {
     invariant every n, onset in onsets {
@@ -312,7 +345,11 @@ fn advance(
         or if grid.has_power(n) {
           onsets[n] is none
         } else {
-          before is none and onsets[n] == Onset.of(now, blame.cause(n, trips))
+          before is none
+            and onsets[n] is some(onset)
+            and onset.at == now.at
+            and onset.day == now.day
+            and onset.cause == blame.expected(n, trips)
         }
     }
 

@@ -149,3 +149,50 @@ proof fn one_more_instant(
     }
   }
 }
+
+spec fn are_explained(network: Network, events: [Event], onsets: [Onset?]) -> Bool {
+  every node, onset in onsets {
+    if onset is some(began) { began.cause == cause_at(network, events, node, began.at) }
+  }
+}
+
+proof fn spare_line_is_unknown(network: Network, events: [Event]) {
+  require is_in_order(events), events.size > 0
+  claim every node in 0..network.nodes.size {
+    has_power_after(network, [], node)
+      or cause_at(network, events, node, events[0].at) == causes.unknown
+  }
+
+  prove events.count(event => event.at < events[0].at) == 0
+}
+
+// The causes that `advance` gives are those for the time of its instant.
+proof fn still_explained(
+  network: Network,
+  events: [Event],
+  done: Int,
+  next: Int,
+  before: [Onset?],
+  after: [Onset?],
+) {
+  require is_in_order(events), is_boundary(events, done), is_boundary(events, next), done < next
+  require events[next - 1].at == events[done].at
+  require are_explained(network, events, before), after.size == before.size
+  require every node, onset in after {
+    if onset is some(began) and onset != before[node] {
+      began.at == events[done].at
+        and loses_power(network, events, done, next, node)
+        and began.cause == cause_of(network, events, done, next, node)
+    }
+  }
+
+  claim are_explained(network, events, after)
+
+  spec now = events[done].at
+  prove events[..done].count(event => event.at < now) == done
+    and events[done..].count(event => event.at < now) == 0
+  prove events[..next].count(event => event.at <= now) == next
+    and events[next..].count(event => event.at <= now) == 0
+  prove events.count(event => event.at < now) == done
+    and events.count(event => event.at <= now) == next
+}
