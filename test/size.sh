@@ -47,6 +47,18 @@ test ! -s err
 expect_row 'With major event days 12.0000 554.4000 46.20 24,000,000 1,108,800,000.0'
 expect_row 'F1999 1,000 24.0000 1108.8000 46.20'
 
+# The same year with causes. Each breaker is written before its fault, so it's a trip that has to be
+# searched from. A feeder's faults have a cause of their own, and feeder 1's is excluded.
+awk -F, 'NR == 1 { print $0 ",cause"; next }
+  $2 == "fault" { split($3, name, "-"); held = $0 ",Tree " name[1]; next }
+  { print $0 ","; if (held) print held; held = "" }' log.csv > causes.csv
+"$PROGRAM" report network.csv --log causes.csv --history history.csv --multiple 2.5 --shortest 5m \
+  --by-cause --exclude 'tree n1' > out 2> err
+test ! -s err
+expect_row 'With major event days 11.9880 553.8456 46.20 23,976,000 1,107,691,200.0'
+test "$(tr -s ' ' < out | grep -c '^tree n[0-9]* 0.0120 0.5544 46.20 ')" = 1000
+expect_row 'tree n1 0.0120 0.5544 46.20 24,000 1,108,800.0'
+
 # A storm leaves 100,000 faults at once, which are repaired a second apart, so the warnings mustn't
 # look at every fault after each event. Each breaker is closed onto its feeder's first fault.
 awk 'BEGIN {
@@ -88,3 +100,9 @@ printf 'time,action,name\n2026-01-01 00:00,open,S1\n2027-01-01 01:00,close,S1\n'
 expect_row '2026-01-01,525660,200000,'
 test "$(wc -l < err)" -eq 1
 grep -q ' 200000 outages last more than 14 days.* on "N1"$' err
+
+# A trip finds its fault at the far end of those sections.
+printf '%s\n' time,action,name,cause '2026-01-01 00:00,open,S1,' '2026-01-01 00:00,fault,N200000,ice' \
+  '2026-01-01 01:00,repair,N200000,' '2026-01-01 01:00,close,S1,' > trip.csv
+"$PROGRAM" outages long.csv --log trip.csv --shortest 5m --by-cause > out
+test "$(grep -c ',60.000,ice$' out)" = 200000
