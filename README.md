@@ -42,6 +42,8 @@ SAIFI is customer interruptions per customer served, SAIDI is interrupted minute
 | `--multiple N` | The threshold for a major event day is exp(mean + N × standard deviation), over the logarithms of past nonzero daily SAIDI. The standard uses 2.5. |
 | `--from DATE`, `--to DATE` | The period's first and last days, by default those of the log. An outage belongs wholly to the day it began, even if it ends after the period. |
 | `--zone NAME` | The local time zone, which sets midnight and the clock changes. Without it, times are read on a clock that never changes, and a log is refused if any time has an offset, even `Z` or `+00:00`. For days that end at midnight UTC, give `--zone UTC`. |
+| `--by-cause` | `outages` gains a last column, `cause`, and `report` a table with each cause that has an outage that counts. A cause's SAIFI and SAIDI are per customer of the whole system. `daily` refuses this option. |
+| `--exclude CAUSE` | Outages with this cause don't count, so major event days are decided on what's left. It can be repeated, and can't be blank. `report` names the excluded causes in its heading, and ends with what each took out. **The history is used as given, so make it with the same exclusions.** |
 
 It exits with 1 for a mistake in the files, with 2 for a wrong option or a file that it can't read, and with 3 if it can't print.
 
@@ -49,6 +51,7 @@ Warnings go to standard error, and never change a figure or the exit code. Every
 - **A fault that stays joined to live line,** since its trip may be missing from the log.
 - **Outages of more than 14 days** (20,160 minutes) that have customers and reach into the period, whether or not they count, since a date may be mistyped. One warning says how many there are, and gives the longest.
 - **A period with no events,** since it may be the wrong year's log.
+- **An excluded cause that took nothing out,** since it may be mistyped.
 
 ## The files
 All are UTF-8 CSV with a header. Columns may come in any order, and extra ones are ignored. You can give several network files, such as one for each feeder, and repeat `--log` and `--history`.
@@ -62,7 +65,7 @@ All are UTF-8 CSV with a header. Columns may come in any order, and extra ones a
 | `switch` | `from`, `to` | a breaker, recloser, fuse or switch that's normally closed, between two sections or substations |
 | `tie` | `from`, `to` | a switch that's normally open |
 
-**The log** has the columns `time,action,name`. A time looks like `2026-03-01 14:05` or `2026-03-01T14:05:30-06:00`, and the rows may be in any order of time. The network is in its normal state before the first event. A time whose local day is before 1980-01-01 or after 2099-12-31 is refused as a mistake, even outside the period. The history's dates, `--from` and `--to` have no such limit.
+**The log** has the columns `time,action,name`, and may have `cause`. A time looks like `2026-03-01 14:05` or `2026-03-01T14:05:30-06:00`, and the rows may be in any order of time. The network is in its normal state before the first event. A time whose local day is before 1980-01-01 or after 2099-12-31 is refused as a mistake, even outside the period. The history's dates, `--from` and `--to` have no such limit.
 
 | Action | Names | Effect |
 |-|-|-|
@@ -70,6 +73,17 @@ All are UTF-8 CSV with a header. Columns may come in any order, and extra ones a
 | `fault`, `repair` | a section or a substation | Until it's repaired, it has no power and passes none on. Nothing trips by itself, so log the breaker or fuse that opened too. |
 
 **The history** has the columns `date,saidi`, in minutes. Every day before the period with a SAIDI above zero is used, and there have to be at least two. The standard suggests five years.
+
+## Causes
+The log's `cause` column is read on `fault` and `open` rows only. A cause is any text. It's trimmed, and A to Z are put in lower case, both there and in `--exclude`.
+
+An outage has the cause of the row that began it, by taking its section's power, and keeps that cause until it ends. Where rows share a time, it's the last one written that took the section from power to none.
+
+A written cause always stands, and a `fault` with none is `unknown`. An `open` with none may be a trip. So once all rows of its time have taken effect, unrepaired faults are looked for:
+- on the sections whose outages it began, with customers or not;
+- on sections and substations one switch away from those, through the opened switch or a closed one.
+
+The `open` takes the cause of the latest `fault` row for any place so found, or in a tie the last written. If none is found, it's `unknown`. **A fault that's logged at a later time doesn't reach back,** even by a second. So log the fault no later than its trip, or write the cause on the `open`.
 
 ## What's checked
 The proofs begin once the files' cells have been parsed, and stop before anything is printed.
@@ -81,19 +95,23 @@ The proofs begin once the files' cells have been parsed, and stop before anythin
 - A log is only accepted if every event's day is from 1980 to 2099, and a time with an offset is never given a day without a zone. Accepting the other times is only tested.
 - The log is replayed in order of time. The replay refuses it exactly when it opens an open switch, closes a closed one or repairs what has no fault.
 - From the log's first event on, each moment that a section spends without power is in exactly one outage, and each moment with power is in none. An outage runs from when its section lost power until it got it back, and has the date of an event at its start. Working out that date in the time zone is only tested.
-- The outages that count are exactly those that have customers, are long enough and began in the period. There are no figures if one that began by the period's end has no end. The period runs from the log's earliest day to its latest, except where `--from` or `--to` says otherwise.
+- Every outage has one cause, which is the one that the rules above give, trips included. Where an outage starts and ends depends only on who has power, whatever the causes. Taking each row's written cause from the right cell is only tested.
+- Two written causes are the same exactly when they match once trimmed and lowered, and the excluded causes are exactly those that were named.
+- The outages that count are exactly those that have customers, are long enough, began in the period and don't have an excluded cause. There are no figures if one that began by the period's end has no end. The period runs from the log's earliest day to its latest, except where `--from` or `--to` says otherwise.
 - A day's customer interruptions and minutes are those of the outages that began on it, in full.
 - The threshold's formula is given each day of the history that's before the period and has a SAIDI above zero, and no other. The formula itself is only tested.
 - A day is major only if the whole system's SAIDI for it exceeds the threshold, and always if it does so by more than 2 parts in 10¹².
 - The totals with major event days have every outage that counts, and those without have all but the ones that began on such days. So do each feeder's, for its own customers, and the feeders' totals add up to the system's.
+- Each cause's totals are those of its own outages, with and without the system's major event days, and the causes' totals add up exactly to the system's. Which causes get a row, and their order, is only tested.
+- Each excluded cause's totals are those of its outages that would otherwise have counted. Those and the system's totals with major event days add up exactly to what there would be with nothing excluded.
 - SAIFI, SAIDI and CAIDI are their totals divided as defined above, to within rounding. Which totals and customers go in which row of the report is only tested.
 - An outage is picked for the 14-day warning exactly when it has customers, lasts more than 20,160 minutes, began by the period's last day and ended on or after its first. Those picked are counted once each, and the longest is found, or in a tie the earliest and then the first in the network. Putting that in the warning is only tested.
 - The warning of a period with no events is made exactly when no event's day is in the period.
 
-**Only tested,** besides the above: reading the files and local times, accepting every sound network, that sorting the log keeps every event and the written order of those that share a time, that the replay ends, the memory it takes, passing the options and each stage's answer to the next, which faults get a warning, that warnings change no figure or exit code, that listed times are the log's, and the rest of what's printed.
+**Only tested,** besides the above: reading the files and local times, accepting every sound network, that sorting the log keeps every event and the written order of those that share a time, that the replay ends, the memory it takes, passing the options and each stage's answer to the next, which faults and excluded causes get a warning, that a `cause` column changes nothing without `--by-cause` or `--exclude`, that warnings change no figure or exit code, that listed times are the log's, and the rest of what's printed.
 
-The three commands' output, and the warnings, are compared with a slow model's. It generates networks with loops and ties, logs that are out of order, five real clock changes, events a millisecond either side of midnight, of the shortest outage and of 14 days, periods, histories and multiples. Listed times are also read back for generated years and zones.
+The three commands' output, and the warnings, are compared with a slow model's. It generates networks with loops and ties, logs that are out of order, five real clock changes, events a millisecond either side of midnight, of the shortest outage and of 14 days, causes, exclusions, periods, histories and multiples. Listed times are also read back for generated years and zones.
 
 **Checked as it runs:** indexes and arithmetic, and that the threshold is a number from zero up. A failure would stop the program and not give a wrong figure.
 
-A year with 2,000 feeders of 100 sections, 2 million customers and 240,000 events takes about a second and 400 MB. Memory grows with the files and the outages that count. Each event takes time for the sections whose supply it changes, and for their switches. So 40,000 blinks of 1,000-section feeders take about 7 seconds, and opening and closing each of 20,000 switches on a single section takes about 5.
+A year with 2,000 feeders of 100 sections, 2 million customers and 240,000 events takes about a second and 450 MB, with causes or without. Memory grows with the files and the outages that count. Each event takes time for the sections whose supply it changes, and for their switches. So 40,000 blinks of 1,000-section feeders take about 7 seconds, and opening and closing each of 20,000 switches on a single section takes about 5.
