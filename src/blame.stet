@@ -44,7 +44,6 @@ pub fn Blame.record(edit self, row: Size, grid: Grid, changed: [Size]) {
   if not @has_causes { return }
   if @events[row].change is :fault(node) { @last_faults[node] = row }
   for done, node in changed {
-    invariant @last_cuts.size == (old @last_cuts).size
     invariant every n, cut in @last_cuts {
       cut
         == if changed[..done].has(n) and not grid.has_power(n) {

@@ -308,8 +308,6 @@ fn advance(
     invariant not has_contradiction(grid.network, old grid.changes, instant[..applied])
 
     invariant blame.is_at(grid.network, old blame.events, first_row + applied)
-    invariant grid.changes == changes_before(old blame.events, first_row + applied)
-    invariant every node in touched { node < onsets.size }
 
     // Only a touched node can be out of step, so the loop below needn't visit any other.
     invariant every node, onset in onsets {

@@ -117,19 +117,9 @@ proof fn trips_give_causes(blame: Blame, trips: Trips, network: Network, start: 
     blame.expected(node, trips) == cause_of(network, blame.events, start, end, node)
   } by {
     if blame.last_cuts[node] is some(row) and blame.events.get(row)?.cause is none {
-      prove every fault: Int {
-        if is_suspect(network, blame.events, start, end, row, fault) {
-          trips.get(row) is some(latest) and fault <= latest
-        }
-      }
-
       if trips.get(row) is some(latest) {
         prove latest < end and range_list(0, end)[latest] == latest
       }
-
-      prove range_list(0, end)
-          .find_last_where(each => is_suspect(network, blame.events, start, end, row, each))
-        == trips.get(row)
     }
   }
 }

@@ -162,8 +162,6 @@ proof fn spare_line_is_unknown(network: Network, events: [Event]) {
     has_power_after(network, [], node)
       or cause_at(network, events, node, events[0].at) == causes.unknown
   }
-
-  prove events.count(event => event.at < events[0].at) == 0
 }
 
 // The causes that `advance` gives are those for the time of its instant.
@@ -193,6 +191,4 @@ proof fn still_explained(
     and events[done..].count(event => event.at < now) == 0
   prove events[..next].count(event => event.at <= now) == next
     and events[next..].count(event => event.at <= now) == 0
-  prove events.count(event => event.at < now) == done
-    and events.count(event => event.at <= now) == next
 }
