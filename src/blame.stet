@@ -58,7 +58,7 @@ pub fn Blame.record(edit self, row: Size, grid: Grid, changed: [Size]) {
 }
 
 // Once all rows of one time are recorded, looks from each of the nodes that they `touched` whose
-// outage `has_begun` just then.
+// outage `has_begun` just then. `start` is the first of those rows.
 pub fn Blame.find_trips(
   self,
   grid: Grid,

@@ -133,6 +133,10 @@ pub type Grouping = feeder | cause
 
 // Customers stay with their own feeder while another supplies them.
 fn Grouping.group_of(self, interruption: Interruption) -> Size {
+  // The totals' claims use this too, so they'd share a mistake in it.
+  claim self != :feeder or result == interruption.feeder
+  claim self != :cause or result == interruption.outage.cause
+
   match self {
     :feeder => interruption.feeder
     :cause => interruption.outage.cause
