@@ -58,6 +58,12 @@ fn find_zone(name: Str) -> Zone {
   found.named(name)
 }
 
+fn warn(warnings: [Text]) {
+  for warning in warnings {
+    Log.line("reliability: warning: {system.unquoted_line(warning)}")
+  }
+}
+
 fn load_study(options: Options, network: [cli.File]) -> Study {
   choices = Choices {
     shortest: options.shortest,
@@ -69,10 +75,7 @@ fn load_study(options: Options, network: [cli.File]) -> Study {
   }
 
   study = Study(network.map(read_file), options.log.map(read_file), choices)
-  for warning in study.warnings {
-    Log.line("reliability: warning: {system.unquoted_line(warning)}")
-  }
-
+  warn(study.warnings)
   study
 }
 
@@ -81,7 +84,8 @@ fn run(options: Options) -> Text {
     :report(network, given) => {
       study = load_study(options, network)
       history = major_days.read_history(given.history.map(read_file))
-      report.text(study, Threshold(history, study.period.first, given.multiple))
+      warn(history.warnings)
+      report.text(study, Threshold(history.days, study.period.first, given.multiple))
     }
     :daily(network) => listings.daily(load_study(options, network))
     :outages(network) => listings.outages(load_study(options, network))

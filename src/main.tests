@@ -709,3 +709,43 @@ test "a cause can't split a warning or a row of the report" with scenarios {
       .any(char => char != '\n' and char.is_unsafe_to_print())
   })
 }
+
+fn skipped(name: Str, rows: Str, kind: Str = "log") -> Text {
+  "reliability: warning: {name}: skipped {rows} an earlier {kind}, so check that it's the right file\n"
+}
+
+// These overlap by three days, and together are the past.csv of write_year_with_causes.
+fn write_overlapping_histories() {
+  overlap = "2025-02-03,0\n2025-04-22,3.5\n2025-06-09,48\n"
+  write_file("early.csv", "date,saidi\n2025-01-14,12\n{overlap}")
+  write_file("late.csv", "date,saidi\n{overlap}2025-08-30,9\n2025-11-17,21\n")
+}
+
+test "histories that overlap give the report of the whole, and a warning" with scenarios {
+  with_tool(() => {
+    write_year_with_causes()
+    write_overlapping_histories()
+    (first, second) = each(("early.csv", "late.csv"), ("late.csv", "early.csv"))
+    expect run_command(year_report.replace("past.csv", "{first} --history {second}"))
+      == CommandResult {
+        stdout: run_command(year_report).stdout,
+        stderr: skipped(second, "3 rows that repeat", "history"),
+      }
+  })
+}
+
+test "a history that's given twice gets its warning even if it's too short" with scenarios {
+  with_tool(() => {
+    write_file("past.csv", "date,saidi\n2025-01-01,1\n2030-01-01,1")
+    outcome = run_command("{year_report} --history past.csv")
+    expect outcome.exit_code == 1 and outcome.stdout == ""
+    expect outcome.stderr.starts_with(skipped("past.csv", "2 rows that repeat", "history"))
+  })
+}
+
+test "a date that's in one history twice is refused" with scenarios {
+  with_tool(() => {
+    write_file("past.csv", "date,saidi\n2025-06-09,48\n2025-08-30,9\n2025-06-09,48\n")
+    expect run_command(year_report) == refused(1, "past.csv:4: the history already has 2025-06-09")
+  })
+}

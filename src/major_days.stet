@@ -3,6 +3,7 @@ import math
 import time { Date }
 import ./indices { Totals }
 import ./input { File, Place, Problem }
+import ./repeats { PastDay }
 
 pub type Multiple = F64 where 0 <= it <= F64.max_value(), "has to be 0 or more"
 
@@ -75,19 +76,29 @@ fn Threshold.of(past: [F64], multiple: Multiple) -> Threshold {
   Threshold { saidi: (mean + multiple * deviation).exp(), mean, deviation, multiple, day_count }
 }
 
-// Returns each day's SAIDI.
-pub fn read_history(files: [File]) -> Map<Date, F64> {
-  var history = Map<Date, F64>()
+// `days` has each day's SAIDI, and `warnings` are about the files that had repeats.
+pub data History { days: Map<Date, F64>, warnings: List<Text> }
+
+pub fn read_history(files: [File]) -> History {
+  var days = Map<Date, PastDay>(), warnings = List<Text>()
   for file in files {
-    file.each_row(["date", "saidi"], (place, cells) => {
-      day = Date.parse(cells[0])
-        else fail place.problem("\"{cells[0]}\" isn't a date such as 2026-03-01")
-      if history.has(day) { fail place.problem("the history already has {day}") }
-      history[day] = read_saidi(place, cells[1])
-    })
+    count = repeats.add_history(edit days, read_days(file))
+    if count > 0 { warnings.push(repeats.warning(file, count, "history")) }
   }
 
-  history
+  History { days: Map.of(days.entry_list(), entry => (entry.key, entry.value.saidi)), warnings }
+}
+
+fn read_days(file: File) -> Map<Date, PastDay> {
+  var days = Map<Date, PastDay>()
+  file.each_row(["date", "saidi"], (place, cells) => {
+    day = Date.parse(cells[0])
+      else fail place.problem("\"{cells[0]}\" isn't a date such as 2026-03-01")
+    if days.has(day) { fail place.problem("the history already has {day}") }
+    days[day] = PastDay { saidi: read_saidi(place, cells[1]), place }
+  })
+
+  days
 }
 
 fn read_saidi(place: Place, cell: Str) -> F64 {

@@ -12,7 +12,7 @@ fn threshold_of(values: [F64], multiple: Multiple) -> Threshold {
 }
 
 fn history_of(rows: Str) -> Map<Date, F64> {
-  read_history([File { name: "past.csv", text: "date,saidi\n{rows}" }])
+  read_history([File { name: "past.csv", text: "date,saidi\n{rows}" }]).days
 }
 
 // The expected figures were worked out with Python's statistics.mean and statistics.stdev.
@@ -74,5 +74,48 @@ test "a history that's malformed, or has a day twice, is refused" {
 
   expect history_of("2025-01-01,1\n2025-01-01,1") fails Problem {
     message: "past.csv:3: the history already has 2025-01-01",
+  }
+}
+
+// Reads these rows as the files 1.csv, 2.csv and so on.
+fn histories(texts: [Str]) -> History {
+  read_history(List.filled_by(texts.size, at => {
+    File { name: "{at + 1}.csv", text: "date,saidi\n{texts[at]}" }
+  }))
+}
+
+test "a day that an earlier history has is used once, however its SAIDI is written" {
+  history = histories([
+    "2025-01-01,12\n2025-01-02,0",
+    "2025-01-03,7",
+    "2025-01-02,-0.0\n2025-01-04,1\n2025-01-01,1.20e1",
+    "2025-01-04,1",
+  ])
+
+  expect history.days == history_of("2025-01-01,12\n2025-01-02,0\n2025-01-03,7\n2025-01-04,1")
+  expect history.warnings == [
+    "3.csv: skipped 2 rows that repeat an earlier history, so check that it's the right file",
+    "4.csv: skipped 1 row that repeats an earlier history, so check that it's the right file",
+  ]
+}
+
+test "histories that disagree about a day are refused, in either order" {
+  other = each("0", "13", "12.000000000000002")
+  expect histories(["2025-01-01,12", "2025-01-02,5\n2025-01-01,{other}"]) fails Problem {
+    message: "2.csv:3: the SAIDI for 2025-01-01 is {other} here, but 12 at 1.csv:2",
+  }
+
+  expect histories(["2025-01-01,{other}", "", "2025-01-01,12"]) fails Problem {
+    message: "3.csv:2: the SAIDI for 2025-01-01 is 12 here, but {other} at 1.csv:2",
+  }
+}
+
+test "a repeat is still refused if it's malformed, or is in its own file twice" {
+  expect histories(["2025-01-01,1", "2025-01-01,n/a"]) fails Problem {
+    message: `2.csv:2: "n/a" isn't a SAIDI, which is a number of minutes from 0 up`,
+  }
+
+  expect histories(["2025-01-01,1", "2025-01-01,1\n2025-01-01,1"]) fails Problem {
+    message: "2.csv:3: the history already has 2025-01-01",
   }
 }

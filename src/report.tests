@@ -62,7 +62,7 @@ fn check_listings(study: Study, model: Model, days: [Date], outages: [ModelOutag
 }
 
 fn threshold_of(study: Study, history: History) -> Threshold {
-  past = major_days.read_history([history.file(study.period.first)])
+  past = major_days.read_history([history.file(study.period.first)]).days
   Threshold(past, study.period.first, history.multiple)
 }
 
