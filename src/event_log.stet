@@ -5,11 +5,13 @@ import ./causes { Cause, Causes }
 import ./grid { Change }
 import ./input { File, Place }
 import ./network { Network }
+import ./repeats { Logs }
 
 // `day` is the local date at the time `at`. `cause` is what's written on a fault or an open.
 pub data Event { at: Moment, day: time.Date, change: Change, cause: Cause?, place: Place }
 
-pub data EventLog { events: List<Event>, causes: Causes }
+// `warnings` are about the files that had repeats.
+pub data EventLog { events: List<Event>, causes: Causes, warnings: List<Text> }
 
 // A time outside these years is a mistake, or an export's way of saying "not yet".
 const first_year = 1980
@@ -19,7 +21,8 @@ type Action = open | close | fault | repair
 
 pub spec fn is_in_order(events: [Event]) -> Bool { events.sorted((a, b) => a.at < b.at) }
 
-// Returns the events in order of time. Those with the same time stay in the order they were given.
+// Returns the events in order of time, without those that repeat an earlier file's. Those with the
+// same time stay in the order they were given.
 // With no `local_zone`, times are read on a clock that never changes, and can't have an offset.
 // Unless it `needs_causes`, that column is ignored like any other, so it can't get a log refused.
 pub fn read(
@@ -38,8 +41,9 @@ pub fn read(
 
   clock = local_zone else Zone.new_utc()
   optional: List<Str> = if needs_causes { ["cause"] } else { [] }
-  var events = List<Event>(), causes = Causes.new()
+  var logs = Logs.new(), causes = Causes.new(), warnings = List<Text>()
   for file in files {
+    var log = List<Event>()
     file.each_row(["time", "action", "name"], (place, cells) => {
       written = read_time(place, cells[0])
       if written.offset is not none and local_zone is none {
@@ -54,12 +58,16 @@ pub fn read(
         none
       }
 
-      events.push(Event { at, day, change, cause, place })
+      log.push(Event { at, day, change, cause, place })
     }, optional)
+
+    count = logs.add(log)
+    if count > 0 { warnings.push(repeats.warning(file, count, "log")) }
   }
 
+  var events = logs.into_events()
   events.sort_by_int(event => event.at.micros())
-  EventLog { events, causes }
+  EventLog { events, causes, warnings }
 }
 
 // Writes a time as the log could have it: in local time, and with its offset if there's a zone.

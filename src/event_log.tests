@@ -1,5 +1,5 @@
 import tzdata
-import ./samples { sample_network }
+import ./samples { one_day_log, sample_network }
 
 fn read_rows(rows: Str, zone_name: Str? = none) -> List<Event> {
   file = File { name: "log.csv", text: "time,action,name\n{rows}" }
@@ -165,5 +165,48 @@ test "two cause columns are refused only if causes are needed" {
   expect written_causes([log], needs_causes: false) == ["-"]
   expect written_causes([log]) fails input.Problem {
     message: `log.csv:1: the header has more than one column "cause"`,
+  }
+}
+
+// Reads these rows, which are all on March 1, as the files 1.csv, 2.csv and so on.
+fn read_logs(logs: [List<Str>]) -> EventLog {
+  files =
+    List.filled_by(logs.size, at => File { name: "{at + 1}.csv", text: one_day_log(logs[at]) })
+  read(files, sample_network(), none)
+}
+
+fn places(log: EventLog) -> Text { log.events.map(event => "{event.place}").join(" ") }
+
+test "a repeat has an earlier log's time, action and name" {
+  log = read_logs([
+    ["10:00,fault,B"],
+    ["10:00:00.000001,fault,B", "10:00,repair,B", "10:00,fault,C", "10:00:00.0,FAULT, B"],
+  ])
+
+  expect places(log) == "1.csv:2 2.csv:3 2.csv:4 2.csv:2"
+  expect log.warnings
+    == ["2.csv: skipped 1 row that repeats an earlier log, so check that it's the right file"]
+}
+
+test "the earlier row keeps its place among those that share its time" {
+  log = read_logs([
+    ["10:00,fault,B", "10:00,open,S1"],
+    ["10:00,open,S2", "10:00,open,S1", "10:00,fault,B"],
+  ])
+
+  expect places(log) == "1.csv:2 1.csv:3 2.csv:2"
+}
+
+test "rows beyond the most that any one earlier log has are extra, and are the last ones" {
+  row = "10:00,fault,B"
+  log = read_logs([[row, row], [row], [row, row], [row, row, row], [row, row, row]])
+  expect places(log) == "1.csv:2 1.csv:3 4.csv:4"
+  expect log.warnings.map(warning => Text(warning.cut_text(" row").0))
+    == ["2.csv: skipped 1", "3.csv: skipped 2", "4.csv: skipped 2", "5.csv: skipped 3"]
+}
+
+test "a log that has a row that can't be read is refused, even if the rest are repeats" {
+  expect read_logs([["10:00,fault,B"], ["10:00,fault,B", "10:00,fault,B,"]]) fails input.Problem {
+    message: "2.csv:3: a row has a different number of cells than the header",
   }
 }

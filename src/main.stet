@@ -74,7 +74,7 @@ fn load_study(options: Options, network: [cli.File]) -> Study {
     excluded: options.exclude.map(name => Text(name)),
   }
 
-  study = Study(network.map(read_file), options.log.map(read_file), choices)
+  study = Study(network.map(read_file), options.log.map(read_file), choices, warn)
   warn(study.warnings)
   study
 }

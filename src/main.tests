@@ -749,3 +749,124 @@ test "a date that's in one history twice is refused" with scenarios {
     expect run_command(year_report) == refused(1, "past.csv:4: the history already has 2025-06-09")
   })
 }
+
+// Both logs have the whole of the outage at the month's end.
+fn write_march_and_april() {
+  overlap = """
+    2026-03-31 23:00,fault,B
+    2026-03-31 23:00,open,CB1
+    2026-03-31 23:20,open,S1
+    2026-03-31 23:30,close,CB1
+    2026-04-01 01:00,repair,B
+    2026-04-01 01:10,close,S1
+    """
+  write_file(
+    "march.csv",
+    "time,action,name\n2026-03-30 09:00,open,CB2\n2026-03-30 09:45,close,CB2\n{overlap}",
+  )
+  write_file(
+    "april.csv",
+    "time,action,name\n{overlap}\n2026-04-02 14:00,open,S2\n2026-04-02 14:20,close,S2",
+  )
+}
+
+test "an outage that two logs have is listed once" with scenarios {
+  with_tool(() => {
+    write_march_and_april()
+    expect run_command("outages net.csv --log march.csv --log april.csv --shortest 5m")
+      == CommandResult {
+        stdout: """
+          section,feeder,customers,start,end,minutes
+          D,F2,400,2026-03-30 09:00:00,2026-03-30 09:45:00,45.000
+          A,F1,100,2026-03-31 23:00:00,2026-03-31 23:30:00,30.000
+          B,F1,200,2026-03-31 23:00:00,2026-04-01 01:10:00,130.000
+          C,F1,300,2026-03-31 23:00:00,2026-04-01 01:10:00,130.000
+          C,F1,300,2026-04-02 14:00:00,2026-04-02 14:20:00,20.000
+
+          """,
+        stderr: skipped("april.csv", "6 rows that repeat"),
+      }
+  })
+}
+
+test "a log that's given twice is all repeats, which are counted in any period" with scenarios {
+  with_tool(() => {
+    write_march_and_april()
+    command = "daily net.csv --log april.csv --log march.csv --log april.csv --shortest 5m"
+    stderr = skipped("march.csv", "6 rows that repeat") + skipped("april.csv", "8 rows that repeat")
+    expect run_command(command) == CommandResult {
+      stdout: """
+        date,saidi,customer_interruptions,customer_minutes
+        2026-03-30,18,400,18000.000
+        2026-03-31,68,600,68000.000
+        2026-04-01,0,0,0.000
+        2026-04-02,6,300,6000.000
+
+        """,
+      stderr,
+    }
+
+    expect run_command("{command} --to 2026-03-30").stderr == stderr
+  })
+}
+
+test "a repeat's time can be written another way" with scenarios {
+  with_tool(() => {
+    write_file(
+      "local.csv",
+      "time,action,name\n2026-06-01 10:00,open,CB2\n2026-06-01 10:30,close,CB2",
+    )
+    write_file(
+      "utc.csv",
+      """
+        name,time,action
+        CB2,2026-06-01T15:00:00Z,OPEN
+        CB2,2026-06-01T15:30:00.000Z,Close
+        S2,2026-06-01T17:00:00Z,open
+        S2,2026-06-01T17:10:00Z,close
+        """,
+    )
+    expect run_command(
+      "outages net.csv --log local.csv --log utc.csv --shortest 5m --zone America/Chicago"
+    )
+      == CommandResult {
+        stdout: """
+          section,feeder,customers,start,end,minutes
+          D,F2,400,2026-06-01 10:00:00-05:00,2026-06-01 10:30:00-05:00,30.000
+          C,F1,300,2026-06-01 12:00:00-05:00,2026-06-01 12:10:00-05:00,10.000
+
+          """,
+        stderr: skipped("utc.csv", "2 rows that repeat"),
+      }
+  })
+}
+
+test "two faults at one time stay two, and each needs its repair" with scenarios {
+  with_tool(() => {
+    trip: List<Str> = ["10:00,fault,C", "10:00,open,S2"]
+    write_file("a.csv", one_day_log(trip))
+    write_file("b.csv", one_day_log(trip))
+    write_file(
+      "c.csv",
+      one_day_log(trip + ["10:00,fault,C", "11:00,repair,C", "12:00,repair,C", "12:05,close,S2"]),
+    )
+    expect run_command("outages net.csv --log a.csv --log b.csv --log c.csv --shortest 5m")
+      == CommandResult {
+        stdout: "section,feeder,customers,start,end,minutes\n"
+          + "C,F1,300,2026-03-01 10:00:00,2026-03-01 12:05:00,125.000\n",
+        stderr: skipped("b.csv", "2 rows that repeat") + skipped("c.csv", "2 rows that repeat"),
+      }
+  })
+}
+
+test "an extra row can still get the logs refused, after the warning of repeats" with scenarios {
+  with_tool(() => {
+    write_file("a.csv", one_day_log(["10:00,open,CB2", "11:00,close,CB2"]))
+    write_file("b.csv", one_day_log(["10:00,open,CB2", "10:00,open,CB2", "11:00,close,CB2"]))
+    expect run_command("outages net.csv --log a.csv --log b.csv --shortest 5m") == CommandResult {
+      exit_code: 1,
+      stderr: skipped("b.csv", "2 rows that repeat")
+        + "reliability: b.csv:3: \"CB2\" is already open\n",
+    }
+  })
+}

@@ -1,5 +1,7 @@
 // Joins files that overlap, by skipping the rows that repeat an earlier file's.
 import time { Date }
+import ./event_log { Event }
+import ./grid { Change }
 import ./input { File, Place }
 
 // `kind` is "log" or "history".
@@ -7,6 +9,37 @@ pub fn warning(file: File, count: Size, kind: Str) -> Text {
   rows = if count == 1 { "1 row that repeats" } else { "{count} rows that repeat" }
   "{file.name}: skipped {rows} an earlier {kind}, so check that it's the right file"
 }
+
+// What a repeat has in common with the earlier row. A Change stands for an action and a name.
+data Row { at: Moment, change: Change }
+
+fn Row.of(event: Event) -> Row { Row { at: event.at, change: event.change } }
+
+// The events of the logs so far, without their repeats. `most` has the most times that any one of
+// those logs has each row.
+pub type Logs { events: List<Event>, most: Map<Row, Size> }
+
+pub fn Logs.new() -> Logs { Logs { events: [], most: Map() } }
+
+// Adds one log's events, in the order they're written, and returns how many were repeats.
+pub fn Logs.add(edit self, take log: List<Event>) -> Size {
+  var seen = Map<Row, Size>(), count = 0
+  for event in take log {
+    row = Row.of(event)
+    nth = (seen.get(row) else 0) + 1
+    seen[row] = nth
+    if nth <= (@most.get(row) else 0) {
+      count += 1
+    } else {
+      @most[row] = nth
+      @events.push(event)
+    }
+  }
+
+  count
+}
+
+pub fn Logs.into_events(take self) -> List<Event> { take @events }
 
 // A row of a history, without its date.
 pub data PastDay { saidi: F64, place: Place }

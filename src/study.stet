@@ -52,9 +52,19 @@ pub type Study {
       and each.customers > 0
   }
 
-pub fn Study.new(network_files: [File], log_files: [File], take choices: Choices) -> Study {
+pub fn ignore(_warnings: [Text]) {}
+
+// The warnings of repeats go to `warn_early` and not in the study, since a wrong file can be why
+// the logs are then refused.
+pub fn Study.new(
+  network_files: [File],
+  log_files: [File],
+  take choices: Choices,
+  warn_early: fn([Text]) = ignore,
+) -> Study {
   network = network_file.read(network_files)
   log = event_log.read(log_files, network, choices.local_zone, choices.needs_causes())
+  warn_early(log.warnings)
   events = log.events
   var causes = take log.causes
   excluded = causes.add_all(choices.excluded)
