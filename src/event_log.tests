@@ -210,3 +210,34 @@ test "a log that has a row that can't be read is refused, even if the rest are r
     message: "2.csv:3: a row has a different number of cells than the header",
   }
 }
+
+// Returns the causes that are kept, if each log has a fault on B at one time for each of its cells.
+fn kept_causes(logs: [List<Str>], needs_causes: Bool = true) -> List<Text> {
+  texts = logs.map(cells => {
+    "time,action,name,cause\n" + cells.map(cell => "2026-03-01 10:00,fault,B,{cell}\n").join("")
+  })
+
+  written_causes(texts.map(text => text[..]), needs_causes)
+}
+
+test "a repeat with the same cause is skipped, and so is one if either has none" {
+  expect kept_causes([["tree", "wind"], [" TREE", "Wind", "ice"]]) == ["tree", "wind", "ice"]
+  expect kept_causes([["tree"], [""]]) == ["tree"]
+  expect kept_causes([[""], ["tree"]]) == ["-"]
+}
+
+test "a repeat with a different cause is refused, but only if causes are needed" {
+  logs: List<List<Str>> = [[each("wind", "unknown")], ["tree"]]
+  expect kept_causes(logs, needs_causes: false) == ["-"]
+  expect kept_causes(logs) fails input.Problem {
+    message: "log.csv:2: this repeats log.csv:2, but has a different cause",
+  }
+}
+
+test "a blank doesn't hide that two other logs disagree" {
+  var logs: List<List<Str>> = [["ice", "tree"], ["ice", "wind"]]
+  logs.insert(each(0..3), ["ice", ""])
+  expect kept_causes(logs) fails input.Problem {
+    message: "log.csv:3: this repeats log.csv:3, but has a different cause",
+  }
+}

@@ -870,3 +870,79 @@ test "an extra row can still get the logs refused, after the warning of repeats"
     }
   })
 }
+
+test "logs and histories can both overlap, with causes" with scenarios {
+  with_tool(() => {
+    write_overlapping_histories()
+    storm = "2026-07-19 22:00,fault,North,Wind\n2026-07-20 03:00,repair,North,"
+    write_file(
+      "summer.csv",
+      """
+        time,action,name,cause
+        2026-06-02 08:00,open,CB2,planned
+        2026-06-02 09:00,close,CB2,
+        {storm}
+        """,
+    )
+    write_file(
+      "autumn.csv",
+      """
+        time,action,name,cause
+        {storm}
+        2026-10-05 12:00,fault,C,animal
+        2026-10-05 12:00,open,S2,
+        2026-10-05 12:40,repair,C,
+        2026-10-05 12:50,close,S2,
+        """,
+    )
+    files = "--log summer.csv --log autumn.csv --history early.csv --history late.csv"
+    outcome = run_command("report net.csv {files} --multiple 2.5 --shortest 5m --by-cause")
+    expect outcome.exit_code == 0
+    expect outcome.stderr
+      == skipped("autumn.csv", "2 rows that repeat")
+        + skipped("late.csv", "3 rows that repeat", "history")
+    expect outcome.stdout == """
+      Period            2026-06-02 to 2026-10-05
+      Customers served  1,000
+      Shortest outage   5m0s
+      Major event day   SAIDI above 149.4105 minutes
+                        = exp(2.5701 + 2.5 * 0.9746), from 5 past days above zero
+
+      Whole system               SAIFI     SAIDI   CAIDI  Customer interruptions  Customer minutes
+      With major event days     1.3000  219.0000  168.46                   1,300         219,000.0
+      Without major event days  0.7000   39.0000   55.71                     700          39,000.0
+
+      Major event days   SAIFI     SAIDI   CAIDI  Customer interruptions  Customer minutes
+      2026-07-19        0.6000  180.0000  300.00                     600         180,000.0
+
+      By feeder, with and without major event days
+                           With      With    With  Without  Without  Without
+      Feeder  Customers   SAIFI     SAIDI   CAIDI    SAIFI    SAIDI    CAIDI
+      F1            600  1.5000  325.0000  216.67   0.5000  25.0000    50.00
+      F2            400  1.0000   60.0000   60.00   1.0000  60.0000    60.00
+
+      By cause, with and without major event days
+                 With      With    With  Without  Without  Without
+      Cause     SAIFI     SAIDI   CAIDI    SAIFI    SAIDI    CAIDI
+      wind     0.6000  180.0000  300.00   0.0000   0.0000      n/a
+      planned  0.4000   24.0000   60.00   0.4000  24.0000    60.00
+      animal   0.3000   15.0000   50.00   0.3000  15.0000    50.00
+
+      """
+  })
+}
+
+test "logs that disagree about a cause give no figures by cause" with scenarios {
+  with_tool(() => {
+    write_file("a.csv", log_with_causes(["10:00,open,S2,planned", "11:00,close,S2,crew"]))
+    write_file("b.csv", log_with_causes(["11:00,close,S2,remote", "10:00,open,S2,animal"]))
+    command = "outages net.csv --log a.csv --log b.csv --shortest 5m"
+    expect run_command("{command} {each("--by-cause", "--exclude planned")}")
+      == refused(1, "b.csv:3: this repeats a.csv:2, but has a different cause")
+    expect run_command(command) == CommandResult {
+      stdout: "section,feeder,customers,start,end,minutes\n"
+        + "C,F1,300,2026-03-01 10:00:00,2026-03-01 11:00:00,60.000\n",
+      stderr: skipped("b.csv", "2 rows that repeat"),
+    }
+  })
+}

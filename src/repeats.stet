@@ -1,5 +1,6 @@
 // Joins files that overlap, by skipping the rows that repeat an earlier file's.
 import time { Date }
+import ./causes { Cause }
 import ./event_log { Event }
 import ./grid { Change }
 import ./input { File, Place }
@@ -15,11 +16,13 @@ data Row { at: Moment, change: Change }
 
 fn Row.of(event: Event) -> Row { Row { at: event.at, change: event.change } }
 
-// The events of the logs so far, without their repeats. `most` has the most times that any one of
-// those logs has each row.
-pub type Logs { events: List<Event>, most: Map<Row, Size> }
+data WrittenCause { cause: Cause, place: Place }
 
-pub fn Logs.new() -> Logs { Logs { events: [], most: Map() } }
+// The events of the logs so far, without their repeats. `most` has the most times that any one of
+// those logs has each row. `causes` has the first cause that any of them wrote on a row's nth time.
+pub type Logs { events: List<Event>, most: Map<Row, Size>, causes: Map<(Row, Size), WrittenCause> }
+
+pub fn Logs.new() -> Logs { Logs { events: [], most: Map(), causes: Map() } }
 
 // Adds one log's events, in the order they're written, and returns how many were repeats.
 pub fn Logs.add(edit self, take log: List<Event>) -> Size {
@@ -28,6 +31,15 @@ pub fn Logs.add(edit self, take log: List<Event>) -> Size {
     row = Row.of(event)
     nth = (seen.get(row) else 0) + 1
     seen[row] = nth
+
+    // Skipping a different cause would let the order of the files choose between them.
+    if event.cause is some(cause) {
+      first = @causes.get_or_insert((row, nth), WrittenCause { cause, place: event.place })
+      if first.cause != cause {
+        fail event.place.problem("this repeats {first.place}, but has a different cause")
+      }
+    }
+
     if nth <= (@most.get(row) else 0) {
       count += 1
     } else {
