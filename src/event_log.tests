@@ -241,3 +241,26 @@ test "a blank doesn't hide that two other logs disagree" {
     message: "log.csv:3: this repeats log.csv:3, but has a different cause",
   }
 }
+
+// There are few of these, so that generated logs share many.
+table Line     | row: Str {
+  fault        | "10:00,fault,B"
+  repair       | "10:00,repair,B"
+  fault_nearby | "10:00,fault,C"
+  fault_later  | "10:01,fault,B"
+}
+
+test "any logs keep the rows that the ticket's words do, in order" (logs: [List<Line>; 4]) {
+  var kept = List<(Bool, Text)>()
+  for number, log in logs {
+    for at, line in log {
+      nth = log[..at + 1].count(each => each == line)
+      if logs[..number].all(earlier => earlier.count(each => each == line) < nth) {
+        kept.push((line is :fault_later, "{number + 1}.csv:{at + 2}"))
+      }
+    }
+  }
+
+  expect places(read_logs(logs.map(log => log.map(line => line.row))))
+    == kept.sorted_by(((is_later, _)) => is_later).map(((_, place)) => place).join(" ")
+}

@@ -116,6 +116,37 @@ pub data Fortnights { waits: LongWaits = [], period_delay: Delay = 0 }
 type LongWaits = List<u8> where it.size <= 3
 type Delay = Int where 0 <= it <= 2
 
+// Splits rows by date into three files that overlap. Each item's bits say which of them have a day,
+// and the items are used in turn. So the files come in every order, and can be empty or the same.
+pub data Split { holders: [Holders; 5] }
+type Holders = Int where 1 <= it <= 7
+
+fn Split.has(self, file: Int, day: Date) -> Bool { ((@holders[day.day % 5] >> file) & 1) == 1 }
+
+// `dated` has some whole lines for each date. The files are called log0.csv and so on.
+fn Split.files(self, kind: Str, header: Str, dated: [(Date, Text)]) -> List<File> {
+  List.filled_by(3, file => {
+    lines = dated.filter(((day, _)) => @has(file, day)).map(((_, text)) => text)
+    File { name: "{kind}{file}.csv", text: header + lines.join("") }
+  })
+}
+
+fn Split.warnings(self, kind: Str, dated: [(Date, Text)]) -> List<Text> {
+  var warnings = List<Text>()
+  for file in 1..3 {
+    count = dated
+      .filter(((day, _)) => @has(file, day) and (@has(0, day) or @has(file - 1, day)))
+      .sum(((_, text)) => text.count("\n"))
+    if count == 0 { continue }
+    warnings.push(
+      "{kind}{file}.csv: skipped {count} {if count == 1 { "row that repeats" } else { "rows that repeat" }} "
+        + "an earlier {kind}, so check that it's the right file"
+    )
+  }
+
+  warnings
+}
+
 // How things stand once all the events at one time have happened.
 data Snapshot { at: Moment, power: List<Bool>, faults: List<Int>, links: List<Link> }
 
@@ -129,6 +160,7 @@ pub type Model {
   pub to: Date?,
   pub is_by_cause: Bool = false,
   pub excluded: List<Written> = [],  // None is blank.
+  pub split: Split? = none,
   pub network: File,
   now: Moment,
   links: List<Link>,
@@ -189,8 +221,21 @@ fn network_file(links: [Link]) -> File {
   File { name: "net.csv", text }
 }
 
-// The log is out of order: it's dealt into two files, and each runs backward in time.
+fn Model.dated_rows(self) -> List<(Date, Text)> {
+  List.filled_by(@rows.size, at => (@clock.day(@snapshots[at].at), @rows[at]))
+}
+
+pub fn Model.repeat_warnings(self) -> List<Text> {
+  @split.map(split => split.warnings("log", @dated_rows())) else []
+}
+
+// Unless it's split, the log is out of order: it's dealt into two files, and each runs backward in
+// time.
 pub fn Model.logs(self) -> List<File> {
+  if @split is some(split) {
+    return split.files("log", "time,action,name,cause\n", @dated_rows())
+  }
+
   var texts: List<Text> = List.filled(2, "time,action,name,cause\n")
   for at, rows in reverse @rows { texts[at % 2].add(rows) }
   [File { name: "a.csv", text: texts[0] }, File { name: "b.csv", text: texts[1] }]
@@ -397,12 +442,22 @@ pub fn History.flat(saidi: F64) -> History {
   History { saidi_by_offset: Map.of_pairs([(-2, saidi), (-1, saidi)]), multiple: 2.5 }
 }
 
-pub fn History.file(self, first_day: Date) -> File {
-  rows = @saidi_by_offset.map((offset, saidi) => {
-    "{first_day.plus_days(offset) else panic("it's near")},{saidi}\n"
+fn History.dated_rows(self, first_day: Date) -> List<(Date, Text)> {
+  @saidi_by_offset.map((offset, saidi) => {
+    day = first_day.plus_days(offset) else panic("it's near")
+    (day, "{day},{saidi}\n")
   })
+}
 
+pub fn History.file(self, first_day: Date) -> File {
+  rows = @dated_rows(first_day).map(((_, row)) => row)
   File { name: "past.csv", text: "date,saidi\n" + rows.join("") }
+}
+
+// Returns the files, and their warnings.
+pub fn History.split(self, first_day: Date, split: Split) -> (List<File>, List<Text>) {
+  rows = @dated_rows(first_day)
+  (split.files("history", "date,saidi\n", rows), split.warnings("history", rows))
 }
 
 // Returns the threshold and the number of days that set it, or none if there are too few.

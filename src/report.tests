@@ -1,12 +1,15 @@
 // Compares every command's output with that of the slow model in model.tests.
 import tzdata
 import zone { Zone }
+import ./event_log
 import ./input { File, Problem }
 import ./listings
 import ./model {
-  Fortnights, Halves, History, Hours, Model, ModelOutage, PastDays, Scenario, Step, Written,
+  Fortnights, Halves, History, Hours, Model, ModelOutage, PastDays, Scenario, Split, Step, Written,
   customers,
 }
+import ./network_file
+import ./samples { date }
 import ./study { Choices }
 
 fn interrupted(outages: [ModelOutage]) -> Int { outages.sum(outage => customers[outage.node]) }
@@ -120,13 +123,16 @@ fn check_report(study: Study, days: [Date], outages: [ModelOutage], history: His
     == if study.choices.is_by_cause { cause_rows(outages, normal) } else { none }
 }
 
+fn zone_of(model: Model) -> Zone? {
+  model.clock.zone_name.map(name => tzdata.load(name) else panic("it exists"))
+}
+
 fn study_of(model: Model) -> Study {
-  local_zone = model.clock.zone_name.map(name => tzdata.load(name) else panic("it exists"))
   choices = Choices {
     shortest: model.shortest,
     from: model.from,
     to: model.to,
-    local_zone,
+    local_zone: zone_of(model),
     is_by_cause: model.is_by_cause,
     excluded: model.excluded.map(written => Text(written.cell)),
   }
@@ -271,4 +277,38 @@ test "with causes excluded, the figures and the warnings match the model" (
   model.excluded = [excluded.0, excluded.1, excluded.2].filter(written => written.cause is not none)
   check_warnings(model)
   check_figures(model, past, 1, 0)
+}
+
+test "a log that's split by date into overlapping files still matches the model" (
+  scenario: Scenario,
+  split: Split,
+  crowd: ([Step; 30], Hours)?,
+  is_by_cause: Bool,
+  past: PastDays,
+) {
+  var model = Model(crowd.map(((steps, pause)) => scenario.crowded(steps, pause)) else scenario)
+  model.split = split
+  model.is_by_cause = is_by_cause
+  check_warnings(model)
+  check_figures(model, past, 1, 0)
+
+  network = network_file.read([model.network])
+  expect event_log.read(model.logs(), network, zone_of(model)).warnings == model.repeat_warnings()
+}
+
+test "a history that's split by date into overlapping files gives the whole one's threshold" (
+  past: PastDays,
+  multiple: Halves,
+  split: Split,
+) {
+  (history, first_day) = (History(past, multiple), date("2026-01-01"))
+  (files, warnings) = history.split(first_day, split)
+  whole = major_days.read_history([history.file(first_day)])
+  joined = major_days.read_history(files)
+  expect joined.days == whole.days and joined.warnings == warnings
+  if history.threshold() is none { return }
+
+  // The days are in another order, which mustn't change even the last bit.
+  expect Threshold(joined.days, first_day, history.multiple)
+    == Threshold(whole.days, first_day, history.multiple)
 }
