@@ -59,6 +59,29 @@ expect_row 'With major event days 11.9880 553.8456 46.20 23,976,000 1,107,691,20
 test "$(tr -s ' ' < out | grep -c '^tree n[0-9]* 0.0120 0.5544 46.20 ')" = 1000
 expect_row 'tree n1 0.0120 0.5544 46.20 24,000 1,108,800.0'
 
+# That year as 168 daily exports, latest first, each of which has the previous one's day too. Then
+# one of them again, and a history that's given twice.
+mv out whole
+mkdir days
+sed 1d causes.csv | sort -s -k1,1 | awk '
+  function finish() {
+    file = "days/" day ".csv"
+    printf "time,action,name,cause\n" > file
+    for (n = first; n < NR; n++) print rows[n] > file
+    close(file)
+    first = start; start = NR
+  }
+  NR == 1 { first = start = 1 }
+  NR > 1 && $1 != day { finish() }
+  { day = $1; rows[NR] = $0 }
+  END { NR++; finish() }'
+"$PROGRAM" report network.csv $(ls -r days | sed 's|^|--log days/|') --log days/2026-01-02.csv \
+  --history history.csv --history history.csv --multiple 2.5 --shortest 5m \
+  --by-cause --exclude 'tree n1' > out 2> err
+cmp whole out
+test "$(grep -c 'rows that repeat an earlier log' err)" = 168
+grep -q 'history.csv: skipped 2 rows that repeat' err
+
 # A storm leaves 100,000 faults at once, which are repaired a second apart, so the warnings mustn't
 # look at every fault after each event. Each breaker is closed onto its feeder's first fault.
 awk 'BEGIN {
