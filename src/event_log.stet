@@ -43,8 +43,12 @@ pub fn read(
   optional: List<Str> = if needs_causes { ["cause"] } else { [] }
   var logs = Logs.new(), causes = Causes.new(), warnings = List<Text>()
   for file in files {
+    invariant every event in logs.events { 1980 <= event.day.year <= 2099 }
+
     var log = List<Event>()
     file.each_row(["time", "action", "name"], (place, cells) => {
+      invariant every event in log { 1980 <= event.day.year <= 2099 }
+
       written = read_time(place, cells[0])
       if written.offset is not none and local_zone is none {
         fail place.problem("this time has an offset, so give --zone to say when midnight is")

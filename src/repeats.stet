@@ -14,20 +14,66 @@ pub fn warning(file: File, count: Size, kind: Str) -> Text {
 // What a repeat has in common with the earlier row. A Change stands for an action and a name.
 data Row { at: Moment, change: Change }
 
-fn Row.of(event: Event) -> Row { Row { at: event.at, change: event.change } }
+fn Row.of(event: Event) -> Row {
+  // The claims below share this with the code, so it can't be left to drift.
+  claim result.at == event.at and result.change == event.change
+
+  Row { at: event.at, change: event.change }
+}
+
+spec fn times(events: [Event], row: Row) -> Int { events.count(event => Row.of(event) == row) }
+
+// The events of `log` that are left once each `earlier` one has been matched with the first that's
+// like it.
+spec fn extras(log: [Event], earlier: [Event]) -> [Event] {
+  claim every event in result { log.has(event) }
+
+  last = log.last() else return []
+  rest = extras(log[..log.size - 1], earlier)
+  if times(log, Row.of(last)) > times(earlier, Row.of(last)) { rest + [last] } else { rest }
+}
 
 data WrittenCause { cause: Cause, place: Place }
 
 // The events of the logs so far, without their repeats. `most` has the most times that any one of
 // those logs has each row. `causes` has the first cause that any of them wrote on a row's nth time.
-pub type Logs { events: List<Event>, most: Map<Row, Size>, causes: Map<(Row, Size), WrittenCause> }
+pub type Logs {
+  pub readonly events: List<Event>,
+  most: Map<Row, Size>,
+  causes: Map<(Row, Size), WrittenCause>,
+}
+  claim every row: Row { (@most.get(row) else 0) == times(@events, row) }
 
 pub fn Logs.new() -> Logs { Logs { events: [], most: Map(), causes: Map() } }
 
 // Adds one log's events, in the order they're written, and returns how many were repeats.
 pub fn Logs.add(edit self, take log: List<Event>) -> Size {
+  // The earlier events keep their places and causes, and all that's skipped is counted.
+  claim if succeeds { @events == old @events + extras(old log, old @events) }
+  claim if succeeds { @events.size + result == (old @events).size + (old log).size }
+
+  // No event is lost or doubled, whichever log came first.
+  claim if succeeds {
+    every row: Row {
+      times(@events, row) == max(times(old @events, row), times(old log, row))
+    }
+  }
+
+  // Only a written cause can get a log refused here.
+  claim if fails {
+    any event in old log { event.cause is not none }
+  }
+
   var seen = Map<Row, Size>(), count = 0
-  for event in take log {
+  for done, event in take log {
+    invariant @events == old @events + extras((old log)[..done], old @events)
+    invariant @events.size + count == (old @events).size + done
+    invariant every each: Row { (seen.get(each) else 0) == times((old log)[..done], each) }
+    invariant every each: Row { (@most.get(each) else 0) == times(@events, each) }
+    invariant every each: Row {
+      (@most.get(each) else 0) == max(times(old @events, each), seen.get(each) else 0)
+    }
+
     row = Row.of(event)
     nth = (seen.get(row) else 0) + 1
     seen[row] = nth
