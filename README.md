@@ -52,6 +52,7 @@ Warnings go to standard error, and never change a figure or the exit code. Every
 - **Outages of more than 14 days** (20,160 minutes) that have customers and reach into the period, whether or not they count, since a date may be mistyped. One warning says how many there are, and gives the longest.
 - **A period with no events,** since it may be the wrong year's log.
 - **An excluded cause that took nothing out,** since it may be mistyped.
+- **A file with rows that repeat an earlier one's,** since it may be the wrong file. Each such file gets one warning with their number, which includes those outside the period.
 
 ## The files
 All are UTF-8 CSV with a header. Columns may come in any order, and extra ones are ignored. You can give several network files, such as one for each feeder, and repeat `--log` and `--history`.
@@ -74,6 +75,15 @@ All are UTF-8 CSV with a header. Columns may come in any order, and extra ones a
 
 **The history** has the columns `date,saidi`, in minutes. Every day before the period with a SAIDI above zero is used, and there have to be at least two. The standard suggests five years.
 
+## Files that overlap
+Logs may overlap, and so may histories. Repeats are skipped, so one that's split by date into overlapping files gives the same figures as the whole, in whatever order they're given. Rows in one file are never repeats of each other, and a row that can't be read is still refused.
+
+**A log's row is a repeat** if a log that was given earlier has a row with the same moment, action and name. The earlier row keeps its place among those that share its time. Repeats are matched one for one: if a log has a row more times than any one earlier log does, its last ones are read as usual.
+
+The earlier row also keeps its cause, even a blank one, so **give the log that has the causes first.** With `--by-cause` or `--exclude`, logs that write different causes on the same row are refused.
+
+**A history's row is a repeat** if a history that was given earlier has its date. If they give that day different SAIDIs, they contradict each other, and are refused. The message names both rows, so that you can delete the wrong one.
+
 ## Causes
 The log's `cause` column is read on `fault` and `open` rows only. A cause is any text. It's trimmed, and A to Z are put in lower case, both there and in `--exclude`.
 
@@ -93,6 +103,8 @@ The proofs begin once the files' cells have been parsed, and stop before anythin
 - Each part is added to the network with the name, feeder, customers and ends that it was given, and a name never finds another part.
 - A network is only accepted if all of its customers have power in the normal state. Each is served once, by the system and by their own feeder.
 - A log is only accepted if every event's day is from 1980 to 2099, and a time with an offset is never given a day without a zone. Accepting the other times is only tested.
+- Adding a log to the earlier ones leaves their events as they were, and adds exactly its rows that aren't repeats, in their written order. The rest are counted. Each row is then there as many times as it was before, or as this log has it, whichever is more. Refusing different causes, and accepting those that agree, is only tested.
+- Adding a history to the earlier ones is refused exactly when it gives one of their days a different SAIDI. Otherwise each day of either is there once, with its SAIDI, and the days in both are counted.
 - The log is replayed in order of time. The replay refuses it exactly when it opens an open switch, closes a closed one or repairs what has no fault.
 - From the log's first event on, each moment that a section spends without power is in exactly one outage, and each moment with power is in none. An outage runs from when its section lost power until it got it back, and has the date of an event at its start. Working out that date in the time zone is only tested.
 - Every outage has one cause, which is the one that the rules above give, trips included. Where an outage starts and ends depends only on who has power, whatever the causes. Taking each row's written cause from the right cell is only tested.
@@ -108,10 +120,10 @@ The proofs begin once the files' cells have been parsed, and stop before anythin
 - An outage is picked for the 14-day warning exactly when it has customers, lasts more than 20,160 minutes, began by the period's last day and ended on or after its first. Those picked are counted once each, and the longest is found, or in a tie the earliest and then the first in the network. Putting that in the warning is only tested.
 - The warning of a period with no events is made exactly when no event's day is in the period.
 
-**Only tested,** besides the above: reading the files and local times, accepting every sound network, that sorting the log keeps every event and the written order of those that share a time, that the replay ends, the memory it takes, passing the options and each stage's answer to the next, which faults and excluded causes get a warning, that a `cause` column changes nothing without `--by-cause` or `--exclude`, that warnings change no figure or exit code, that listed times are the log's, and the rest of what's printed.
+**Only tested,** besides the above: reading the files and local times, accepting every sound network, that sorting the log keeps every event and the written order of those that share a time, that the replay ends, the memory it takes, passing the options and each stage's answer to the next, which faults and excluded causes get a warning, putting the number of repeats in a file's warning, that overlapping files give the whole one's figures in any order, that a `cause` column changes nothing without `--by-cause` or `--exclude`, that warnings change no figure or exit code, that listed times are the log's, and the rest of what's printed.
 
-The three commands' output, and the warnings, are compared with a slow model's. It generates networks with loops and ties, logs that are out of order, five real clock changes, events a millisecond either side of midnight, of the shortest outage and of 14 days, causes, exclusions, periods, histories and multiples. Listed times are also read back for generated years and zones.
+The three commands' output, and the warnings, are compared with a slow model's. It generates networks with loops and ties, logs that are out of order or split into overlapping files, five real clock changes, events a millisecond either side of midnight, of the shortest outage and of 14 days, causes, exclusions, periods, histories and multiples. Generated histories are also split, and compared with the whole, and listed times are read back for generated years and zones.
 
 **Checked as it runs:** indexes and arithmetic, and that the threshold is a number from zero up. A failure would stop the program and not give a wrong figure.
 
-A year with 2,000 feeders of 100 sections, 2 million customers and 240,000 events takes about a second and 450 MB, with causes or without. Memory grows with the files and the outages that count. Each event takes time for the sections whose supply it changes, and for their switches. So 40,000 blinks of 1,000-section feeders take about 7 seconds, and opening and closing each of 20,000 switches on a single section takes about 5.
+A year with 2,000 feeders of 100 sections, 2 million customers and 240,000 events takes one to two seconds and about 450 MB, with causes or without. As 168 daily exports that have nearly every row twice, it takes about two seconds and 470 MB. Memory grows with the files and the outages that count. Each event takes time for the sections whose supply it changes, and for their switches. So 40,000 blinks of 1,000-section feeders take about 7 seconds, and opening and closing each of 20,000 switches on a single section takes about 5.
