@@ -307,6 +307,7 @@ fn advance(
     invariant grid.changes == old grid.changes + changes_of(instant[..applied])
     invariant not has_contradiction(grid.network, old grid.changes, instant[..applied])
 
+    // The causes are tracked up to the same row as the grid.
     invariant blame.is_at(grid.network, old blame.events, first_row + applied)
 
     // Only a touched node can be out of step, so the loop below needn't visit any other.
