@@ -96,34 +96,61 @@ A written cause always stands, and a `fault` with none is `unknown`. An `open` w
 The `open` takes the cause of the latest `fault` row for any place so found, or in a tie the last written. If none is found, it's `unknown`. **A fault that's logged at a later time doesn't reach back,** even by a second. So log the fault no later than its trip, or write the cause on the `open`.
 
 ## What's checked
-The proofs begin once the files' cells have been parsed, and stop before anything is printed.
+Each step of the calculation is proved on its own, as listed below. Three things around those steps are only tested, so the proofs don't cover a whole run:
+- **Reading:** that every row of the files is taken in, with the right meaning for each cell, and that each time gets the right moment and local day.
+- **Joining the steps:** that each is given the user's options and the answer of the step before.
+- **Printing:** which rows are shown and in what order, and that the right names and figures go in each row and each warning.
 
-**Proved:**
+### Proved
+**The network**
 - After any switching, faults and repairs, a section has power exactly when closed switches and sections with no fault join it to a substation with no fault.
-- Each part is added to the network with the name, feeder, customers and ends that it was given, and a name never finds another part.
-- A network is only accepted if all of its customers have power in the normal state. Each is served once, by the system and by their own feeder.
-- A log is only accepted if every event's day is from 1980 to 2099, and a time with an offset is never given a day without a zone. Accepting the other times is only tested.
-- Adding a log to the earlier ones leaves their events as they were, and adds exactly its rows that aren't repeats, in their written order. The rest are counted. Each row is then there as many times as it was before, or as this log has it, whichever is more. Refusing different causes, and accepting those that agree, is only tested.
-- Adding a history to the earlier ones is refused exactly when it gives one of their days a different SAIDI. Otherwise each day of either is there once, with its SAIDI, and the days in both are counted.
+- Once a part has been read, it's stored with its own name, feeder, customers and ends. A name never finds another part.
+- A network is only accepted if all of its customers have power in the normal state.
+- Each customer is counted once among those that the system serves, and once for their own feeder.
+
+**Logs and histories**
+- A log is only accepted if every event's day is from 1980 to 2099. A time with an offset is never given a day without a zone.
+- When a log is joined to the earlier ones, their events stay as they were. Its repeats are matched one for one, skipped and counted, and all its other rows are added in their written order.
+- When a history is joined to the earlier ones, each day is kept once with its SAIDI, and the repeats are counted. The join is refused exactly when they give one day different SAIDIs.
 - The log is replayed in order of time. The replay refuses it exactly when it opens an open switch, closes a closed one or repairs what has no fault.
-- From the log's first event on, each moment that a section spends without power is in exactly one outage, and each moment with power is in none. An outage runs from when its section lost power until it got it back, and has the date of an event at its start. Working out that date in the time zone is only tested.
-- Every outage has one cause, which is the one that the rules above give, trips included. Where an outage starts and ends depends only on who has power, whatever the causes. Taking each row's written cause from the right cell is only tested.
-- Two written causes are the same exactly when they match once trimmed and lowered, and the excluded causes are exactly those that were named.
-- The outages that count are exactly those that have customers, are long enough, began in the period and don't have an excluded cause. There are no figures if one that began by the period's end has no end. The period runs from the log's earliest day to its latest, except where `--from` or `--to` says otherwise.
+
+**Outages**
+- From the log's first event on, each moment that a section spends without power is in exactly one outage, and each moment with power is in none.
+- An outage runs from when its section lost power until it got it back, whatever the causes. It belongs to the day of the event that began it.
+- Every outage has one cause, which is the one that "Causes" above gives, trips included.
+- Two written causes are the same exactly when they match once trimmed and put in lower case. The excluded causes are exactly those that were named.
+- The period runs from the log's earliest day to its latest, except where `--from` or `--to` says otherwise.
+- An outage counts exactly when it has customers, is long enough, began in the period and doesn't have an excluded cause.
+- There are no figures if customers lost power by the period's last day, and the log never gives it back.
+
+**Figures**
 - A day's customer interruptions and minutes are those of the outages that began on it, in full.
-- The threshold's formula is given each day of the history that's before the period and has a SAIDI above zero, and no other. The formula itself is only tested.
+- The threshold is worked out from every day of the history that's before the period and has a SAIDI above zero, and from no other. Its formula is only tested.
 - A day is major only if the whole system's SAIDI for it exceeds the threshold, and always if it does so by more than 2 parts in 10¹².
-- The totals with major event days have every outage that counts, and those without have all but the ones that began on such days. So do each feeder's, for its own customers, and the feeders' totals add up to the system's.
-- Each cause's totals are those of its own outages, with and without the system's major event days, and the causes' totals add up exactly to the system's. Which causes get a row, and their order, is only tested.
-- Each excluded cause's totals are those of its outages that would otherwise have counted. Those and the system's totals with major event days add up exactly to what there would be with nothing excluded.
-- SAIFI, SAIDI and CAIDI are their totals divided as defined above, to within rounding. Which totals and customers go in which row of the report is only tested.
-- An outage is picked for the 14-day warning exactly when it has customers, lasts more than 20,160 minutes, began by the period's last day and ended on or after its first. Those picked are counted once each, and the longest is found, or in a tie the earliest and then the first in the network. Putting that in the warning is only tested.
+- The totals with major event days have every outage that counts, and those without have all but the ones that began on such days.
+- Each feeder's totals, and each cause's, are those of its own outages, with the same days set aside. The feeders add up exactly to the system, and so do the causes.
+- Each excluded cause's totals are those of its outages that would otherwise have counted. Added to the system's totals with major event days, they give exactly what there would be with nothing excluded.
+- SAIFI, SAIDI and CAIDI are their totals divided as defined above, to within rounding.
+
+**Warnings**
+- The 14-day warning counts exactly the outages that have customers, last more than 20,160 minutes, began by the period's last day and ended on or after its first. It picks the longest, or in a tie the earliest and then the first in the network's files.
 - The warning of a period with no events is made exactly when no event's day is in the period.
 
-**Only tested,** besides the above: reading the files and local times, accepting every sound network, that sorting the log keeps every event and the written order of those that share a time, that the replay ends, the memory it takes, passing the options and each stage's answer to the next, which faults and excluded causes get a warning, putting the number of repeats in a file's warning, that overlapping files give the whole one's figures in any order, that a `cause` column changes nothing without `--by-cause` or `--exclude`, that warnings change no figure or exit code, that listed times are the log's, and the rest of what's printed.
+### Only tested
+Besides reading, joining the steps and printing, it's only tested that:
+- every sound network and every valid time is accepted;
+- sorting the log loses no event, and keeps the written order of those that share a time;
+- overlapping files give the whole one's figures, in any order;
+- logs that write different causes on a row are refused, and those that agree are accepted;
+- a `cause` column changes nothing without `--by-cause` or `--exclude`;
+- the right faults and excluded causes get a warning, and no warning changes a figure or the exit code;
+- the times that `outages` lists are the log's;
+- the replay ends, and outages that don't count take no memory.
 
 The three commands' output, and the warnings, are compared with a slow model's. It generates networks with loops and ties, logs that are out of order or split into overlapping files, five real clock changes, events a millisecond either side of midnight, of the shortest outage and of 14 days, causes, exclusions, periods, histories and multiples. Generated histories are also split, and compared with the whole, and listed times are read back for generated years and zones.
 
-**Checked as it runs:** indexes and arithmetic, and that the threshold is a number from zero up. A failure would stop the program and not give a wrong figure.
+### Checked as it runs
+The program checks that its whole numbers don't overflow, that it never reads past the end of a list, and that the threshold is a number from zero up. A failure would stop it, and not give a wrong figure.
 
+## Time and memory
 A year with 2,000 feeders of 100 sections, 2 million customers and 240,000 events takes one to two seconds and about 450 MB, with causes or without. As 168 daily exports that have nearly every row twice, it takes about two seconds and 470 MB. Memory grows with the files and the outages that count. Each event takes time for the sections whose supply it changes, and for their switches. So 40,000 blinks of 1,000-section feeders take about 7 seconds, and opening and closing each of 20,000 switches on a single section takes about 5.
