@@ -946,3 +946,49 @@ test "logs that disagree about a cause give no figures by cause" with scenarios 
     }
   })
 }
+
+test "a cause that's filled in by a later export is excluded, in either order" with scenarios {
+  with_tool(() => {
+    log = "time,action,name,cause\n2026-01-31 10:00,open,CB1,planned\n2026-01-31 12:00,close,CB1,"
+    write_file("jan.csv", log.replace("planned", ""))
+    write_file("feb.csv", log)
+    (first, second) = each(("jan.csv", "feb.csv"), ("feb.csv", "jan.csv"))
+    expect run_command("daily net.csv --log {first} --log {second} --shortest 5m --exclude planned")
+      == CommandResult {
+        stdout: "date,saidi,customer_interruptions,customer_minutes\n2026-01-31,0,0,0.000\n",
+        stderr: skipped(second, "2 rows that repeat"),
+      }
+  })
+}
+
+test "a repeat gives its cause to a log with no such column, and so to its trip" with scenarios {
+  with_tool(() => {
+    write_file("a.csv", one_day_log(["10:00,fault,B", "10:00,open,CB1"]))
+    write_file("b.csv", log_with_causes([
+      "10:00,fault,B,Tree", "10:00,open,CB1,", "11:00,repair,B,", "11:10,close,CB1,",
+    ]))
+    expect run_command("outages net.csv --log a.csv --log b.csv --shortest 5m --by-cause")
+      == CommandResult {
+        stdout: """
+          section,feeder,customers,start,end,minutes,cause
+          A,F1,100,2026-03-01 10:00:00,2026-03-01 11:10:00,70.000,tree
+          B,F1,200,2026-03-01 10:00:00,2026-03-01 11:10:00,70.000,tree
+          C,F1,300,2026-03-01 10:00:00,2026-03-01 11:10:00,70.000,tree
+
+          """,
+        stderr: skipped("b.csv", "2 rows that repeat"),
+      }
+  })
+}
+
+test "a cause that was filled in can't be contradicted, even after a blank" with scenarios {
+  with_tool(() => {
+    for (name, cause) in [("a", ""), ("b", "planned"), ("c", ""), ("d", "tree")] {
+      write_file("{name}.csv", log_with_causes(["10:00,open,CB1,{cause}", "12:00,close,CB1,"]))
+    }
+
+    logs = "--log a.csv --log b.csv --log c.csv --log d.csv"
+    expect run_command("outages net.csv {logs} --shortest 5m --by-cause")
+      == refused(1, "d.csv:2: this repeats b.csv:2, but has a different cause")
+  })
+}
