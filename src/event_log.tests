@@ -264,3 +264,27 @@ test "any logs keep the rows that the ticket's words do, in order" (logs: [List<
   expect places(read_logs(logs.map(log => log.map(line => line.row))))
     == kept.sorted_by(((is_later, _)) => is_later).map(((_, place)) => place).join(" ")
 }
+
+table Cell | text: Str {
+  blank    | ""
+  spaces   | " "
+  tree     | "tree"
+  wind     | "wind"
+}
+
+type Cells = List<Cell> where it.size <= 3
+
+test "a row has the cause that any log wrote on it, and is refused if they wrote two" (
+  logs: [Cells; 4],
+) {
+  written = List.filled_by(logs.map(log => log.size).max() else 0, nth => {
+    [Cell.tree, :wind].filter(cause => logs.any(log => log.get(nth) == cause))
+  })
+
+  texts = logs.map(log => log.map(cell => cell.text))
+  if written.any(found => found.size > 1) {
+    expect kept_causes(texts) fails input.Problem { .. }
+  } else {
+    expect kept_causes(texts) == written.map(found => Text(found.first()?.text else "-"))
+  }
+}

@@ -123,10 +123,10 @@ type Holders = Int where 1 <= it <= 7
 
 fn Split.has(self, file: Int, day: Date) -> Bool { ((@holders[day.day % 5] >> file) & 1) == 1 }
 
-// `dated` has some whole lines for each date. The files are called log0.csv and so on.
-fn Split.files(self, kind: Str, header: Str, dated: [(Date, Text)]) -> List<File> {
+// `dated` gives a file some whole lines for each date. The files are called log0.csv and so on.
+fn Split.files(self, kind: Str, header: Str, dated: fn(Int) -> List<(Date, Text)>) -> List<File> {
   List.filled_by(3, file => {
-    lines = dated.filter(((day, _)) => @has(file, day)).map(((_, text)) => text)
+    lines = dated(file).filter(((day, _)) => @has(file, day)).map(((_, text)) => text)
     File { name: "{kind}{file}.csv", text: header + lines.join("") }
   })
 }
@@ -161,6 +161,7 @@ pub type Model {
   pub is_by_cause: Bool = false,
   pub excluded: List<Written> = [],  // None is blank.
   pub split: Split? = none,
+  pub uncoded: Split? = none,  // Which of a split log's files lack each day's causes.
   pub network: File,
   now: Moment,
   links: List<Link>,
@@ -225,6 +226,17 @@ fn Model.dated_rows(self) -> List<(Date, Text)> {
   List.filled_by(@rows.size, at => (@clock.day(@snapshots[at].at), @rows[at]))
 }
 
+// Returns the rows as this file would write them. At least one file has each day's causes.
+fn Model.rows_in(self, file: Int, split: Split) -> List<(Date, Text)> {
+  uncoded = @uncoded else return @dated_rows()
+  @dated_rows().map(((day, text)) => {
+    is_coded_elsewhere =
+      [0, 1, 2].any(other => split.has(other, day) and not uncoded.has(other, day))
+    if not (uncoded.has(file, day) and is_coded_elsewhere) { return (day, text) }
+    (day, text.lines().map(line => "{line.cut_last(',').0},\n").join(""))
+  })
+}
+
 pub fn Model.repeat_warnings(self) -> List<Text> {
   @split.map(split => split.warnings("log", @dated_rows())) else []
 }
@@ -233,7 +245,7 @@ pub fn Model.repeat_warnings(self) -> List<Text> {
 // time.
 pub fn Model.logs(self) -> List<File> {
   if @split is some(split) {
-    return split.files("log", "time,action,name,cause\n", @dated_rows())
+    return split.files("log", "time,action,name,cause\n", file => @rows_in(file, split))
   }
 
   var texts: List<Text> = List.filled(2, "time,action,name,cause\n")
@@ -457,7 +469,7 @@ pub fn History.file(self, first_day: Date) -> File {
 // Returns the files, and their warnings.
 pub fn History.split(self, first_day: Date, split: Split) -> (List<File>, List<Text>) {
   rows = @dated_rows(first_day)
-  (split.files("history", "date,saidi\n", rows), split.warnings("history", rows))
+  (split.files("history", "date,saidi\n", _ => rows), split.warnings("history", rows))
 }
 
 // Returns the threshold and the number of days that set it, or none if there are too few.

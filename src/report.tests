@@ -296,6 +296,21 @@ test "a log that's split by date into overlapping files still matches the model"
   expect event_log.read(model.logs(), network, zone_of(model)).warnings == model.repeat_warnings()
 }
 
+test "it doesn't matter which of the overlapping logs have the causes written in" (
+  scenario: Scenario,
+  split: Split,
+  uncoded: Split,
+  excluded: Written,
+) {
+  var model = Model(scenario)
+  model.split = split
+  model.uncoded = uncoded
+  model.is_by_cause = true
+  if excluded.cause is not none { model.excluded = [excluded] }
+  check_warnings(model)
+  check_figures(model, [], 1, 0)
+}
+
 test "a history that's split by date into overlapping files gives the whole one's threshold" (
   past: PastDays,
   multiple: Halves,
