@@ -1,8 +1,7 @@
 # Notes
 
 ## Open questions about the spec
-- **Should a repeat that disagrees with the earlier row be skipped?** The ticket on overlaps matches a history's rows by date alone, and a log's without their causes. But two SAIDIs for one day, or two causes for one event, contradict each other, and skipping one would let the order of the files choose the figures. Rule 6 outranks the ticket, so those are refused.
-- **Should a repeat's cause fill in a blank one?** A blank contradicts nothing, so the repeat is skipped as the ticket says, and its cause with it. Until that's decided, give the log that has the causes first.
+None.
 
 ## Rules that must always hold
 1. A customer has power exactly when closed switches and sections with no fault join them to a substation with no fault, on whichever feeder.
@@ -17,7 +16,7 @@
 10. Every outage has exactly one cause. The causes' customer interruptions and minutes add up exactly to the system's, with and without major event days.
 11. What's excluded and what's left add up exactly to the totals with major event days that there would be with nothing excluded. No cause moves an outage's start or end.
 12. Without `--by-cause` and `--exclude`, no answer depends on what a `cause` column holds.
-13. A log or a history that's split by date into overlapping files gives the same figures as the whole, in whatever order the files are given.
+13. A log or a history that's split by date into overlapping files gives the same figures and causes as the whole, in whatever order the files are given, and whichever of the logs has the causes written in.
 14. Only repeats are skipped, and rows in one file are never repeats of each other. So files with no repeats are read in full, and get no warning about them.
 
 ## Other rules
@@ -50,8 +49,8 @@
 - The table by cause has the most customer minutes first, with major event days. Ties there, and the excluded causes everywhere, go by name in code point order. If no outage counts, it has only its headings.
 - An excluded cause takes out only outages that would otherwise have counted, on any day. If there are none, it gets a row of zeros and one warning, even if the log has that cause.
 - Excluding changes neither the period, the customers served, the other warnings nor the refusal of an outage that never ends.
-- A log's row is a repeat if an earlier log has the same moment, action and name. They're matched one for one, first with first, and those beyond the most that any one earlier log has are read as usual. The earlier row keeps its place and its cause.
-- With `--by-cause` or `--exclude`, matched rows that have different written causes are refused, even outside the period. A written `unknown` differs from any other cause.
+- A log's row is a repeat if an earlier log has the same moment, action and name. They're matched one for one, first with first, and those beyond the most that any one earlier log has are read as usual. The earlier row keeps its place, and takes a repeat's written cause if it has none.
+- With `--by-cause` or `--exclude`, matched rows that have different written causes are refused, even outside the period or with a blank between them. A written `unknown` differs from any other cause.
 - A history's row is a repeat if an earlier history has its date. It's refused unless its SAIDI is exactly the same number, however that's written, even on a day that the threshold doesn't use.
 - A repeat that can't be read is refused like any other row.
 - A file with repeats gets one warning each time that it's given, with its name and their number, in the period or not. The warning is given once all the logs, or all the histories, have been accepted row by row, even if the run is then refused.

@@ -80,7 +80,7 @@ Logs may overlap, and so may histories. Repeats are skipped, so one that's split
 
 **A log's row is a repeat** if a log that was given earlier has a row with the same moment, action and name. The earlier row keeps its place among those that share its time. Repeats are matched one for one: if a log has a row more times than any one earlier log does, its last ones are read as usual.
 
-The earlier row also keeps its cause, even a blank one, so **give the log that has the causes first.** With `--by-cause` or `--exclude`, logs that write different causes on the same row are refused.
+A repeat's written cause fills in the earlier row's blank, even if that log has no `cause` column, so it doesn't matter which log has the causes. With `--by-cause` or `--exclude`, logs that write different causes on the same row are refused, even if a log between them leaves it blank.
 
 **A history's row is a repeat** if a history that was given earlier has its date. If they give that day different SAIDIs, they contradict each other, and are refused. The message names both rows, so that you can delete the wrong one.
 

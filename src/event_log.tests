@@ -223,7 +223,7 @@ fn kept_causes(logs: [List<Str>], needs_causes: Bool = true) -> List<Text> {
 test "a repeat with the same cause is skipped, and so is one if either has none" {
   expect kept_causes([["tree", "wind"], [" TREE", "Wind", "ice"]]) == ["tree", "wind", "ice"]
   expect kept_causes([["tree"], [""]]) == ["tree"]
-  expect kept_causes([[""], ["tree"]]) == ["-"]
+  expect kept_causes([[""], ["tree"]]) == ["tree"]
 }
 
 test "a repeat with a different cause is refused, but only if causes are needed" {
@@ -287,4 +287,13 @@ test "a row has the cause that any log wrote on it, and is refused if they wrote
   } else {
     expect kept_causes(texts) == written.map(found => Text(found.first()?.text else "-"))
   }
+}
+
+test "a row whose cause is filled in keeps its place" {
+  files = [
+    File { name: "1.csv", text: one_day_log(["10:00,fault,B", "10:00,fault,C"]) },
+    File { name: "2.csv", text: "time,action,name,cause\n2026-03-01 10:00,fault,B,tree" },
+  ]
+
+  expect places(read(files, sample_network(), none, needs_causes: true)) == "1.csv:2 1.csv:3"
 }

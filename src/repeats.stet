@@ -97,7 +97,20 @@ pub fn Logs.add(edit self, take log: List<Event>) -> Size {
   count
 }
 
-pub fn Logs.into_events(take self) -> List<Event> { take @events }
+// Returns the events, each with the cause that any of the logs wrote on it.
+pub fn Logs.into_events(take self) -> List<Event> {
+  var events = take @events, seen = Map<Row, Size>()
+  if @causes.is_empty() { return events }
+
+  for edit event in events {
+    row = Row.of(event)
+    nth = (seen.get(row) else 0) + 1
+    seen[row] = nth
+    if @causes.get((row, nth)) is some(written) { event.cause = written.cause }
+  }
+
+  events
+}
 
 // A row of a history, without its date.
 pub data PastDay { saidi: F64, place: Place } where saidi >= 0
