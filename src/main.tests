@@ -992,3 +992,25 @@ test "a cause that was filled in can't be contradicted, even after a blank" with
       == refused(1, "d.csv:2: this repeats b.csv:2, but has a different cause")
   })
 }
+
+// Runs each command on net.csv with these options, and expects it to succeed with those warnings.
+fn expect_warnings(options: Str, stderr: Str) {
+  write_file("past.csv", "date,saidi\n2025-01-01,1\n2025-01-02,10")
+  for command in ["outages", "daily", "report --history past.csv --multiple 1"] {
+    outcome = run_command("{command} net.csv --shortest 5m {options}")
+    expect outcome.exit_code == 0 and outcome.stderr == stderr
+  }
+}
+
+test "a tie that's left closed gets a warning from every command" with scenarios {
+  with_tool(() => {
+    write_file("log.csv", one_day_log(["08:00,close,T", "10:00,open,CB2", "14:00,close,CB2"]))
+    expect run_command("outages net.csv --log log.csv --shortest 5m").stdout
+      == "section,feeder,customers,start,end,minutes\n"
+    expect_warnings(
+      "--log log.csv",
+      `reliability: warning: log.csv:2: the tie "T" is still closed where the log ends, `
+        + "so the row that opened it may be missing\n",
+    )
+  })
+}
