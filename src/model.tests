@@ -164,6 +164,7 @@ pub type Model {
   pub uncoded: Split? = none,  // Which of a split log's files lack each day's causes.
   pub network: File,
   now: Moment,
+  normal_links: List<Link>,
   links: List<Link>,
   faults: List<Int> = List.filled(node_count, 0),
   snapshots: List<Snapshot> = [],
@@ -190,6 +191,7 @@ pub fn Model.new(scenario: Scenario, fortnights: Fortnights = Fortnights {}) -> 
     to: scenario.to.map(number => clock.day_number(number + 14 * fortnights.period_delay)),
     network: network_file(links),
     now: clock.changes_at() - 30h,
+    normal_links: links,
     links,
   }
 
@@ -396,6 +398,31 @@ pub fn Model.very_long_outages(self, first: Date, last: Date) -> List<ModelOutag
       and outage.day <= last
       and @clock.day(end) >= first
   })
+}
+
+// Returns each tie that's closed where the log ends, unless it was last closed after that day, with
+// the file and line that did so.
+pub fn Model.closed_ties(self, last: Date) -> List<(Int, Text)> {
+  var found = List<(Int, Text)>()
+  for tie, link in @links {
+    if @normal_links[tie].is_closed or not link.is_closed { continue }
+    closing = ",close,S{tie},"
+    at = @rows.find_last_where(rows => rows.contains(closing)) else panic("a row closed it")
+    row = @rows[at].lines().last_where(line => line.contains(closing)) else panic("it was found")
+    if @clock.day(@snapshots[at].at) <= last { found.push((tie, @place_of(row))) }
+  }
+
+  found
+}
+
+// Returns the last line with this row, whatever its cause, in the first log that has it.
+fn Model.place_of(self, row: Str) -> Text {
+  for log in @logs() {
+    found = log.text.lines().find_last_where(line => line.cut_last(',').0 == row.cut_last(',').0)
+    if found is some(at) { return "{log.name}:{at + 1}" }
+  }
+
+  panic("every row is in a log")
 }
 
 fn Snapshot.feeds_fault(self, node: Int) -> Bool {

@@ -219,12 +219,20 @@ fn date_warnings(model: Model, first: Date, last: Date) -> List<Text> {
   warnings
 }
 
+fn tie_warnings(model: Model, last: Date) -> List<Text> {
+  model.closed_ties(last).map(((tie, place)) => {
+    "{place}: the tie \"S{tie}\" is still closed where the log ends, so the row that opened it may "
+      + "be missing"
+  })
+}
+
 fn check_warnings(model: Model) {
   (first, last) = model.period() else return
   if model.outages().any(outage => outage.end is none and outage.day <= last) { return }
 
   outages = would_count(model, first, last)
-  others = date_warnings(model, first, last)
+  others = tie_warnings(model, last)
+    + date_warnings(model, first, last)
     + all_causes
       .filter(cause => model.excludes(cause) and of_cause(outages, cause).is_empty())
       .map(cause => "excluding \"{cause}\" took nothing out, so it may be mistyped")
