@@ -25,6 +25,7 @@ None.
 - An outage that the log never ends has unknown minutes, so the run is refused. It's let through if it began after the period, or if the section has no customers.
 - Each fault needs its own repair, even if there are several on one section.
 - A fault gets one warning if its section then stays joined to live line for as long as the shortest outage without a break, or is left joined where the log ends. It gets none if it came after the period, or if that stretch ended before the period. A substation's fault gets none.
+- Each tie that's closed where the log ends gets one warning, in the network's order, with the file and line that last closed it. It gets none if that row's local day is after the period, but does if it's before.
 - Outages of more than 14 days get one warning between them, whether or not they count. It's about those with customers that began by the period's last day and ended on or after its first. It gives their number and the longest, which in a tie is the earliest, and then the first in the network's files.
 - Those 14 days are 20,160 minutes that really passed, whatever the clocks did.
 - A period that has no event's local day gets one warning, even if an outage runs right through it.

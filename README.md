@@ -49,6 +49,7 @@ It exits with 1 for a mistake in the files, with 2 for a wrong option or a file 
 
 Warnings go to standard error, and never change a figure or the exit code. Every command warns of:
 - **A fault that stays joined to live line,** since its trip may be missing from the log.
+- **A tie that's still closed where the log ends,** unless it was last closed after the period. If the row that opened it is missing, later outages are hidden. Each such tie gets one warning, with the file and line that last closed it.
 - **Outages of more than 14 days** (20,160 minutes) that have customers and reach into the period, whether or not they count, since a date may be mistyped. One warning says how many there are, and gives the longest.
 - **A period with no events,** since it may be the wrong year's log.
 - **An excluded cause that took nothing out,** since it may be mistyped.

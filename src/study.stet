@@ -10,6 +10,7 @@ import ./input { File }
 import ./network { Network }
 import ./network_file
 import ./outages { Outage }
+import ./ties
 import ./unlikely_dates
 
 pub data Choices {
@@ -80,6 +81,7 @@ pub fn Study.new(
 
   interruptions = counting.interruptions(network, trace, period)
   var warnings = fed_faults.warnings(network, events, period, choices.shortest)
+  warnings.append(ties.warnings(network, events, period))
   if unlikely_dates.long_outages_warning(trace.tally, network, choices.local_zone)
       is some(warning) {
     warnings.push(warning)

@@ -27,11 +27,11 @@ test "a period gets a warning if the log is before it, after it, around it or em
 
 test "one event on the period's first or last local day is enough, even if nobody loses power" {
   for cell in ["2026-03-01 00:00", "2026-03-02 23:59:59.999999", "2026-03-03 05:59Z"] {
-    expect warnings_of(["{cell},close,T"], "2026-03-01", "2026-03-02") == []
+    expect warnings_of(["{cell},open,SX"], "2026-03-01", "2026-03-02") == []
   }
 
   for cell in ["2026-02-28 23:59:59.999999", "2026-03-02 24:00", "2026-03-01 05:59Z"] {
-    expect warnings_of(["{cell},close,T"], "2026-03-01", "2026-03-02").size == 1
+    expect warnings_of(["{cell},open,SX"], "2026-03-01", "2026-03-02").size == 1
   }
 }
 

@@ -1,0 +1,35 @@
+// Warns of ties that the log leaves closed. If the row that opened one is missing, the sections on
+// either side seem to have a second supply, which hides their later outages.
+import ./counting { Period }
+import ./event_log { Event }
+import ./network { Network }
+
+// Returns at most one warning for each tie, in the network's order. `events` are in order of time.
+pub fn warnings(network: Network, events: [Event], period: Period) -> List<Text> {
+  var found = List<Text>()
+  for tie, closing in left_closed(network, events, period) {
+    at = closing else continue
+    found.push(
+      "{events[at].place}: the tie \"{network.switches[tie].name}\" is still closed where the log "
+        + "ends, so the row that opened it may be missing"
+    )
+  }
+
+  found
+}
+
+// For each switch, returns the position of the event that last closed it, if it needs a warning.
+fn left_closed(network: Network, events: [Event], period: Period) -> List<Size?> {
+  var closings: List<Size?> = List.filled(network.switches.size, none)
+  for at, event in events {
+    match event.change {
+      :close(switch)
+        if not network.switches[switch].is_normally_closed and event.day <= period.last =>
+          closings[switch] = at
+      :open(switch) | :close(switch) => closings[switch] = none
+      :fault(_) | :repair(_) => {}
+    }
+  }
+
+  closings
+}
