@@ -1014,3 +1014,37 @@ test "a tie that's left closed gets a warning from every command" with scenarios
     )
   })
 }
+
+fn empty_months(count: Int, first: Str) -> Text {
+  (months, which) = if count == 1 { ("month", "it") } else { ("months", "the first") }
+  "reliability: warning: nothing is logged in {count} whole {months} of the period, so a log may be "
+    + "missing: {which} is {first}\n"
+}
+
+test "a month that's left out gets a warning from every command" with scenarios {
+  with_tool(() => {
+    write_file("jan.csv", "time,action,name\n2026-01-20 10:00,open,CB2\n2026-01-20 11:00,close,CB2")
+    write_file("mar.csv", "time,action,name\n2026-03-05 14:00,open,S2\n2026-03-05 14:20,close,S2")
+    logs = "--log jan.csv --log mar.csv"
+    expect run_command("outages net.csv {logs} --shortest 5m").stdout == """
+      section,feeder,customers,start,end,minutes
+      D,F2,400,2026-01-20 10:00:00,2026-01-20 11:00:00,60.000
+      C,F1,300,2026-03-05 14:00:00,2026-03-05 14:20:00,20.000
+
+      """
+    expect_warnings(logs, empty_months(1, "2026-02"))
+  })
+}
+
+test "months go by local days, and have to be wholly in the period" with scenarios {
+  with_tool(() => {
+    write_file("log.csv", one_day_log(["03:00:00Z,open,CB2", "03:30:00Z,close,CB2"]))
+    options = "--log log.csv --zone America/Chicago --from 2026-01-02 --to 2026-04-29"
+    expect run_command("outages net.csv {options} --shortest 5m").stdout == """
+      section,feeder,customers,start,end,minutes
+      D,F2,400,2026-02-28 21:00:00-06:00,2026-02-28 21:30:00-06:00,30.000
+
+      """
+    expect_warnings(options, empty_months(1, "2026-03"))
+  })
+}
