@@ -325,17 +325,39 @@ fn Model.restore_everyone(edit self) {
   }
 }
 
+pub fn Model.event_days(self) -> List<Date> { @snapshots.map(snapshot => @clock.day(snapshot.at)) }
+
 // Returns the period's first and last days, or none if there's no such period.
 pub fn Model.period(self) -> (Date, Date)? {
-  days = @snapshots.map(snapshot => @clock.day(snapshot.at)).sorted()
+  days = @event_days().sorted()
   (first, last) = (try (@from else days.first()), try (@to else days.last()))
   if first <= last { (first, last) } else { none }
 }
 
 pub fn Model.excludes(self, cause: Str) -> Bool { @excluded.any(written => written.cause == cause) }
 
-pub fn Model.has_events(self, first: Date, last: Date) -> Bool {
-  @snapshots.any(snapshot => first <= @clock.day(snapshot.at) <= last)
+// Returns the warnings of a period, or of months in it, with no events.
+pub fn gap_warnings(first: Date, last: Date, event_days: [Date]) -> List<Text> {
+  if not event_days.any(day => first <= day <= last) {
+    return ["the log has no events in the period, {first} to {last}"]
+  }
+
+  months = empty_months(first, last, event_days)
+  advice = "of the period, so a log may be missing"
+  match months.size {
+    0 => []
+    1 => ["nothing is logged in 1 whole month {advice}: it is {months[0]}"]
+    else => ["nothing is logged in {months.size} whole months {advice}: the first is {months[0]}"]
+  }
+}
+
+// Returns the months, such as 2026-02, that have all of their days in the period and no event.
+fn empty_months(first: Date, last: Date, event_days: [Date]) -> List<Text> {
+  first.through(last)
+    .chunks_by(day => day.month)
+    .filter(days => days.size == time.days_in_month(days[0].year, days[0].month))
+    .filter(days => not days.any(day => event_days.has(day)))
+    .map(days => "{days[0].year}-{days[0].month.zero_pad(2)}")
 }
 
 // If the node's outage began with the snapshot at this position, returns the row that began it.

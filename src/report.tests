@@ -6,7 +6,7 @@ import ./input { File, Problem }
 import ./listings
 import ./model {
   Fortnights, Halves, History, Hours, Model, ModelOutage, PastDays, Scenario, Split, Step, Written,
-  customers,
+  customers, gap_warnings,
 }
 import ./network_file
 import ./samples { date }
@@ -212,11 +212,7 @@ fn date_warnings(model: Model, first: Date, last: Date) -> List<Text> {
     )
   }
 
-  if not model.has_events(first, last) {
-    warnings.push("the log has no events in the period, {first} to {last}")
-  }
-
-  warnings
+  warnings + gap_warnings(first, last, model.event_days())
 }
 
 fn tie_warnings(model: Model, last: Date) -> List<Text> {

@@ -1,5 +1,7 @@
+import time { Date }
 import tzdata
 import ./input { File }
+import ./model { gap_warnings }
 import ./samples { date, two_feeders }
 import ./study { Choices, Study }
 
@@ -88,4 +90,24 @@ test "an outage that runs right through a period with no events gets both warnin
   expect warnings.size == 2
     and warnings[0].contains("14 days")
     and warnings[1].contains("no events")
+}
+
+// A day that's near the start of a month, over two new years and a leap day.
+data NearMonthStart { months: Months, days: Days }
+type Months = Int where 0 <= it <= 15
+type Days = Int where -2 <= it <= 1
+
+fn NearMonthStart.day(self) -> Date {
+  date("2027-12-01").plus_months(@months)?.plus_days(@days) else panic("it's near")
+}
+
+test "any whole months with no events get one warning, unless the period has none at all" (
+  ends: [NearMonthStart; 2],
+  events: List<NearMonthStart>,
+) {
+  period = ends.map(end => end.day()).sorted()
+  days = events.map(event => event.day())
+  rows = days.map(day => "{day} 23:00,open,SX\n{day} 23:00,close,SX")
+  expect warnings_of(rows.map(row => row[..]), "{period[0]}", "{period[1]}")
+    == gap_warnings(period[0], period[1], days)
 }
