@@ -29,6 +29,7 @@ None.
 - Outages of more than 14 days get one warning between them, whether or not they count. It's about those with customers that began by the period's last day and ended on or after its first. It gives their number and the longest, which in a tie is the earliest, and then the first in the network's files.
 - Those 14 days are 20,160 minutes that really passed, whatever the clocks did.
 - A period that has no event's local day gets one warning, even if an outage runs right through it.
+- In any other period, the calendar months that lie wholly in it and have no event's local day get one warning between them, with their number and the first. Any event will do for a month, but an outage that only runs through it won't.
 - Every section with customers has to have power in the normal state. Loops, and sections with two supplies, are allowed.
 - The customers served are those in the network's files, for the whole period. They count toward their own feeder, whichever one supplies them.
 - Major event days are decided for the whole system, and the same days are set aside for each feeder. A feeder with no customers isn't listed.

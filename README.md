@@ -29,6 +29,8 @@ F1            600  2.0000  395.0000  197.50   1.0000  95.0000    95.00
 F2            400  1.0000  240.0000  240.00   0.0000   0.0000      n/a
 ```
 
+The example's log has events in only three months, so it also gets a warning about the other nine.
+
 SAIFI is customer interruptions per customer served, SAIDI is interrupted minutes per customer served, and CAIDI is minutes per interruption. Two more commands print the CSV behind the report:
 
     out/reliability outages example/network.csv --log example/log.csv --shortest 5m
@@ -52,6 +54,7 @@ Warnings go to standard error, and never change a figure or the exit code. Every
 - **A tie that's still closed where the log ends,** unless it was last closed after the period. If the row that opened it is missing, later outages are hidden. Each such tie gets one warning, with the file and line that last closed it.
 - **Outages of more than 14 days** (20,160 minutes) that have customers and reach into the period, whether or not they count, since a date may be mistyped. One warning says how many there are, and gives the longest.
 - **A period with no events,** since it may be the wrong year's log.
+- **Whole calendar months of the period with no events,** since a log may have been left out. One warning says how many there are, and gives the first. A period with no events at all gets only the warning above.
 - **An excluded cause that took nothing out,** since it may be mistyped.
 - **A file with rows that repeat an earlier one's,** since it may be the wrong file. Each such file gets one warning with their number, which includes those outside the period.
 

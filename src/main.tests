@@ -7,10 +7,18 @@ fn with_tool(scene: fn()) {
   scenarios.run(main, autostart: false, files: files.map(x => (x.0, x.1.bytes)), scene)
 }
 
-fn printed(lines: Str) -> CommandResult { CommandResult { stdout: "{lines}\n" } }
+fn printed(lines: Str, stderr: Str = "") -> CommandResult {
+  CommandResult { stdout: "{lines}\n", stderr }
+}
 
 fn refused(exit_code: u8, message: Str) -> CommandResult {
   CommandResult { exit_code, stderr: "reliability: {message}\n" }
+}
+
+fn empty_months(count: Int, first: Str) -> Text {
+  (months, which) = if count == 1 { ("month", "it") } else { ("months", "the first") }
+  "reliability: warning: nothing is logged in {count} whole {months} of the period, so a log may be "
+    + "missing: {which} is {first}\n"
 }
 
 // After the staged restoration, a storm takes out everyone late on March 2, and they're back the
@@ -226,11 +234,14 @@ test "a log can run from 1980 to 2099, in local days" with scenarios {
         """,
     )
     expect run_command("outages net.csv --log log.csv --shortest 5m --zone America/Chicago")
-      == printed("""
-        section,feeder,customers,start,end,minutes
-        C,F1,300,1980-01-01 00:00:00-06:00,1980-01-01 00:30:00-06:00,30.000
-        D,F2,400,2099-12-31 23:00:00-06:00,2099-12-31 23:59:00-06:00,59.000
-        """)
+      == printed(
+        """
+          section,feeder,customers,start,end,minutes
+          C,F1,300,1980-01-01 00:00:00-06:00,1980-01-01 00:30:00-06:00,30.000
+          D,F2,400,2099-12-31 23:00:00-06:00,2099-12-31 23:59:00-06:00,59.000
+          """,
+        empty_months(1438, "1980-02"),
+      )
   })
 }
 
@@ -331,6 +342,7 @@ test "very long outages get one warning from every command, and count in full" w
     inputs = "net.csv --log log.csv --shortest 5m {year_2026}"
     stderr = "reliability: warning: 2 outages last more than 14 days, so a date may be mistyped: "
       + "the longest is from 2026-04-01 08:00:00 to 2026-05-01 09:00:00, on \"D\"\n"
+      + empty_months(9, "2026-01")
     expect run_command("outages {inputs}") == CommandResult {
       stdout: "section,feeder,customers,start,end,minutes\n"
         + "C,F1,300,2026-03-01 10:00:00,2026-03-15 10:01:00,20161.000\n"
@@ -352,7 +364,8 @@ test "a mistyped start that moves an outage out of the period gets a warning" wi
     expect run_command("outages net.csv --log log.csv --shortest 5m {year_2026}") == CommandResult {
       stdout: "section,feeder,customers,start,end,minutes\n",
       stderr: "reliability: warning: 1 outage lasts more than 14 days, so a date may be mistyped: "
-        + "it is from 2025-03-01 10:00:00 to 2026-03-01 11:00:00, on \"C\"\n",
+        + "it is from 2025-03-01 10:00:00 to 2026-03-01 11:00:00, on \"C\"\n"
+        + empty_months(11, "2026-01"),
     }
   })
 }
@@ -547,34 +560,37 @@ const year_report =
 test "report gives the indices by cause" with scenarios {
   with_tool(() => {
     write_year_with_causes()
-    expect run_command("{year_report} --by-cause") == printed("""
-      Period            2026-01-01 to 2026-12-31
-      Customers served  1,000
-      Shortest outage   5m0s
-      Major event day   SAIDI above 149.4105 minutes
-                        = exp(2.5701 + 2.5 * 0.9746), from 5 past days above zero
+    expect run_command("{year_report} --by-cause") == printed(
+      """
+        Period            2026-01-01 to 2026-12-31
+        Customers served  1,000
+        Shortest outage   5m0s
+        Major event day   SAIDI above 149.4105 minutes
+                          = exp(2.5701 + 2.5 * 0.9746), from 5 past days above zero
 
-      Whole system               SAIFI     SAIDI   CAIDI  Customer interruptions  Customer minutes
-      With major event days     2.0000  291.0000  145.50                   2,000         291,000.0
-      Without major event days  1.3000  129.0000   99.23                   1,300         129,000.0
+        Whole system               SAIFI     SAIDI   CAIDI  Customer interruptions  Customer minutes
+        With major event days     2.0000  291.0000  145.50                   2,000         291,000.0
+        Without major event days  1.3000  129.0000   99.23                   1,300         129,000.0
 
-      Major event days   SAIFI     SAIDI   CAIDI  Customer interruptions  Customer minutes
-      2026-07-19        0.7000  162.0000  231.43                     700         162,000.0
+        Major event days   SAIFI     SAIDI   CAIDI  Customer interruptions  Customer minutes
+        2026-07-19        0.7000  162.0000  231.43                     700         162,000.0
 
-      By feeder, with and without major event days
-                           With      With    With  Without   Without  Without
-      Feeder  Customers   SAIFI     SAIDI   CAIDI    SAIFI     SAIDI    CAIDI
-      F1            600  2.0000  185.0000   92.50   1.5000  155.0000   103.33
-      F2            400  2.0000  450.0000  225.00   1.0000   90.0000    90.00
+        By feeder, with and without major event days
+                             With      With    With  Without   Without  Without
+        Feeder  Customers   SAIFI     SAIDI   CAIDI    SAIFI     SAIDI    CAIDI
+        F1            600  2.0000  185.0000   92.50   1.5000  155.0000   103.33
+        F2            400  2.0000  450.0000  225.00   1.0000   90.0000    90.00
 
-      By cause, with and without major event days
-                 With      With    With  Without  Without  Without
-      Cause     SAIFI     SAIDI   CAIDI    SAIFI    SAIDI    CAIDI
-      supply   0.4000  144.0000  360.00   0.0000   0.0000      n/a
-      tree     0.9000   75.0000   83.33   0.6000  57.0000    95.00
-      animal   0.4000   36.0000   90.00   0.4000  36.0000    90.00
-      planned  0.3000   36.0000  120.00   0.3000  36.0000   120.00
-      """)
+        By cause, with and without major event days
+                   With      With    With  Without  Without  Without
+        Cause     SAIFI     SAIDI   CAIDI    SAIFI    SAIDI    CAIDI
+        supply   0.4000  144.0000  360.00   0.0000   0.0000      n/a
+        tree     0.9000   75.0000   83.33   0.6000  57.0000    95.00
+        animal   0.4000   36.0000   90.00   0.4000  36.0000    90.00
+        planned  0.3000   36.0000  120.00   0.3000  36.0000   120.00
+        """,
+      empty_months(7, "2026-01"),
+    )
   })
 }
 
@@ -603,7 +619,8 @@ test "report decides major event days on what's left, and shows what was exclude
     write_year_with_causes()
     excluded = "--exclude supply --exclude Planned --exclude lightning --exclude planned"
     outcome = run_command("{year_report} --by-cause {excluded}")
-    expect outcome.exit_code == 0 and outcome.stderr == took_nothing("lightning")
+    expect outcome.exit_code == 0
+      and outcome.stderr == empty_months(7, "2026-01") + took_nothing("lightning")
     expect outcome.stdout == """
       Period            2026-01-01 to 2026-12-31
       Customers served  1,000
@@ -704,7 +721,8 @@ test "a cause can't split a warning or a row of the report" with scenarios {
     odd = each("\n", "\u{1b}[8m", "\r", "\u{202e}")
     write_file("log.csv", log_with_causes(["10:00,open,S2,\"a{odd}x\"", "11:00,close,S2,"]))
     outcome = run_command("{year_report} --by-cause --exclude 'b{odd}x'")
-    expect outcome.stdout.count("\u{fffd}") == 3 and outcome.stderr.lines().size == 1
+    expect outcome.stdout.count("\u{fffd}") == 3
+    expect outcome.stderr.strip_prefix(empty_months(11, "2026-01"))?.lines().size == 1
     expect not (outcome.stdout + outcome.stderr).char_list()
       .any(char => char != '\n' and char.is_unsafe_to_print())
   })
@@ -729,7 +747,7 @@ test "histories that overlap give the report of the whole, and a warning" with s
     expect run_command(year_report.replace("past.csv", "{first} --history {second}"))
       == CommandResult {
         stdout: run_command(year_report).stdout,
-        stderr: skipped(second, "3 rows that repeat", "history"),
+        stderr: empty_months(7, "2026-01") + skipped(second, "3 rows that repeat", "history"),
       }
   })
 }
@@ -739,14 +757,20 @@ test "a history that's given twice gets its warning even if it's too short" with
     write_file("past.csv", "date,saidi\n2025-01-01,1\n2030-01-01,1")
     outcome = run_command("{year_report} --history past.csv")
     expect outcome.exit_code == 1 and outcome.stdout == ""
-    expect outcome.stderr.starts_with(skipped("past.csv", "2 rows that repeat", "history"))
+    expect outcome.stderr.starts_with(
+      empty_months(11, "2026-01") + skipped("past.csv", "2 rows that repeat", "history")
+    )
   })
 }
 
 test "a date that's in one history twice is refused" with scenarios {
   with_tool(() => {
     write_file("past.csv", "date,saidi\n2025-06-09,48\n2025-08-30,9\n2025-06-09,48\n")
-    expect run_command(year_report) == refused(1, "past.csv:4: the history already has 2025-06-09")
+    expect run_command(year_report) == CommandResult {
+      exit_code: 1,
+      stderr: empty_months(11, "2026-01")
+        + "reliability: past.csv:4: the history already has 2025-06-09\n",
+    }
   })
 }
 
@@ -900,6 +924,7 @@ test "logs and histories can both overlap, with causes" with scenarios {
     expect outcome.exit_code == 0
     expect outcome.stderr
       == skipped("autumn.csv", "2 rows that repeat")
+        + empty_months(2, "2026-08")
         + skipped("late.csv", "3 rows that repeat", "history")
     expect outcome.stdout == """
       Period            2026-06-02 to 2026-10-05
@@ -1013,12 +1038,6 @@ test "a tie that's left closed gets a warning from every command" with scenarios
         + "so the row that opened it may be missing\n",
     )
   })
-}
-
-fn empty_months(count: Int, first: Str) -> Text {
-  (months, which) = if count == 1 { ("month", "it") } else { ("months", "the first") }
-  "reliability: warning: nothing is logged in {count} whole {months} of the period, so a log may be "
-    + "missing: {which} is {first}\n"
 }
 
 test "a month that's left out gets a warning from every command" with scenarios {

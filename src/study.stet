@@ -87,7 +87,9 @@ pub fn Study.new(
     warnings.push(warning)
   }
 
-  if unlikely_dates.empty_period_warning(events, period) is some(warning) { warnings.push(warning) }
+  gap = unlikely_dates.empty_period_warning(events, period)
+    else unlikely_dates.empty_months_warning(events, period)
+  if gap is some(warning) { warnings.push(warning) }
   warnings.append(trace.exclusions.warnings(causes))
 
   Study {

@@ -1,4 +1,5 @@
 // Warns of dates that could be right, but are likelier to be mistakes.
+import time { YearMonth }
 import zone { Zone }
 import ./counting { Period }
 import ./event_log { Event, time_text }
@@ -42,4 +43,25 @@ pub fn empty_period_warning(events: [Event], period: Period) -> Text? {
 
   if events.any(event => period.has(event.day)) { return none }
   "the log has no events in the period, {period.first} to {period.last}"
+}
+
+// A month whose log was left out would otherwise count as one without outages.
+pub fn empty_months_warning(events: [Event], period: Period) -> Text? {
+  months = empty_months(events, period)
+  first = try months.first()
+  (how_many, which) = match months.size {
+    1 => ("1 whole month", "it")
+    else => ("{months.size} whole months", "the first")
+  }
+
+  "nothing is logged in {how_many} of the period, so a log may be missing: {which} is {first}"
+}
+
+// Returns the months that lie wholly in the period and have no event's day, in order.
+fn empty_months(events: [Event], period: Period) -> List<YearMonth> {
+  var logged = Set<YearMonth>()
+  for event in events { logged.add(event.day.year_month()) }
+  period.first.year_month().through(period.last.year_month()).filter(month => {
+    period.has(month.first_day()) and period.has(month.last_day()) and not logged.has(month)
+  })
 }

@@ -57,12 +57,19 @@ test "a very long outage has to reach the period, by local days" {
   expect not is_warned_of("2027-01-01 00:00", "2027-03-01 10:00")
 }
 
+fn from_january(months: Int) -> Text {
+  "nothing is logged in {months} whole months of the period, so a log may be missing: the first is "
+    + "2026-01"
+}
+
 test "it needs customers, but needn't be long enough to count" {
-  expect warnings_of(["2026-06-01 10:00,open,SX", "2026-07-01 10:00,close,SX"]) == []
+  expect warnings_of(["2026-06-01 10:00,open,SX", "2026-07-01 10:00,close,SX"])
+    == [from_january(10)]
   expect warnings_of(["2026-06-01 10:00,open,S2", "2026-07-01 10:00,close,S2"], shortest: 1000h)
     == [
       "1 outage lasts more than 14 days, so a date may be mistyped: it is from "
         + `2026-06-01 10:00:00-05:00 to 2026-07-01 10:00:00-05:00, on "C"`,
+      from_january(10),
     ]
 }
 
@@ -76,12 +83,14 @@ test "a tie goes to the earliest outage, and then to the first section in the fi
   expect warnings_of(july) == [
     "2 outages last more than 14 days, so a date may be mistyped: the longest is from "
       + `2026-07-01 10:00:00-05:00 to 2026-07-21 10:00:00-05:00, on "B"`,
+    from_january(11),
   ]
 
   june = ["2026-06-01 10:00,open,CB2", "2026-06-21 10:00,close,CB2"]
   expect warnings_of(july[..] + june[..]) == [
     "3 outages last more than 14 days, so a date may be mistyped: the longest is from "
       + `2026-06-01 10:00:00-05:00 to 2026-06-21 10:00:00-05:00, on "D"`,
+    from_january(10),
   ]
 }
 
@@ -110,4 +119,9 @@ test "any whole months with no events get one warning, unless the period has non
   rows = days.map(day => "{day} 23:00,open,SX\n{day} 23:00,close,SX")
   expect warnings_of(rows.map(row => row[..]), "{period[0]}", "{period[1]}")
     == gap_warnings(period[0], period[1], days)
+}
+
+test "the longest period has all of its months counted" {
+  expect warnings_of(["2026-06-01 10:00,open,SX"], "0000-01-01", "9999-12-31")
+    == [from_january(119_999).replace("2026", "0000")]
 }

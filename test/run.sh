@@ -9,7 +9,8 @@ example=$project/example
   --from 2026-01-01 --to 2026-12-31 --zone America/Chicago > out 2> err
 sed -n '/^```text$/,/^```$/p' "$project/README.md" | sed '1d;$d' > expected
 diff expected out
-test ! -s err
+test "$(wc -l < err)" -eq 1
+grep -q 'nothing is logged in 9 whole months.* 2026-01$' err
 
 # A mistake prints no figures at all.
 grep -v 'close,S1' "$example/log.csv" > log.csv

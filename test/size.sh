@@ -117,11 +117,12 @@ expect_row '2026-01-01,60,200000,12000000.000'
 expect_row '2026-02-28,0.0012,1440,240.000'
 
 # Restored a year late by mistake, each of those sections has a very long outage. They share one
-# warning.
+# warning, and the months in between get another.
 printf 'time,action,name\n2026-01-01 00:00,open,S1\n2027-01-01 01:00,close,S1\n' > typo.csv
 "$PROGRAM" daily long.csv --log typo.csv --shortest 5m > out 2> err
 expect_row '2026-01-01,525660,200000,'
-test "$(wc -l < err)" -eq 1
+test "$(wc -l < err)" -eq 2
+grep -q 'nothing is logged in 11 whole months.* 2026-02$' err
 grep -q ' 200000 outages last more than 14 days.* on "N1"$' err
 
 # A trip finds its fault at the far end of those sections.
