@@ -1067,3 +1067,29 @@ test "months go by local days, and have to be wholly in the period" with scenari
     expect_warnings(options, empty_months(1, "2026-03"))
   })
 }
+
+fn line_break(place: Str) -> Text {
+  "reliability: warning: {place}: 1 row has a line break inside a cell, so a stray quote may be "
+    + "hiding other rows: it begins here\n"
+}
+
+test "ditto marks that swallow rows get a warning from every command" with scenarios {
+  with_tool(() => {
+    write_file(
+      "log.csv",
+      """
+        time,action,name,cause,note
+        2026-03-01 10:00,open,CB2,tree,"
+        2026-03-01 11:00,close,CB2,,x
+        2026-03-02 10:00,open,CB2,tree,"
+        2026-03-02 12:00,close,CB2,,
+        """,
+    )
+    expect run_command("outages net.csv --log log.csv --shortest 5m").stdout == """
+      section,feeder,customers,start,end,minutes
+      D,F2,400,2026-03-01 10:00:00,2026-03-02 12:00:00,1560.000
+
+      """
+    expect_warnings("--log log.csv", line_break("log.csv:2"))
+  })
+}
