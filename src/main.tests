@@ -1093,3 +1093,54 @@ test "ditto marks that swallow rows get a warning from every command" with scena
     expect_warnings("--log log.csv", line_break("log.csv:2"))
   })
 }
+
+table Note    | cell: Str        | has_break: Bool {
+  empty       | ""               | false
+  quoted      | `"a, ""b"""`     | false
+  two_lines   | "\"a\nb\""       | true
+  three_lines | "\"a\r\n\r\nb\"" | true
+  old_mac     | "\"a\rb\""       | true
+  only_break  | "\"\n\""         | true
+}
+
+// The cells that are put on either side of a row, and whether a blank row of two lines is above it.
+data Notes { before: Note?, after: Note?, is_below_blank: Bool }
+
+// Writes the file with two more columns, which are ignored, and returns the warning that it's due.
+fn write_with_notes(name: Str, plain: Str, notes: [Notes]) -> Text {
+  var text = "", lines = List<Int>()
+  for at, row in plain.lines() {
+    added = notes.get(at) else Notes { before: none, after: none, is_below_blank: false }
+    (before, after) = (added.before else Note.empty, added.after else Note.empty)
+    if added.is_below_blank { text.add(",\" \n\"\n") }
+    if before.has_break or after.has_break { lines.push(text.count("\n") + 1) }
+    text.add("{before.cell},{row},{after.cell}\n")
+  }
+
+  write_file(name, text)
+  match lines.size {
+    0 => ""
+    1 => line_break("{name}:{lines[0]}")
+    else => "reliability: warning: {name}:{lines[0]}: {lines.size} rows have a line break inside a "
+      + "cell, so a stray quote may be hiding other rows: the first begins here\n"
+  }
+}
+
+test "any file with line breaks in its cells gets one warning each time, and the same figures" (
+  notes: [List<Notes>; 3],
+) with scenarios {
+  with_tool(() => {
+    past = "date,saidi\n2025-01-01,1\n2025-01-02,10"
+    write_file("past.csv", past)
+    files = "net.csv --log log.csv --log log.csv --history past.csv --history past.csv"
+    command = "report {files} --multiple 1 --shortest 5m"
+    stdout = run_command(command).stdout
+
+    stderr = write_with_notes("net.csv", two_feeders, notes[0])
+      + write_with_notes("log.csv", staged_restoration, notes[1]).repeat(2)
+      + skipped("log.csv", "10 rows that repeat")
+      + write_with_notes("past.csv", past, notes[2]).repeat(2)
+      + skipped("past.csv", "2 rows that repeat", "history")
+    expect run_command(command) == CommandResult { stdout, stderr }
+  })
+}
