@@ -42,6 +42,7 @@ None.
 - Any offset needs `--zone`, even `Z` or `+00:00`. That's asked for before the time's year is looked at, since its local day depends on the zone.
 - Times are kept to the microsecond, and further digits are dropped. 24:00 and 23:59:60 are both the next day's midnight.
 - Blank rows are skipped. A row with more or fewer cells than the header is refused, and so is a header that has a needed column twice. Two `cause` columns are refused only with `--by-cause` or `--exclude`.
+- A file with a line break inside any cell gets one warning each time that it's given, with the number of such rows and the line on which the first begins. A carriage return by itself is a line break too, and so is one that's then trimmed. The header counts, and skipped blank rows don't.
 - `outages` puts a ' before a name or a cause that a spreadsheet would run as a formula, and otherwise lists them as they are. Messages and the report make their control characters harmless.
 - Names have to match in case. Headers, kinds and actions needn't.
 - Rows that share a time in different logs are in the order of the `--log` options.

@@ -57,9 +57,12 @@ Warnings go to standard error, and never change a figure or the exit code. Every
 - **Whole calendar months of the period with no events,** since a log may have been left out. One warning says how many there are, and gives the first. A period with no events at all gets only the warning above.
 - **An excluded cause that took nothing out,** since it may be mistyped.
 - **A file with rows that repeat an earlier one's,** since it may be the wrong file. Each such file gets one warning with their number, which includes those outside the period.
+- **A file with a line break inside a cell,** in any column, since a stray quote may be hiding rows. Each such file gets one warning with the number of such rows, and the line on which the first begins.
 
 ## The files
 All are UTF-8 CSV with a header. Columns may come in any order, and extra ones are ignored. You can give several network files, such as one for each feeder, and repeat `--log` and `--history`.
+
+**Ditto marks can't be told from quotes.** A `"` begins a cell that runs to the next `"`, so two ditto marks swallow the rows between them. A real note can run over several lines too, so such a file is read, with a warning. Write the value out in place of a ditto mark.
 
 **The network** has the columns `kind,name,feeder,customers,from,to`, and a row for each part. No two parts share a name.
 

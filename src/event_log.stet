@@ -10,7 +10,7 @@ import ./repeats { Logs }
 // `day` is the local date at the time `at`. `cause` is what's written on a fault or an open.
 pub data Event { at: Moment, day: time.Date, change: Change, cause: Cause?, place: Place }
 
-// `warnings` are about the files that had repeats.
+// `warnings` are about the files with repeats or line breaks in cells.
 pub data EventLog { events: List<Event>, causes: Causes, warnings: List<Text> }
 
 // A time outside these years is a mistake, or an export's way of saying "not yet".
@@ -46,7 +46,7 @@ pub fn read(
     invariant every event in logs.events { 1980 <= event.day.year <= 2099 }
 
     var log = List<Event>()
-    file.each_row(["time", "action", "name"], (place, cells) => {
+    file.each_row(["time", "action", "name"], edit warnings, (place, cells) => {
       invariant every event in log { 1980 <= event.day.year <= 2099 }
 
       written = read_time(place, cells[0])

@@ -18,20 +18,41 @@ pub fn Place.problem(self, message: Str) -> Problem { Problem { message: "{self}
 // Passes each row's cells in `columns` to `handle`, in that order and without the spaces around
 // them. The file may have its columns in any order and any case, and may have others. The cells in
 // `optional` come after those, and are empty if the file has no such column.
+// It adds one warning if any cell has a line break, since two ditto marks make one cell of all the
+// rows between them.
 pub fn File.each_row(
   self,
   columns: [Str],
+  edit warnings: List<Text>,
   handle: fn(Place, [Str]) fails Problem,
   optional: [Str] = [],
 ) {
-  @read_rows(columns, optional, handle) catch csv.ParseError(e) {
+  split_rows = @read_rows(columns, optional, handle) catch csv.ParseError(e) {
     fail Place { file: @name, line: e.line }.problem(e.kind.message().text())
   }
+
+  line = split_rows.first() else return
+  (how_many, which) = match split_rows.size {
+    1 => ("1 row has", "it")
+    else => ("{split_rows.size} rows have", "the first")
+  }
+
+  first = Place { file: @name, line }
+  warnings.push(
+    "{first}: {how_many} a line break inside a cell, so a stray quote may be hiding other rows: "
+      + "{which} begins here"
+  )
 }
 
-fn File.read_rows(self, columns: [Str], optional: [Str], handle: fn(Place, [Str]) fails Problem) {
-  var reader = csv.reader(@text, ',')
-  _ = next_filled_row(edit reader)
+// Returns the first line of each row that has a line break inside a cell.
+fn File.read_rows(
+  self,
+  columns: [Str],
+  optional: [Str],
+  handle: fn(Place, [Str]) fails Problem,
+) -> List<Size> {
+  var reader = csv.reader(@text, ','), split_rows = List<Size>()
+  _ = next_filled_row(edit reader, edit split_rows)
   names = reader.row.map(name => name.trim().lower_ascii())
   header = Place { file: @name, line: reader.line }
   var positions = List<Size?>()
@@ -43,7 +64,7 @@ fn File.read_rows(self, columns: [Str], optional: [Str], handle: fn(Place, [Str]
 
   for column in optional { positions.push(find_column(header, names, column)) }
 
-  while next_filled_row(edit reader) {
+  while next_filled_row(edit reader, edit split_rows) {
     place = Place { file: @name, line: reader.line }
     if reader.row.size != names.size {
       fail place.problem("a row has a different number of cells than the header")
@@ -55,12 +76,16 @@ fn File.read_rows(self, columns: [Str], optional: [Str], handle: fn(Place, [Str]
       ""
     }))
   }
+
+  split_rows
 }
 
 // Returns false if there isn't one. Spreadsheets save a blank row as a line of commas.
-fn next_filled_row(edit reader: csv.Reader) -> Bool {
+fn next_filled_row(edit reader: csv.Reader, edit split_rows: List<Size>) -> Bool {
   while reader.next() {
-    if reader.row.any(cell => not cell.is_blank()) { return true }
+    if reader.row.all(cell => cell.is_blank()) { continue }
+    if reader.row.any(cell => cell.has('\n') or cell.has('\r')) { split_rows.push(reader.line) }
+    return true
   }
 
   false

@@ -21,6 +21,12 @@ fn empty_months(count: Int, first: Str) -> Text {
     + "missing: {which} is {first}\n"
 }
 
+fn line_breaks(count: Int, first: Str) -> Text {
+  (rows, which) = if count == 1 { ("row has", "it") } else { ("rows have", "the first") }
+  "reliability: warning: {first}: {count} {rows} a line break inside a cell, so a stray quote may "
+    + "be hiding other rows: {which} begins here\n"
+}
+
 // After the staged restoration, a storm takes out everyone late on March 2, and they're back the
 // next morning. D then loses power again, on a day that isn't major.
 fn write_storm() {
@@ -174,7 +180,15 @@ test "a name can't split a warning, or hide what's printed after it" with scenar
     name = "\"C{each("\n", "\u{1b}[8m", "\r", "\u{202e}")}x\""
     write_file("net.csv", two_feeders.replace(",C,", ",{name},").replace(",C\n", ",{name}\n"))
     write_file("log.csv", one_day_log(["10:00,fault,{name}", "10:10,repair,{name}"]))
-    stderr = run_command("daily net.csv --log log.csv --shortest 5m").stderr
+    others = if name.has('\n') or name.has('\r') {
+      line_breaks(3, "net.csv:6") + line_breaks(2, "log.csv:2")
+    } else {
+      ""
+    }
+
+    outcome = run_command("daily net.csv --log log.csv --shortest 5m")
+    expect outcome.stderr.starts_with(others)
+    stderr = outcome.stderr.trim_prefix(others)
     expect stderr.starts_with(`reliability: warning: log.csv:2: the fault on "C`)
     expect not stderr.trim_suffix("\n").char_list().any(char => char.is_unsafe_to_print())
   })
@@ -722,7 +736,8 @@ test "a cause can't split a warning or a row of the report" with scenarios {
     write_file("log.csv", log_with_causes(["10:00,open,S2,\"a{odd}x\"", "11:00,close,S2,"]))
     outcome = run_command("{year_report} --by-cause --exclude 'b{odd}x'")
     expect outcome.stdout.count("\u{fffd}") == 3
-    expect outcome.stderr.strip_prefix(empty_months(11, "2026-01"))?.lines().size == 1
+    breaks = if odd is "\n" | "\r" { line_breaks(1, "log.csv:2") } else { "" }
+    expect outcome.stderr.strip_prefix(breaks + empty_months(11, "2026-01"))?.lines().size == 1
     expect not (outcome.stdout + outcome.stderr).char_list()
       .any(char => char != '\n' and char.is_unsafe_to_print())
   })
@@ -1068,11 +1083,6 @@ test "months go by local days, and have to be wholly in the period" with scenari
   })
 }
 
-fn line_break(place: Str) -> Text {
-  "reliability: warning: {place}: 1 row has a line break inside a cell, so a stray quote may be "
-    + "hiding other rows: it begins here\n"
-}
-
 test "ditto marks that swallow rows get a warning from every command" with scenarios {
   with_tool(() => {
     write_file(
@@ -1090,7 +1100,7 @@ test "ditto marks that swallow rows get a warning from every command" with scena
       D,F2,400,2026-03-01 10:00:00,2026-03-02 12:00:00,1560.000
 
       """
-    expect_warnings("--log log.csv", line_break("log.csv:2"))
+    expect_warnings("--log log.csv", line_breaks(1, "log.csv:2"))
   })
 }
 
@@ -1118,12 +1128,7 @@ fn write_with_notes(name: Str, plain: Str, notes: [Notes]) -> Text {
   }
 
   write_file(name, text)
-  match lines.size {
-    0 => ""
-    1 => line_break("{name}:{lines[0]}")
-    else => "reliability: warning: {name}:{lines[0]}: {lines.size} rows have a line break inside a "
-      + "cell, so a stray quote may be hiding other rows: the first begins here\n"
-  }
+  if lines.is_empty() { "" } else { line_breaks(lines.size, "{name}:{lines[0]}") }
 }
 
 test "any file with line breaks in its cells gets one warning each time, and the same figures" (

@@ -76,22 +76,23 @@ fn Threshold.of(past: [F64], multiple: Multiple) -> Threshold {
   Threshold { saidi: (mean + multiple * deviation).exp(), mean, deviation, multiple, day_count }
 }
 
-// `days` has each day's SAIDI, and `warnings` are about the files that had repeats.
+// `days` has each day's SAIDI, and `warnings` are about the files with repeats or line breaks in
+// cells.
 pub data History { days: Map<Date, F64>, warnings: List<Text> }
 
 pub fn read_history(files: [File]) -> History {
   var days = Map<Date, PastDay>(), warnings = List<Text>()
   for file in files {
-    count = repeats.add_history(edit days, read_days(file))
+    count = repeats.add_history(edit days, read_days(file, edit warnings))
     if count > 0 { warnings.push(repeats.warning(file, count, "history")) }
   }
 
   History { days: Map.of(days.entry_list(), entry => (entry.key, entry.value.saidi)), warnings }
 }
 
-fn read_days(file: File) -> Map<Date, PastDay> {
+fn read_days(file: File, edit warnings: List<Text>) -> Map<Date, PastDay> {
   var days = Map<Date, PastDay>()
-  file.each_row(["date", "saidi"], (place, cells) => {
+  file.each_row(["date", "saidi"], edit warnings, (place, cells) => {
     day = Date.parse(cells[0])
       else fail place.problem("\"{cells[0]}\" isn't a date such as 2026-03-01")
     if days.has(day) { fail place.problem("the history already has {day}") }

@@ -15,20 +15,28 @@ table Kind   | cells: Str {
 // A switch that has been read, and may name a node that hasn't been yet.
 data SwitchRow { place: Place, name: Text, from: Text, to: Text, is_normally_closed: Bool }
 
-pub fn read(files: [File]) -> Network {
+// `warnings` are about the files with line breaks in cells.
+pub data NetworkFiles { network: Network, warnings: List<Text> }
+
+pub fn read(files: [File]) -> NetworkFiles {
   // A network is only accepted if it has customers, and they all have power in its normal state.
   claim if succeeds {
-    result.customers > 0 and every at, node in result.nodes {
-      node.customers() == 0 or has_power_after(result, [], at)
+    result.network.customers > 0 and every at, node in result.network.nodes {
+      node.customers() == 0 or has_power_after(result.network, [], at)
     }
   }
 
   var network = Network.new(), switches = List<SwitchRow>(), node_places = List<Place>()
+  var warnings = List<Text>()
   for file in files {
-    file.each_row(["kind", "name", "feeder", "customers", "from", "to"], (place, cells) => {
-      add_row(edit network, edit switches, place, cells)
-      if network.nodes.size > node_places.size { node_places.push(place) }
-    })
+    file.each_row(
+      ["kind", "name", "feeder", "customers", "from", "to"],
+      edit warnings,
+      (place, cells) => {
+        add_row(edit network, edit switches, place, cells)
+        if network.nodes.size > node_places.size { node_places.push(place) }
+      },
+    )
   }
 
   for row in switches {
@@ -39,7 +47,7 @@ pub fn read(files: [File]) -> Network {
 
   if network.customers == 0 { fail Problem { message: "the network has no customers" } }
   check_supply(network, node_places)
-  network
+  NetworkFiles { network, warnings }
 }
 
 // Customers who never have power could never lose it, and would make the indices look better.

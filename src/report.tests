@@ -296,7 +296,7 @@ test "a log that's split by date into overlapping files still matches the model"
   check_warnings(model)
   check_figures(model, past, 1, 0)
 
-  network = network_file.read([model.network])
+  network = network_file.read([model.network]).network
   expect event_log.read(model.logs(), network, zone_of(model)).warnings == model.repeat_warnings()
 }
 

@@ -26,7 +26,7 @@ pub const two_feeders = """
   """
 
 pub fn sample_network() -> Network {
-  network_file.read([File { name: "net.csv", text: two_feeders }])
+  network_file.read([File { name: "net.csv", text: two_feeders }]).network
 }
 
 // A fault on B. A is back once the fault is isolated, C from the next feeder, and B when it's

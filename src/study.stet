@@ -55,15 +55,17 @@ pub type Study {
 
 pub fn ignore(_warnings: [Text]) {}
 
-// The warnings of repeats go to `warn_early` and not in the study, since a wrong file can be why
-// the logs are then refused.
+// The warnings from reading the files go to `warn_early` and not in the study, since a wrong file
+// or a hidden row can be why the logs are then refused.
 pub fn Study.new(
   network_files: [File],
   log_files: [File],
   take choices: Choices,
   warn_early: fn([Text]) = ignore,
 ) -> Study {
-  network = network_file.read(network_files)
+  described = network_file.read(network_files)
+  warn_early(described.warnings)
+  network = take described.network
   log = event_log.read(log_files, network, choices.local_zone, choices.needs_causes())
   warn_early(log.warnings)
   events = log.events
