@@ -1149,3 +1149,28 @@ test "any file with line breaks in its cells gets one warning each time, and the
     expect run_command(command) == CommandResult { stdout, stderr }
   })
 }
+
+test "a no-break space in a cause is an ordinary one, in the log and in --exclude" with scenarios {
+  with_tool(() => {
+    var log = "time,action,name,cause\n"
+    for at, cause in [
+      "planned\u{a0}",
+      "planned",
+      "\u{a0}Loss\u{a0}of supply",
+      "\u{a0}",
+      "load shed",
+    ] {
+      log.add("2026-03-0{at + 1} 10:00,open,CB2,{cause}\n2026-03-0{at + 1} 11:00,close,CB2,\n")
+    }
+
+    write_file("log.csv", log)
+    command = "outages net.csv --log log.csv --shortest 5m --by-cause"
+    expect run_command("{command} --exclude planned --exclude 'load\u{a0}shed'") == printed("""
+      section,feeder,customers,start,end,minutes,cause
+      D,F2,400,2026-03-03 10:00:00,2026-03-03 11:00:00,60.000,loss of supply
+      D,F2,400,2026-03-04 10:00:00,2026-03-04 11:00:00,60.000,unknown
+      """)
+    expect run_command("{command} --exclude '\u{a0} \u{a0}'")
+      == refused(2, "--exclude: can't be blank (see --help)")
+  })
+}
