@@ -297,3 +297,9 @@ test "a row whose cause is filled in keeps its place" {
 
   expect places(read(files, sample_network(), none, needs_causes: true)) == "1.csv:2 1.csv:3"
 }
+
+test "a no-break space doesn't make repeats disagree, but a part's name keeps it" {
+  expect kept_causes([["\u{a0}"], ["ice\u{a0}storm"], ["ice storm\u{a0}"]]) == ["ice storm"]
+  expect problem_with("2026-03-01 10:00,open,S1\u{a0}")
+    == "log.csv:2: the network has nothing called \"S1\u{a0}\""
+}

@@ -60,14 +60,16 @@ data Link { from: NodeNumber, to: NodeNumber, is_closed: Bool }
 type ExtraLinks = List<Link> where it.size <= 4
 
 // What a row's `cause` cell holds, and the cause that it names.
-pub table Written | cell: Str | cause: Str? {
-  empty           | ""        | none
-  spaces          | "  "      | none
-  tree            | "tree"    | "tree"
-  loud_tree       | " TREE "  | "tree"
-  wind            | "Wind"    | "wind"
-  eclair          | "Éclair"  | "Éclair"
-  unknown         | "unknown" | "unknown"
+pub table Written | cell: Str           | cause: Str? {
+  empty           | ""                  | none
+  spaces          | "  "                | none
+  tree            | "tree"              | "tree"
+  loud_tree       | " TREE "            | "tree"
+  pasted_tree     | "\u{a0} tree\u{a0}" | "tree"
+  pasted_blank    | "\u{a0}"            | none
+  wind            | "Wind"              | "wind"
+  eclair          | "Éclair"            | "Éclair"
+  unknown         | "unknown"           | "unknown"
 }
 
 // `nudge` is in milliseconds, so that events fall on both sides of each boundary.
