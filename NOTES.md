@@ -48,7 +48,7 @@ None.
 - Rows that share a time in different logs are in the order of the `--log` options.
 - A repair doesn't say which fault it mends. So while a place has any fault left, its latest `fault` row is the one that an `open` can take its cause from. If the row that's chosen has no cause, that gives `unknown`, even if an earlier one has a cause.
 - `unknown` is a cause like any other: it can be excluded, and it stands if it's written on an `open`.
-- Causes are trimmed like any other cell, of ASCII spaces, tabs and line breaks. A no-break space stays.
+- Causes are trimmed like any other cell, of ASCII spaces, tabs and line breaks. Each no-break space (U+00A0) in one is first read as an ordinary space, so an `--exclude` with nothing else is refused as blank.
 - The table by cause has the most customer minutes first, with major event days. Ties there, and the excluded causes everywhere, go by name in code point order. If no outage counts, it has only its headings.
 - An excluded cause takes out only outages that would otherwise have counted, on any day. If there are none, it gets a row of zeros and one warning, even if the log has that cause.
 - Excluding changes neither the period, the customers served, the other warnings nor the refusal of an outage that never ends.

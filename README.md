@@ -92,7 +92,7 @@ A repeat's written cause fills in the earlier row's blank, even if that log has 
 **A history's row is a repeat** if a history that was given earlier has its date. If they give that day different SAIDIs, they contradict each other, and are refused. The message names both rows, so that you can delete the wrong one.
 
 ## Causes
-The log's `cause` column is read on `fault` and `open` rows only. A cause is any text. It's trimmed, and A to Z are put in lower case, both there and in `--exclude`.
+The log's `cause` column is read on `fault` and `open` rows only. A cause is any text. Both there and in `--exclude`, each no-break space (U+00A0) is read as an ordinary one, the cause is then trimmed, and A to Z are put in lower case. So one with only spaces is blank. Other characters have to match exactly, even those that look the same or can't be seen. So do the names of parts, where a no-break space isn't read as an ordinary one.
 
 An outage has the cause of the row that began it, by taking its section's power, and keeps that cause until it ends. Where rows share a time, it's the last one written that took the section from power to none.
 

@@ -5,6 +5,7 @@ import system
 import time { Date }
 import tzdata
 import zone { Zone }
+import ./causes
 import ./input { File, Problem }
 import ./listings
 import ./major_days { Multiple, Threshold }
@@ -48,7 +49,7 @@ ReportOptions is cli.Cli { history as "--history FILE" }
 
 type Files = List<cli.File> where it.size > 0
 type Shortest = Duration where it >= 0s, "can't be negative"
-type CauseName = Text where not it.trim().is_empty(), "can't be blank"
+type CauseName = Text where not causes.name_of(it).is_empty(), "can't be blank"
 
 fn read_file(file: cli.File) -> File { File { name: file.text(), text: io.read_text(file.path()) } }
 
