@@ -33,6 +33,19 @@ spec fn extras(log: [Event], earlier: [Event]) -> [Event] {
   if times(log, Row.of(last)) > times(earlier, Row.of(last)) { rest + [last] } else { rest }
 }
 
+// The cause that's written on the row's nth time in these events.
+spec fn cause_on(events: [Event], row: Row, nth: Int) -> Cause? {
+  claim if nth > times(events, row) { result is none }
+
+  last = events.last() else return none
+  if Row.of(last) == row and times(events, row) == nth { return last.cause }
+  cause_on(events[..events.size - 1], row, nth)
+}
+
+spec fn is_merged(merged: Cause?, a: Cause?, b: Cause?) -> Bool {
+  merged == (a else b) and merged == (b else a)
+}
+
 data WrittenCause { cause: Cause, place: Place }
 
 // The events of the logs so far, without their repeats. `most` has the most times that any one of
@@ -44,11 +57,13 @@ pub type Logs {
 }
   claim every row: Row { (@most.get(row) else 0) == times(@events, row) }
 
+spec fn Logs.cause(self, row: Row, nth: Size) -> Cause? { @causes.get((row, nth))?.cause }
+
 pub fn Logs.new() -> Logs { Logs { events: [], most: Map(), causes: Map() } }
 
 // Adds one log's events, in the order they're written, and returns how many were repeats.
 pub fn Logs.add(edit self, take log: List<Event>) -> Size {
-  // The earlier events keep their places and causes, and all that's skipped is counted.
+  // The earlier events keep their places, and all that's skipped is counted.
   claim if succeeds { @events == old @events + extras(old log, old @events) }
   claim if succeeds { @events.size + result == (old @events).size + (old log).size }
 
@@ -56,6 +71,13 @@ pub fn Logs.add(edit self, take log: List<Event>) -> Size {
   claim if succeeds {
     every row: Row {
       times(@events, row) == max(times(old @events, row), times(old log, row))
+    }
+  }
+
+  // A written cause fills in a blank. None is lost, made up or overruled, whichever log came first.
+  claim if succeeds {
+    every row: Row, nth: Size {
+      is_merged(@cause(row, nth), (old self).cause(row, nth), cause_on(old log, row, nth))
     }
   }
 
@@ -72,6 +94,10 @@ pub fn Logs.add(edit self, take log: List<Event>) -> Size {
     invariant every each: Row { (@most.get(each) else 0) == times(@events, each) }
     invariant every each: Row {
       (@most.get(each) else 0) == max(times(old @events, each), seen.get(each) else 0)
+    }
+
+    invariant every each: Row, n: Size {
+      is_merged(@cause(each, n), (old self).cause(each, n), cause_on((old log)[..done], each, n))
     }
 
     row = Row.of(event)
@@ -97,12 +123,33 @@ pub fn Logs.add(edit self, take log: List<Event>) -> Size {
   count
 }
 
+// Whether `filled` is the event, which is its row's nth, with any cause that was written on it.
+spec fn Logs.is_filled_in(self, filled: Event, event: Event, nth: Int) -> Bool {
+  Size.of(nth) is some(n)
+    and filled == Event { ..event, cause: @cause(Row.of(event), n) else event.cause }
+}
+
 // Returns the events, each with the cause that any of the logs wrote on it.
 pub fn Logs.into_events(take self) -> List<Event> {
+  claim result.size == (old @events).size
+  claim every at, event in old @events {
+    (old self).is_filled_in(result[at], event, times((old @events)[..at + 1], Row.of(event)))
+  }
+
   var events = take @events, seen = Map<Row, Size>()
   if @causes.is_empty() { return events }
 
-  for edit event in events {
+  for done, edit event in events {
+    invariant events.size == (old @events).size
+    invariant every each: Row {
+      (seen.get(each) else 0) == times((old @events)[..done], each)
+    }
+
+    invariant every at in done..events.size { events[at] == (old @events)[at] }
+    invariant every at, each in (old @events)[..done] {
+      (old self).is_filled_in(events[at], each, times((old @events)[..at + 1], Row.of(each)))
+    }
+
     row = Row.of(event)
     nth = (seen.get(row) else 0) + 1
     seen[row] = nth
