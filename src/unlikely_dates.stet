@@ -57,11 +57,39 @@ pub fn empty_months_warning(events: [Event], period: Period) -> Text? {
   "nothing is logged in {how_many} of the period, so a log may be missing: {which} is {first}"
 }
 
+spec fn has_event(events: [Event], month: YearMonth) -> Bool {
+  any event in events {
+    event.day.year == month.year and event.day.month == month.month
+  }
+}
+
 // Returns the months that lie wholly in the period and have no event's day, in order.
 fn empty_months(events: [Event], period: Period) -> List<YearMonth> {
+  claim every month: YearMonth {
+    result.has(month)
+      == (period.first <= month.first_day()
+        and month.last_day() <= period.last
+        and not has_event(events, month))
+  }
+
   var logged = Set<YearMonth>()
-  for event in events { logged.add(event.day.year_month()) }
-  period.first.year_month().through(period.last.year_month()).filter(month => {
+  for done, event in events {
+    invariant every month: YearMonth { logged.has(month) == has_event(events[..done], month) }
+
+    logged.add(event.day.year_month())
+  }
+
+  (first, last) = (period.first.year_month(), period.last.year_month())
+  months = first.through(last)
+  prove months.size == first.months_until(last) + 1
+  prove every at, month in months { first.months_until(month) == at }
+  prove every month: YearMonth {
+    if period.first <= month.first_day() and month.last_day() <= period.last {
+      months.get(first.months_until(month)) == month and months.has(month)
+    }
+  }
+
+  months.filter(month => {
     period.has(month.first_day()) and period.has(month.last_day()) and not logged.has(month)
   })
 }
