@@ -82,6 +82,20 @@ cmp whole out
 test "$(grep -c 'rows that repeat an earlier log' err)" = 168
 grep -q 'history.csv: skipped 2 rows that repeat' err
 
+# That year with no cause column and a note of two lines on every row, and then with its causes.
+awk '{ print $0 ",\"see\nbelow\"" }' causes.csv | sed '1s/cause/code/' > notes.csv
+"$PROGRAM" report network.csv --log notes.csv --log causes.csv --history history.csv \
+  --multiple 2.5 --shortest 5m --by-cause --exclude 'tree n1' > out 2> err
+cmp whole out
+test "$(wc -l < err)" -eq 2
+grep -q 'notes.csv:1: 240001 rows have a line break' err
+
+# Every tie is left closed at the end of that year.
+awk 'BEGIN { print "time,action,name"; for (f = 1; f < 2000; f += 2) print "2026-12-31 10:00,close,T" f }' \
+  > ties.csv
+"$PROGRAM" daily network.csv --log log.csv --log ties.csv --shortest 5m > out 2> err
+test "$(grep -c 'is still closed' err)" = 1000
+
 # A storm leaves 100,000 faults at once, which are repaired a second apart, so the warnings mustn't
 # look at every fault after each event. Each breaker is closed onto its feeder's first fault.
 awk 'BEGIN {
