@@ -117,7 +117,8 @@ Each step of the calculation is proved on its own, as listed below. Three things
 
 **Logs and histories**
 - A log is only accepted if every event's day is from 1980 to 2099. A time with an offset is never given a day without a zone.
-- When a log is joined to the earlier ones, their events stay as they were. Its repeats are matched one for one, skipped and counted, and all its other rows are added in their written order.
+- When a log is joined to the earlier ones, their events keep their places. Its repeats are matched one for one, skipped and counted, and all its other rows are added in their written order.
+- If that join is accepted, the cause that's recorded for each row is the one that either side wrote on it, and overrules neither. Each event is then given its row's recorded cause, if there is one, and nothing else about it changes.
 - When a history is joined to the earlier ones, each day is kept once with its SAIDI, and the repeats are counted. The join is refused exactly when they give one day different SAIDIs.
 - The log is replayed in order of time. The replay refuses it exactly when it opens an open switch, closes a closed one or repairs what has no fault.
 
@@ -125,7 +126,7 @@ Each step of the calculation is proved on its own, as listed below. Three things
 - From the log's first event on, each moment that a section spends without power is in exactly one outage, and each moment with power is in none.
 - An outage runs from when its section lost power until it got it back, whatever the causes. It belongs to the day of the event that began it.
 - Every outage has one cause, which is the one that "Causes" above gives, trips included.
-- Two written causes are the same exactly when they match once trimmed and put in lower case. The excluded causes are exactly those that were named.
+- Two written causes are the same exactly when they match once no-break spaces are made ordinary, and they're trimmed and put in lower case. The excluded causes are exactly those that were named.
 - The period runs from the log's earliest day to its latest, except where `--from` or `--to` says otherwise.
 - An outage counts exactly when it has customers, is long enough, began in the period and doesn't have an excluded cause.
 - There are no figures if customers lost power by the period's last day, and the log never gives it back.
@@ -142,19 +143,22 @@ Each step of the calculation is proved on its own, as listed below. Three things
 **Warnings**
 - The 14-day warning counts exactly the outages that have customers, last more than 20,160 minutes, began by the period's last day and ended on or after its first. It picks the longest, or in a tie the earliest and then the first in the network's files.
 - The warning of a period with no events is made exactly when no event's day is in the period.
+- The months that are found for the warning of empty months are exactly those that lie wholly in the period and have no event's day.
+- The ties that are found for a warning are exactly those whose last row closes them, on or before the period's last day. Each is found with that row.
 
 ### Only tested
 Besides reading, joining the steps and printing, it's only tested that:
 - every sound network and every valid time is accepted;
 - sorting the log loses no event, and keeps the written order of those that share a time;
-- overlapping files give the whole one's figures, in any order;
+- overlapping files give the whole one's figures and causes, in any order and whichever log has the causes;
 - logs that write different causes on a row are refused, and those that agree are accepted;
 - a `cause` column changes nothing without `--by-cause` or `--exclude`;
-- the right faults and excluded causes get a warning, and no warning changes a figure or the exit code;
+- the warning of empty months has the right number and the first, and isn't given for a period with no events;
+- the right faults, excluded causes and files with line breaks get a warning, and no warning changes a figure or the exit code;
 - the times that `outages` lists are the log's;
 - the replay ends, and outages that don't count take no memory.
 
-The three commands' output, and the warnings, are compared with a slow model's. It generates networks with loops and ties, logs that are out of order or split into overlapping files, five real clock changes, events a millisecond either side of midnight, of the shortest outage and of 14 days, causes, exclusions, periods, histories and multiples. Generated histories are also split, and compared with the whole, and listed times are read back for generated years and zones.
+The three commands' output, and the warnings, are compared with a slow model's. It generates networks with loops and ties, logs that are out of order or split into overlapping files with and without their causes, five real clock changes, events a millisecond either side of midnight, of the shortest outage and of 14 days, causes, exclusions, periods, histories and multiples. Generated histories are also split, and compared with the whole, and listed times are read back for generated years and zones.
 
 ### Checked as it runs
 The program checks that its whole numbers don't overflow, that it never reads past the end of a list, and that the threshold is a number from zero up. A failure would stop it, and not give a wrong figure.
