@@ -140,14 +140,8 @@ pub fn Logs.into_events(take self) -> List<Event> {
   if @causes.is_empty() { return events }
 
   for done, edit event in events {
-    invariant events.size == (old @events).size
     invariant every each: Row {
       (seen.get(each) else 0) == times((old @events)[..done], each)
-    }
-
-    invariant every at in done..events.size { events[at] == (old @events)[at] }
-    invariant every at, each in (old @events)[..done] {
-      (old self).is_filled_in(events[at], each, times((old @events)[..at + 1], Row.of(each)))
     }
 
     row = Row.of(event)

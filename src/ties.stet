@@ -44,7 +44,6 @@ fn left_closed(network: Network, events: [Event], period: Period) -> List<Size?>
 
   var closings: List<Size?> = List.filled(network.switches.size, none)
   for at, event in events {
-    invariant closings.size == network.switches.size
     invariant every each, found in closings {
       found == warned_row(network, events[..at], period, each)
     }
