@@ -11,8 +11,9 @@ fn printed(lines: Str, stderr: Str = "") -> CommandResult {
   CommandResult { stdout: "{lines}\n", stderr }
 }
 
-fn refused(exit_code: u8, message: Str) -> CommandResult {
-  CommandResult { exit_code, stderr: "reliability: {message}\n" }
+// `after` has the warnings that come before the message.
+fn refused(exit_code: u8, message: Str, after: Str = "") -> CommandResult {
+  CommandResult { exit_code, stderr: "{after}reliability: {message}\n" }
 }
 
 fn empty_months(count: Int, first: Str) -> Text {
@@ -1172,5 +1173,71 @@ test "a no-break space in a cause is an ordinary one, in the log and in --exclud
       """)
     expect run_command("{command} --exclude '\u{a0} \u{a0}'")
       == refused(2, "--exclude: can't be blank (see --help)")
+  })
+}
+
+// Writes files that get every kind of warning but the empty period's. Returns a command that reads
+// them, and the warnings of each stage: the network, the logs, the replay and the histories.
+fn write_doubtful_files(last_saidi: Int = 10) -> (Text, List<Text>) {
+  write_file("net.csv", two_feeders.replace("F2", "\"F2\n\""))
+  write_file(
+    "log.csv",
+    """
+      time,action,name
+      2026-03-01 10:00,fault,C
+      2026-03-20 10:00,repair,C
+      2026-03-21 10:00,close,"T\n"
+      """,
+  )
+  write_file("past.csv", "date,saidi\n2025-01-01,1\n2025-01-02,\"{last_saidi}\n\"")
+
+  files = "net.csv --log log.csv --log log.csv --history past.csv --history past.csv"
+  stages: List<Text> = [
+    line_breaks(1, "net.csv:7"),
+    line_breaks(1, "log.csv:4").repeat(2) + skipped("log.csv", "3 rows that repeat"),
+    fed_fault_warning(2)
+      + `reliability: warning: log.csv:4: the tie "T" is still closed where the log ends, `
+      + "so the row that opened it may be missing\n"
+      + "reliability: warning: 1 outage lasts more than 14 days, so a date may be mistyped: "
+      + "it is from 2026-03-01 10:00:00 to 2026-03-20 10:00:00, on \"C\"\n"
+      + empty_months(1, "2026-02")
+      + took_nothing("tree"),
+    line_breaks(1, "past.csv:3").repeat(2) + skipped("past.csv", "2 rows that repeat", "history"),
+  ]
+
+  ("report {files} --multiple 1 --shortest 5m --from 2026-02-01 --exclude tree", stages)
+}
+
+test "the warnings come in a fixed order" with scenarios {
+  with_tool(() => {
+    (command, stages) = write_doubtful_files()
+    outcome = run_command(command)
+    expect outcome.exit_code == 0 and outcome.stderr == stages.join("")
+  })
+}
+
+test "a refusal follows the warnings of the earlier stages, and none of its own" with scenarios {
+  with_tool(() => {
+    (command, stages) = write_doubtful_files(last_saidi: 0)
+    write_file("empty.csv", "")
+    write_file("wrong.csv", one_day_log(["09:00,close,S2"]))
+    write_file("unfinished.csv", "time,action,name\n2026-03-22 10:00,fault,C")
+
+    expect run_command("{command} empty.csv")
+      == refused(1, `empty.csv:1: the header has no column "kind"`)
+    expect run_command("{command} --log gone.csv")
+      == refused(2, `"gone.csv": no such file or folder`)
+    expect run_command("{command} --log empty.csv")
+      == refused(1, `empty.csv:1: the header has no column "time"`, after: stages[0])
+    expect run_command("{command} --log wrong.csv")
+      == refused(1, `wrong.csv:2: "S2" is already closed`, after: stages[..2].join(""))
+    expect run_command("{command} --log unfinished.csv").stderr
+      .starts_with(stages[..2].join("") + `reliability: "C" lost power on 2026-03-22`)
+    expect run_command("{command} --history gone.csv")
+      == refused(2, `"gone.csv": no such file or folder`, after: stages[..3].join(""))
+    expect run_command("{command} --history empty.csv")
+      == refused(1, `empty.csv:1: the header has no column "date"`, after: stages[..3].join(""))
+    expect run_command(command).stderr
+      .starts_with(stages.join("") + "reliability: the threshold needs at least 2 days")
   })
 }
