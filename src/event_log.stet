@@ -6,12 +6,13 @@ import ./grid { Change }
 import ./input { File, Place }
 import ./network { Network }
 import ./repeats { Logs }
+import ./warning { Warning }
 
 // `day` is the local date at the time `at`. `cause` is what's written on a fault or an open.
 pub data Event { at: Moment, day: time.Date, change: Change, cause: Cause?, place: Place }
 
 // `warnings` are about the files with repeats or line breaks in cells.
-pub data EventLog { events: List<Event>, causes: Causes, warnings: List<Text> }
+pub data EventLog { events: List<Event>, causes: Causes, warnings: List<Warning> }
 
 // A time outside these years is a mistake, or an export's way of saying "not yet".
 const first_year = 1980
@@ -41,12 +42,12 @@ pub fn read(
 
   clock = local_zone else Zone.new_utc()
   optional: List<Str> = if needs_causes { ["cause"] } else { [] }
-  var logs = Logs.new(), causes = Causes.new(), warnings = List<Text>()
+  var logs = Logs.new(), causes = Causes.new(), warnings = List<Warning>()
   for file in files {
     invariant every event in logs.events { 1980 <= event.day.year <= 2099 }
 
     var log = List<Event>()
-    file.each_row(["time", "action", "name"], edit warnings, (place, cells) => {
+    warnings += file.each_row(["time", "action", "name"], (place, cells) => {
       invariant every event in log { 1980 <= event.day.year <= 2099 }
 
       written = read_time(place, cells[0])
@@ -66,7 +67,7 @@ pub fn read(
     }, optional)
 
     count = logs.add(log)
-    if count > 0 { warnings.push(repeats.warning(file, count, "log")) }
+    if count > 0 { warnings.push(:repeats(count, file.name, :log)) }
   }
 
   var events = logs.into_events()

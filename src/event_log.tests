@@ -1,5 +1,5 @@
 import tzdata
-import ./samples { one_day_log, sample_network }
+import ./samples { messages, one_day_log, sample_network }
 
 fn read_rows(rows: Str, zone_name: Str? = none) -> List<Event> {
   file = File { name: "log.csv", text: "time,action,name\n{rows}" }
@@ -184,7 +184,7 @@ test "a repeat has an earlier log's time, action and name" {
   ])
 
   expect places(log) == "1.csv:2 2.csv:3 2.csv:4 2.csv:2"
-  expect log.warnings
+  expect messages(log.warnings)
     == ["2.csv: skipped 1 row that repeats an earlier log, so check that it's the right file"]
 }
 
@@ -201,7 +201,7 @@ test "rows beyond the most that any one earlier log has are extra, and are the l
   row = "10:00,fault,B"
   log = read_logs([[row, row], [row], [row, row], [row, row, row], [row, row, row]])
   expect places(log) == "1.csv:2 1.csv:3 4.csv:4"
-  expect log.warnings.map(warning => Text(warning.cut_text(" row").0))
+  expect messages(log.warnings).map(warning => Text(warning.cut_text(" row").0))
     == ["2.csv: skipped 1", "3.csv: skipped 2", "4.csv: skipped 2", "5.csv: skipped 3"]
 }
 

@@ -4,6 +4,7 @@ import ./causes { Cause, Causes }
 import ./indices { Totals }
 import ./network { Network }
 import ./outages { Outage }
+import ./warning { Warning }
 
 part proofs/exclusions
 
@@ -110,8 +111,8 @@ pub fn Exclusions.by_name(self, causes: Causes) -> List<(Text, Totals)> {
   @totals.map((cause, totals) => (causes.names[cause], totals)).sorted_by(each => each.0[..])
 }
 
-pub fn Exclusions.warnings(self, causes: Causes) -> List<Text> {
+pub fn Exclusions.warnings(self, causes: Causes) -> List<Warning> {
   @by_name(causes)
     .filter(((_, totals)) => totals.customer_interruptions == 0)
-    .map(((name, _)) => "excluding \"{name}\" took nothing out, so it may be mistyped")
+    .map(((name, _)) => Warning.unused_exclusion(name))
 }

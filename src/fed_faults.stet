@@ -4,6 +4,7 @@ import ./counting { Period }
 import ./event_log { Event }
 import ./grid { Change, Grid }
 import ./network { Network }
+import ./warning { Warning }
 
 // An unbroken stretch for which a faulted section is joined to live line. `since` is the event
 // after which it began, as a position in the log, and `switch` is the one that feeds it by now.
@@ -21,7 +22,7 @@ pub fn warnings(
   events: [Event],
   period: Period,
   shortest: Duration,
-) -> List<Text> {
+) -> List<Warning> {
   var grid = Grid.new(network), watches = Map<Size, Watch>(), found = List<Finding>()
   var done = 0, has_period_begun = false
   for instant in events.chunks_by(event => event.at) {
@@ -61,7 +62,7 @@ pub fn warnings(
     found.append(watch.take_overdue(node, events, none, period, shortest))
   }
 
-  found.sorted_by(finding => finding.fault).map(finding => finding.message(network, events))
+  found.sorted_by(finding => finding.fault).map(finding => finding.warning(network, events))
 }
 
 // Visits each node whose joining to live line may differ after `change`, by which the `changed`
@@ -120,9 +121,12 @@ fn switch_feeding_fault(network: Network, grid: Grid, node: Size) -> Size? {
   })
 }
 
-fn Finding.message(self, network: Network, events: [Event]) -> Text {
+fn Finding.warning(self, network: Network, events: [Event]) -> Warning {
   (fault, since) = (events[@fault], events[@feeding.since])
-  when = if since.at > fault.at { " after {since.place}" } else { "" }
-  "{fault.place}: the fault on \"{network.nodes[@node].name}\" stays joined to live line by "
-    + "\"{network.switches[@feeding.switch].name}\"{when}, so a trip may be missing from the log"
+  :fed_fault(
+    fault.place,
+    network.nodes[@node].name,
+    network.switches[@feeding.switch].name,
+    if since.at > fault.at { since.place } else { none },
+  )
 }

@@ -1,14 +1,10 @@
 import tzdata
 import ./input { File }
-import ./samples { date, one_day_log, sample_events, sample_network, staged_restoration }
+import ./samples { date, messages, one_day_log, sample_events, sample_network, staged_restoration }
 
 fn warnings_of(log: Str, shortest: Duration = 5m, day: Str = "2026-03-01") -> List<Text> {
-  warnings(
-    sample_network(),
-    sample_events(log),
-    Period { first: date(day), last: date(day) },
-    shortest,
-  )
+  period = Period { first: date(day), last: date(day) }
+  messages(warnings(sample_network(), sample_events(log), period, shortest))
 }
 
 test "a fault with no trip gets a warning, in its own period" {

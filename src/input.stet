@@ -1,5 +1,6 @@
 // Reads the user's CSV files, and says where a mistake in one is.
 import csv
+import ./warning { Warning }
 
 // A file that has been read, with the name that the user knows it by.
 pub data File { name: Text, text: Text }
@@ -18,30 +19,20 @@ pub fn Place.problem(self, message: Str) -> Problem { Problem { message: "{self}
 // Passes each row's cells in `columns` to `handle`, in that order and without the spaces around
 // them. The file may have its columns in any order and any case, and may have others. The cells in
 // `optional` come after those, and are empty if the file has no such column.
-// It adds one warning if any cell has a line break, since two ditto marks make one cell of all the
-// rows between them.
+// It returns one warning if any cell has a line break, since two ditto marks make one cell of all
+// the rows between them.
 pub fn File.each_row(
   self,
   columns: [Str],
-  edit warnings: List<Text>,
   handle: fn(Place, [Str]) fails Problem,
   optional: [Str] = [],
-) {
+) -> List<Warning> {
   split_rows = @read_rows(columns, optional, handle) catch csv.ParseError(e) {
     fail Place { file: @name, line: e.line }.problem(e.kind.message().text())
   }
 
-  line = split_rows.first() else return
-  (how_many, which) = match split_rows.size {
-    1 => ("1 row has", "it")
-    else => ("{split_rows.size} rows have", "the first")
-  }
-
-  first = Place { file: @name, line }
-  warnings.push(
-    "{first}: {how_many} a line break inside a cell, so a stray quote may be hiding other rows: "
-      + "{which} begins here"
-  )
+  line = split_rows.first() else return []
+  [:line_breaks(split_rows.size, Place { file: @name, line })]
 }
 
 // Returns the first line of each row that has a line break inside a cell.

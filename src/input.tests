@@ -1,6 +1,6 @@
 fn rows(text: Str) -> List<Text> {
-  var found = List<Text>(), warnings = List<Text>()
-  File { name: "f.csv", text }.each_row(["a", "b"], edit warnings, (place, cells) => {
+  var found = List<Text>()
+  _ = File { name: "f.csv", text }.each_row(["a", "b"], (place, cells) => {
     found.push("{place} {cells.join("|")}")
   })
 

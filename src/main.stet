@@ -11,6 +11,7 @@ import ./listings
 import ./major_days { Multiple, Threshold }
 import ./report
 import ./study { Choices, Study }
+import ./warning { Warning }
 
 // Calculates SAIFI, SAIDI and CAIDI from a network's feeders and a log of faults and switching.
 data Options {
@@ -59,9 +60,9 @@ fn find_zone(name: Str) -> Zone {
   found.named(name)
 }
 
-fn warn(warnings: [Text]) {
+fn warn(warnings: [Warning]) {
   for warning in warnings {
-    Log.line("reliability: warning: {system.unquoted_line(warning)}")
+    Log.line("reliability: warning: {system.unquoted_line(warning.text())}")
   }
 }
 

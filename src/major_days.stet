@@ -4,6 +4,7 @@ import time { Date }
 import ./indices { Totals }
 import ./input { File, Place, Problem }
 import ./repeats { PastDay }
+import ./warning { Warning }
 
 pub type Multiple = F64 where 0 <= it <= F64.max_value(), "has to be 0 or more"
 
@@ -78,28 +79,28 @@ fn Threshold.of(past: [F64], multiple: Multiple) -> Threshold {
 
 // `days` has each day's SAIDI, and `warnings` are about the files with repeats or line breaks in
 // cells.
-pub data History { days: Map<Date, F64>, warnings: List<Text> }
+pub data History { days: Map<Date, F64>, warnings: List<Warning> }
 
 pub fn read_history(files: [File]) -> History {
-  var days = Map<Date, PastDay>(), warnings = List<Text>()
+  var days = Map<Date, PastDay>(), warnings = List<Warning>()
   for file in files {
-    count = repeats.add_history(edit days, read_days(file, edit warnings))
-    if count > 0 { warnings.push(repeats.warning(file, count, "history")) }
+    var history = Map<Date, PastDay>()
+    warnings += file.each_row(["date", "saidi"], (place, cells) => {
+      add_row(edit history, place, cells)
+    })
+
+    count = repeats.add_history(edit days, history)
+    if count > 0 { warnings.push(:repeats(count, file.name, :history)) }
   }
 
   History { days: Map.of(days.entry_list(), entry => (entry.key, entry.value.saidi)), warnings }
 }
 
-fn read_days(file: File, edit warnings: List<Text>) -> Map<Date, PastDay> {
-  var days = Map<Date, PastDay>()
-  file.each_row(["date", "saidi"], edit warnings, (place, cells) => {
-    day = Date.parse(cells[0])
-      else fail place.problem("\"{cells[0]}\" isn't a date such as 2026-03-01")
-    if days.has(day) { fail place.problem("the history already has {day}") }
-    days[day] = PastDay { saidi: read_saidi(place, cells[1]), place }
-  })
-
-  days
+fn add_row(edit history: Map<Date, PastDay>, place: Place, cells: [Str]) {
+  day = Date.parse(cells[0])
+    else fail place.problem("\"{cells[0]}\" isn't a date such as 2026-03-01")
+  if history.has(day) { fail place.problem("the history already has {day}") }
+  history[day] = PastDay { saidi: read_saidi(place, cells[1]), place }
 }
 
 fn read_saidi(place: Place, cell: Str) -> F64 {

@@ -1,4 +1,4 @@
-import ./samples { date }
+import ./samples { date, messages }
 
 // Returns the threshold for 2026, if these were the SAIDI of the days just before it.
 fn threshold_of(values: [F64], multiple: Multiple) -> Threshold {
@@ -93,7 +93,7 @@ test "a day that an earlier history has is used once, however its SAIDI is writt
   ])
 
   expect history.days == history_of("2025-01-01,12\n2025-01-02,0\n2025-01-03,7\n2025-01-04,1")
-  expect history.warnings == [
+  expect messages(history.warnings) == [
     "3.csv: skipped 2 rows that repeat an earlier history, so check that it's the right file",
     "4.csv: skipped 1 row that repeats an earlier history, so check that it's the right file",
   ]

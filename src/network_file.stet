@@ -3,6 +3,7 @@ import ./grid { Grid }
 import ./input { File, Place, Problem }
 import ./network { Network, Refusal }
 import ./switching { has_power_after }
+import ./warning { Warning }
 
 // `cells` are the ones that a row of this kind fills. It leaves the others empty.
 table Kind   | cells: Str {
@@ -16,7 +17,7 @@ table Kind   | cells: Str {
 data SwitchRow { place: Place, name: Text, from: Text, to: Text, is_normally_closed: Bool }
 
 // `warnings` are about the files with line breaks in cells.
-pub data NetworkFiles { network: Network, warnings: List<Text> }
+pub data NetworkFiles { network: Network, warnings: List<Warning> }
 
 pub fn read(files: [File]) -> NetworkFiles {
   // A network is only accepted if it has customers, and they all have power in its normal state.
@@ -26,17 +27,14 @@ pub fn read(files: [File]) -> NetworkFiles {
     }
   }
 
+  columns = ["kind", "name", "feeder", "customers", "from", "to"]
   var network = Network.new(), switches = List<SwitchRow>(), node_places = List<Place>()
-  var warnings = List<Text>()
+  var warnings = List<Warning>()
   for file in files {
-    file.each_row(
-      ["kind", "name", "feeder", "customers", "from", "to"],
-      edit warnings,
-      (place, cells) => {
-        add_row(edit network, edit switches, place, cells)
-        if network.nodes.size > node_places.size { node_places.push(place) }
-      },
-    )
+    warnings += file.each_row(columns, (place, cells) => {
+      add_row(edit network, edit switches, place, cells)
+      if network.nodes.size > node_places.size { node_places.push(place) }
+    })
   }
 
   for row in switches {

@@ -3,13 +3,7 @@ import time { Date }
 import ./causes { Cause }
 import ./event_log { Event }
 import ./grid { Change }
-import ./input { File, Place }
-
-// `kind` is "log" or "history".
-pub fn warning(file: File, count: Size, kind: Str) -> Text {
-  rows = if count == 1 { "1 row that repeats" } else { "{count} rows that repeat" }
-  "{file.name}: skipped {rows} an earlier {kind}, so check that it's the right file"
-}
+import ./input { Place }
 
 // What a repeat has in common with the earlier row. A Change stands for an action and a name.
 data Row { at: Moment, change: Change }

@@ -9,7 +9,7 @@ import ./model {
   customers, gap_warnings,
 }
 import ./network_file
-import ./samples { date }
+import ./samples { date, messages }
 import ./study { Choices }
 
 fn interrupted(outages: [ModelOutage]) -> Int { outages.sum(outage => customers[outage.node]) }
@@ -232,7 +232,7 @@ fn check_warnings(model: Model) {
     + all_causes
       .filter(cause => model.excludes(cause) and of_cause(outages, cause).is_empty())
       .map(cause => "excluding \"{cause}\" took nothing out, so it may be mistyped")
-  warnings = study_of(model).warnings
+  warnings = messages(study_of(model).warnings)
   fed_faults = model.fed_faults(first, last).map(node => "N{node}")
   expect warnings.size == fed_faults.size + others.size
   expect warnings[..fed_faults.size].map(warning => Text(warning.split('"').get(1) else ""))
@@ -297,7 +297,8 @@ test "a log that's split by date into overlapping files still matches the model"
   check_figures(model, past, 1, 0)
 
   network = network_file.read([model.network]).network
-  expect event_log.read(model.logs(), network, zone_of(model)).warnings == model.repeat_warnings()
+  expect messages(event_log.read(model.logs(), network, zone_of(model)).warnings)
+    == model.repeat_warnings()
 }
 
 test "it doesn't matter which of the overlapping logs have the causes written in" (
@@ -324,7 +325,7 @@ test "a history that's split by date into overlapping files gives the whole one'
   (files, warnings) = history.split(first_day, split)
   whole = major_days.read_history([history.file(first_day)])
   joined = major_days.read_history(files)
-  expect joined.days == whole.days and joined.warnings == warnings
+  expect joined.days == whole.days and messages(joined.warnings) == warnings
   if history.threshold() is none { return }
 
   // The days are in another order, which mustn't change even the last bit.

@@ -6,6 +6,7 @@ import ./input { File }
 import ./network { Network }
 import ./network_file
 import ./study { Choices, Study }
+import ./warning { Warning }
 
 // Two feeders with 1,000 customers in all, and an open tie between their far ends:
 //
@@ -62,3 +63,5 @@ pub fn sample_interruptions(log: Str) -> List<Interruption> {
   choices = Choices { shortest: 5m, from: none, to: none, local_zone: none }
   Study([network], [File { name: "log.csv", text: log }], choices).interruptions
 }
+
+pub fn messages(warnings: [Warning]) -> List<Text> { warnings.map(warning => "{warning}") }

@@ -12,6 +12,7 @@ import ./network_file
 import ./outages { Outage }
 import ./ties
 import ./unlikely_dates
+import ./warning { Warning }
 
 pub data Choices {
   shortest: Duration,
@@ -32,7 +33,7 @@ pub type Study {
   outages: ProofOnly<List<Outage>>,  // All that were traced, whether or not they count.
   pub readonly interruptions: List<Interruption>,
   pub readonly exclusions: Exclusions,
-  pub readonly warnings: List<Text>,
+  pub readonly warnings: List<Warning>,
 }
   claim @network.customers > 0
 
@@ -53,7 +54,7 @@ pub type Study {
       and each.customers > 0
   }
 
-pub fn ignore(_warnings: [Text]) {}
+pub fn ignore(_warnings: [Warning]) {}
 
 // The warnings from reading the files go to `warn_early` and not in the study, since a wrong file
 // or a hidden row can be why the logs are then refused.
@@ -61,7 +62,7 @@ pub fn Study.new(
   network_files: [File],
   log_files: [File],
   take choices: Choices,
-  warn_early: fn([Text]) = ignore,
+  warn_early: fn([Warning]) = ignore,
 ) -> Study {
   described = network_file.read(network_files)
   warn_early(described.warnings)
@@ -82,17 +83,11 @@ pub fn Study.new(
   )
 
   interruptions = counting.interruptions(network, trace, period)
-  var warnings = fed_faults.warnings(network, events, period, choices.shortest)
-  warnings.append(ties.warnings(network, events, period))
-  if unlikely_dates.long_outages_warning(trace.tally, network, choices.local_zone)
-      is some(warning) {
-    warnings.push(warning)
-  }
-
-  gap = unlikely_dates.empty_period_warning(events, period)
-    else unlikely_dates.empty_months_warning(events, period)
-  if gap is some(warning) { warnings.push(warning) }
-  warnings.append(trace.exclusions.warnings(causes))
+  warnings = fed_faults.warnings(network, events, period, choices.shortest)
+    + ties.warnings(network, events, period)
+    + unlikely_dates.long_outage_warnings(trace.tally, network, choices.local_zone)
+    + unlikely_dates.gap_warnings(events, period)
+    + trace.exclusions.warnings(causes)
 
   Study {
     choices,

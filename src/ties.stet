@@ -3,16 +3,14 @@
 import ./counting { Period }
 import ./event_log { Event }
 import ./network { Network }
+import ./warning { Warning }
 
 // Returns at most one warning for each tie, in the network's order. `events` are in order of time.
-pub fn warnings(network: Network, events: [Event], period: Period) -> List<Text> {
-  var found = List<Text>()
+pub fn warnings(network: Network, events: [Event], period: Period) -> List<Warning> {
+  var found = List<Warning>()
   for tie, closing in left_closed(network, events, period) {
     at = closing else continue
-    found.push(
-      "{events[at].place}: the tie \"{network.switches[tie].name}\" is still closed where the log "
-        + "ends, so the row that opened it may be missing"
-    )
+    found.push(:closed_tie(events[at].place, network.switches[tie].name))
   }
 
   found

@@ -1,10 +1,10 @@
-import ./samples { date, sample_events, sample_network }
+import ./samples { date, messages, sample_events, sample_network }
 
 // Returns the place that each warning names, for a period of March 1.
 fn warned_places(rows: [Str]) -> List<Text> {
   day = date("2026-03-01")
   events = sample_events("time,action,name\n{rows.join("\n")}")
-  warnings(sample_network(), events, Period { first: day, last: day })
+  messages(warnings(sample_network(), events, Period { first: day, last: day }))
     .map(warning => Text(warning.cut_text(": ").0))
 }
 

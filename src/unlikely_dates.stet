@@ -5,8 +5,9 @@ import ./counting { Period }
 import ./event_log { Event, time_text }
 import ./network { Network }
 import ./outages { Outage, Tally }
+import ./warning { Warning }
 
-const long_days = 14
+pub const long_days = 14
 
 // Whether the outage needs a warning. It needn't count, since a mistyped start can be what moved it
 // out of the period.
@@ -25,36 +26,28 @@ pub fn is_very_long(outage: Outage, network: Network, period: Period, clock: Zon
 }
 
 // One warning stands for them all, since a single mistyped date can affect thousands of sections.
-pub fn long_outages_warning(very_long: Tally, network: Network, local_zone: Zone?) -> Text? {
-  longest = try very_long.longest
-  (how_many, which) = match very_long.count {
-    1 => ("1 outage lasts", "it")
-    else => ("{very_long.count} outages last", "the longest")
-  }
-
+pub fn long_outage_warnings(
+  very_long: Tally,
+  network: Network,
+  local_zone: Zone?,
+) -> List<Warning> {
+  longest = very_long.longest else return []
   (start, end) = (time_text(longest.start, local_zone), time_text(longest.end, local_zone))
-  "{how_many} more than {long_days} days, so a date may be mistyped: {which} is from {start} to "
-    + "{end}, on \"{network.nodes[longest.node].name}\""
+  [:long_outages(very_long.count, start, end, network.nodes[longest.node].name)]
 }
 
-// The wrong year's log would otherwise give a perfect report.
-pub fn empty_period_warning(events: [Event], period: Period) -> Text? {
-  claim (result is none) == any event in events { period.first <= event.day <= period.last }
+// The wrong year's log would otherwise give a perfect report, and a month whose log was left out
+// would count as one without outages.
+pub fn gap_warnings(events: [Event], period: Period) -> List<Warning> {
+  claim result.any(warning => warning is :empty_period(_))
+    == not any event in events { period.first <= event.day <= period.last }
 
-  if events.any(event => period.has(event.day)) { return none }
-  "the log has no events in the period, {period.first} to {period.last}"
-}
+  // All of an empty period's months are empty too, so a second warning would add nothing.
+  if not events.any(event => period.has(event.day)) { return [:empty_period(period)] }
 
-// A month whose log was left out would otherwise count as one without outages.
-pub fn empty_months_warning(events: [Event], period: Period) -> Text? {
   months = empty_months(events, period)
-  first = try months.first()
-  (how_many, which) = match months.size {
-    1 => ("1 whole month", "it")
-    else => ("{months.size} whole months", "the first")
-  }
-
-  "nothing is logged in {how_many} of the period, so a log may be missing: {which} is {first}"
+  first = months.first() else return []
+  [:empty_months(months.size, first)]
 }
 
 spec fn has_event(events: [Event], month: YearMonth) -> Bool {

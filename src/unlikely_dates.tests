@@ -1,8 +1,8 @@
 import time { Date }
 import tzdata
 import ./input { File }
-import ./model { gap_warnings }
-import ./samples { date, two_feeders }
+import ./model
+import ./samples { date, messages, two_feeders }
 import ./study { Choices, Study }
 
 // X is a section with no customers.
@@ -16,7 +16,7 @@ fn warnings_of(
   log = File { name: "log.csv", text: "time,action,name\n{rows.join("\n")}" }
   local_zone = tzdata.load("America/Chicago")
   choices = Choices { shortest, from: date(from), to: date(to), local_zone }
-  Study([network], [log], choices).warnings
+  messages(Study([network], [log], choices).warnings)
 }
 
 test "a period gets a warning if the log is before it, after it, around it or empty" {
@@ -118,7 +118,7 @@ test "any whole months with no events get one warning, unless the period has non
   days = events.map(event => event.day())
   rows = days.map(day => "{day} 23:00,open,SX\n{day} 23:00,close,SX")
   expect warnings_of(rows.map(row => row[..]), "{period[0]}", "{period[1]}")
-    == gap_warnings(period[0], period[1], days)
+    == model.gap_warnings(period[0], period[1], days)
 }
 
 test "the longest period has all of its months counted" {
