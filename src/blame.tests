@@ -8,7 +8,7 @@ import ./samples { two_feeders }
 fn blamed(rows: [Str]) -> Text {
   more = "section,X,F2,0,,\nsection,Y,F2,0,,\nsection,Z,F2,0,,\n"
     + "switch,SX,,,D,X\nswitch,SY,,,X,Y\nswitch,SZ,,,Y,Z"
-  network = network_file.read([File { name: "net.csv", text: "{two_feeders}\n{more}" }]).network
+  network = network_file.read([File { name: "net.csv", text: "{two_feeders}\n{more}" }])
   text = "time,action,name,cause\n" + rows.map(row => "2026-03-01 {row}\n").join("")
   log = event_log.read([File { name: "log.csv", text }], network, none, needs_causes: true)
   trace = outages.trace(network, log.events, _ => true, _ => false)

@@ -6,13 +6,12 @@ import ./grid { Change }
 import ./input { File, Place }
 import ./network { Network }
 import ./repeats { Logs }
-import ./warning { Warning }
+import ./warning { Warning, ignore }
 
 // `day` is the local date at the time `at`. `cause` is what's written on a fault or an open.
 pub data Event { at: Moment, day: time.Date, change: Change, cause: Cause?, place: Place }
 
-// `warnings` are about the files with repeats or line breaks in cells.
-pub data EventLog { events: List<Event>, causes: Causes, warnings: List<Warning> }
+pub data EventLog { events: List<Event>, causes: Causes }
 
 // A time outside these years is a mistake, or an export's way of saying "not yet".
 const first_year = 1980
@@ -31,6 +30,7 @@ pub fn read(
   network: Network,
   local_zone: Zone?,
   needs_causes: Bool = false,
+  warn: fn([Warning]) = ignore,
 ) -> EventLog {
   claim if succeeds { is_in_order(result.events) }
   claim if succeeds {
@@ -72,7 +72,8 @@ pub fn read(
 
   var events = logs.into_events()
   events.sort_by_int(event => event.at.micros())
-  EventLog { events, causes, warnings }
+  warn(warnings)
+  EventLog { events, causes }
 }
 
 // Writes a time as the log could have it: in local time, and with its offset if there's a zone.

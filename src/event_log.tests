@@ -1,5 +1,5 @@
 import tzdata
-import ./samples { messages, one_day_log, sample_network }
+import ./samples { one_day_log, sample_network, warnings_from }
 
 fn read_rows(rows: Str, zone_name: Str? = none) -> List<Event> {
   file = File { name: "log.csv", text: "time,action,name\n{rows}" }
@@ -168,23 +168,27 @@ test "two cause columns are refused only if causes are needed" {
   }
 }
 
-// Reads these rows, which are all on March 1, as the files 1.csv, 2.csv and so on.
-fn read_logs(logs: [List<Str>]) -> EventLog {
-  files =
-    List.filled_by(logs.size, at => File { name: "{at + 1}.csv", text: one_day_log(logs[at]) })
-  read(files, sample_network(), none)
+// Makes the files 1.csv, 2.csv and so on from these rows, which are all on March 1.
+fn numbered_logs(logs: [List<Str>]) -> List<File> {
+  List.filled_by(logs.size, at => File { name: "{at + 1}.csv", text: one_day_log(logs[at]) })
+}
+
+fn read_logs(logs: [List<Str>]) -> EventLog { read(numbered_logs(logs), sample_network(), none) }
+
+fn warnings_of(logs: [List<Str>]) -> List<Text> {
+  warnings_from(warn => read(numbered_logs(logs), sample_network(), none, warn: warn))
 }
 
 fn places(log: EventLog) -> Text { log.events.map(event => "{event.place}").join(" ") }
 
 test "a repeat has an earlier log's time, action and name" {
-  log = read_logs([
+  logs: List<List<Str>> = [
     ["10:00,fault,B"],
     ["10:00:00.000001,fault,B", "10:00,repair,B", "10:00,fault,C", "10:00:00.0,FAULT, B"],
-  ])
+  ]
 
-  expect places(log) == "1.csv:2 2.csv:3 2.csv:4 2.csv:2"
-  expect messages(log.warnings)
+  expect places(read_logs(logs)) == "1.csv:2 2.csv:3 2.csv:4 2.csv:2"
+  expect warnings_of(logs)
     == ["2.csv: skipped 1 row that repeats an earlier log, so check that it's the right file"]
 }
 
@@ -199,9 +203,9 @@ test "the earlier row keeps its place among those that share its time" {
 
 test "rows beyond the most that any one earlier log has are extra, and are the last ones" {
   row = "10:00,fault,B"
-  log = read_logs([[row, row], [row], [row, row], [row, row, row], [row, row, row]])
-  expect places(log) == "1.csv:2 1.csv:3 4.csv:4"
-  expect messages(log.warnings).map(warning => Text(warning.cut_text(" row").0))
+  logs: List<List<Str>> = [[row, row], [row], [row, row], [row, row, row], [row, row, row]]
+  expect places(read_logs(logs)) == "1.csv:2 1.csv:3 4.csv:4"
+  expect warnings_of(logs).map(warning => Text(warning.cut_text(" row").0))
     == ["2.csv: skipped 1", "3.csv: skipped 2", "4.csv: skipped 2", "5.csv: skipped 3"]
 }
 

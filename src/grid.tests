@@ -44,8 +44,7 @@ test "a node with two supplies can lose either" {
 }
 
 test "a loop that's cut off has no power" {
-  ring =
-    network_file.read([File { name: "net.csv", text: "{two_feeders}\nswitch,R,,,C,A" }]).network
+  ring = network_file.read([File { name: "net.csv", text: "{two_feeders}\nswitch,R,,,C,A" }])
   expect dark_after(ring, ["open S1"]) == ""
   expect dark_after(ring, ["open CB1"]) == "A B C"
 }

@@ -76,18 +76,15 @@ fn load_study(options: Options, network: [cli.File]) -> Study {
     excluded: options.exclude.map(name => Text(name)),
   }
 
-  study = Study(network.map(read_file), options.log.map(read_file), choices, warn)
-  warn(study.warnings)
-  study
+  Study(network.map(read_file), options.log.map(read_file), choices, warn)
 }
 
 fn run(options: Options) -> Text {
   match options.command {
     :report(network, given) => {
       study = load_study(options, network)
-      history = major_days.read_history(given.history.map(read_file))
-      warn(history.warnings)
-      report.text(study, Threshold(history.days, study.period.first, given.multiple))
+      history = major_days.read_history(given.history.map(read_file), warn)
+      report.text(study, Threshold(history, study.period.first, given.multiple))
     }
     :daily(network) => listings.daily(load_study(options, network))
     :outages(network) => listings.outages(load_study(options, network))

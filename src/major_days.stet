@@ -4,7 +4,7 @@ import time { Date }
 import ./indices { Totals }
 import ./input { File, Place, Problem }
 import ./repeats { PastDay }
-import ./warning { Warning }
+import ./warning { Warning, ignore }
 
 pub type Multiple = F64 where 0 <= it <= F64.max_value(), "has to be 0 or more"
 
@@ -77,11 +77,8 @@ fn Threshold.of(past: [F64], multiple: Multiple) -> Threshold {
   Threshold { saidi: (mean + multiple * deviation).exp(), mean, deviation, multiple, day_count }
 }
 
-// `days` has each day's SAIDI, and `warnings` are about the files with repeats or line breaks in
-// cells.
-pub data History { days: Map<Date, F64>, warnings: List<Warning> }
-
-pub fn read_history(files: [File]) -> History {
+// Returns each day's SAIDI.
+pub fn read_history(files: [File], warn: fn([Warning]) = ignore) -> Map<Date, F64> {
   var days = Map<Date, PastDay>(), warnings = List<Warning>()
   for file in files {
     var history = Map<Date, PastDay>()
@@ -93,7 +90,8 @@ pub fn read_history(files: [File]) -> History {
     if count > 0 { warnings.push(:repeats(count, file.name, :history)) }
   }
 
-  History { days: Map.of(days.entry_list(), entry => (entry.key, entry.value.saidi)), warnings }
+  warn(warnings)
+  Map.of(days.entry_list(), entry => (entry.key, entry.value.saidi))
 }
 
 fn add_row(edit history: Map<Date, PastDay>, place: Place, cells: [Str]) {

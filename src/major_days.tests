@@ -1,4 +1,4 @@
-import ./samples { date, messages }
+import ./samples { date, warnings_from }
 
 // Returns the threshold for 2026, if these were the SAIDI of the days just before it.
 fn threshold_of(values: [F64], multiple: Multiple) -> Threshold {
@@ -12,7 +12,7 @@ fn threshold_of(values: [F64], multiple: Multiple) -> Threshold {
 }
 
 fn history_of(rows: Str) -> Map<Date, F64> {
-  read_history([File { name: "past.csv", text: "date,saidi\n{rows}" }]).days
+  read_history([File { name: "past.csv", text: "date,saidi\n{rows}" }])
 }
 
 // The expected figures were worked out with Python's statistics.mean and statistics.stdev.
@@ -78,22 +78,24 @@ test "a history that's malformed, or has a day twice, is refused" {
 }
 
 // Reads these rows as the files 1.csv, 2.csv and so on.
-fn histories(texts: [Str]) -> History {
-  read_history(List.filled_by(texts.size, at => {
+fn histories(texts: [Str], warn: fn([Warning]) = ignore) -> Map<Date, F64> {
+  files = List.filled_by(texts.size, at => {
     File { name: "{at + 1}.csv", text: "date,saidi\n{texts[at]}" }
-  }))
+  })
+
+  read_history(files, warn)
 }
 
 test "a day that an earlier history has is used once, however its SAIDI is written" {
-  history = histories([
+  texts = [
     "2025-01-01,12\n2025-01-02,0",
     "2025-01-03,7",
     "2025-01-02,-0.0\n2025-01-04,1\n2025-01-01,1.20e1",
     "2025-01-04,1",
-  ])
+  ]
 
-  expect history.days == history_of("2025-01-01,12\n2025-01-02,0\n2025-01-03,7\n2025-01-04,1")
-  expect messages(history.warnings) == [
+  expect histories(texts) == history_of("2025-01-01,12\n2025-01-02,0\n2025-01-03,7\n2025-01-04,1")
+  expect warnings_from(warn => histories(texts, warn)) == [
     "3.csv: skipped 2 rows that repeat an earlier history, so check that it's the right file",
     "4.csv: skipped 1 row that repeats an earlier history, so check that it's the right file",
   ]

@@ -3,7 +3,7 @@ import ./grid { Grid }
 import ./input { File, Place, Problem }
 import ./network { Network, Refusal }
 import ./switching { has_power_after }
-import ./warning { Warning }
+import ./warning { Warning, ignore }
 
 // `cells` are the ones that a row of this kind fills. It leaves the others empty.
 table Kind   | cells: Str {
@@ -16,14 +16,11 @@ table Kind   | cells: Str {
 // A switch that has been read, and may name a node that hasn't been yet.
 data SwitchRow { place: Place, name: Text, from: Text, to: Text, is_normally_closed: Bool }
 
-// `warnings` are about the files with line breaks in cells.
-pub data NetworkFiles { network: Network, warnings: List<Warning> }
-
-pub fn read(files: [File]) -> NetworkFiles {
+pub fn read(files: [File], warn: fn([Warning]) = ignore) -> Network {
   // A network is only accepted if it has customers, and they all have power in its normal state.
   claim if succeeds {
-    result.network.customers > 0 and every at, node in result.network.nodes {
-      node.customers() == 0 or has_power_after(result.network, [], at)
+    result.customers > 0 and every at, node in result.nodes {
+      node.customers() == 0 or has_power_after(result, [], at)
     }
   }
 
@@ -45,7 +42,8 @@ pub fn read(files: [File]) -> NetworkFiles {
 
   if network.customers == 0 { fail Problem { message: "the network has no customers" } }
   check_supply(network, node_places)
-  NetworkFiles { network, warnings }
+  warn(warnings)
+  network
 }
 
 // Customers who never have power could never lose it, and would make the indices look better.

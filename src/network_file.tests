@@ -23,7 +23,7 @@ test "a switch can name parts that come later, or in another file" {
   network = read([
     File { name: "a.csv", text: "{header}Switch,CB,,,Sub,A\nsubstation,Sub,,,," },
     File { name: "b.csv", text: "{header}section,A,F,7,," },
-  ]).network
+  ])
 
   expect network.switches == [Switch { name: "CB", from: 0, to: 1, is_normally_closed: true }]
 }

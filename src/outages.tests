@@ -55,7 +55,7 @@ test "an outage that the log doesn't end is kept apart" {
 
 test "spare line is out from the first event until it's switched in" {
   spare = File { name: "net.csv", text: "{two_feeders}\nsection,X,F1,0,,\ntie,TX,,,C,X" }
-  network = network_file.read([spare]).network
+  network = network_file.read([spare])
   log = File { name: "log.csv", text: one_day_log(["10:00,close,T", "10:30,close,TX"]) }
   expect trace(network, event_log.read([log], network, none).events, _ => true, _ => false).kept
       .map(outage => outage.length())

@@ -9,8 +9,9 @@ import ./model {
   customers, gap_warnings,
 }
 import ./network_file
-import ./samples { date, messages }
+import ./samples { date, warnings_from }
 import ./study { Choices }
+import ./warning { Warning, ignore }
 
 fn interrupted(outages: [ModelOutage]) -> Int { outages.sum(outage => customers[outage.node]) }
 
@@ -65,7 +66,7 @@ fn check_listings(study: Study, model: Model, days: [Date], outages: [ModelOutag
 }
 
 fn threshold_of(study: Study, history: History) -> Threshold {
-  past = major_days.read_history([history.file(study.period.first)]).days
+  past = major_days.read_history([history.file(study.period.first)])
   Threshold(past, study.period.first, history.multiple)
 }
 
@@ -127,7 +128,7 @@ fn zone_of(model: Model) -> Zone? {
   model.clock.zone_name.map(name => tzdata.load(name) else panic("it exists"))
 }
 
-fn study_of(model: Model) -> Study {
+fn study_of(model: Model, warn: fn([Warning]) = ignore) -> Study {
   choices = Choices {
     shortest: model.shortest,
     from: model.from,
@@ -137,7 +138,7 @@ fn study_of(model: Model) -> Study {
     excluded: model.excluded.map(written => Text(written.cell)),
   }
 
-  Study([model.network], model.logs(), choices)
+  Study([model.network], model.logs(), choices, warn)
 }
 
 fn refusal_of(model: Model) -> Text {
@@ -232,12 +233,16 @@ fn check_warnings(model: Model) {
     + all_causes
       .filter(cause => model.excludes(cause) and of_cause(outages, cause).is_empty())
       .map(cause => "excluding \"{cause}\" took nothing out, so it may be mistyped")
-  warnings = messages(study_of(model).warnings)
+  warnings = warnings_from(warn => study_of(model, warn))
+  repeats = model.repeat_warnings()
   fed_faults = model.fed_faults(first, last).map(node => "N{node}")
-  expect warnings.size == fed_faults.size + others.size
-  expect warnings[..fed_faults.size].map(warning => Text(warning.split('"').get(1) else ""))
+  expect warnings.size == repeats.size + fed_faults.size + others.size
+  expect warnings[..repeats.size] == repeats
+
+  of_replay = warnings[repeats.size..]
+  expect of_replay[..fed_faults.size].map(warning => Text(warning.split('"').get(1) else ""))
     == fed_faults
-  expect warnings[fed_faults.size..] == others
+  expect of_replay[fed_faults.size..] == others
 }
 
 test "the warnings match the model" (scenario: Scenario) { check_warnings(Model(scenario)) }
@@ -296,8 +301,8 @@ test "a log that's split by date into overlapping files still matches the model"
   check_warnings(model)
   check_figures(model, past, 1, 0)
 
-  network = network_file.read([model.network]).network
-  expect messages(event_log.read(model.logs(), network, zone_of(model)).warnings)
+  network = network_file.read([model.network])
+  expect warnings_from(warn => event_log.read(model.logs(), network, zone_of(model), warn: warn))
     == model.repeat_warnings()
 }
 
@@ -325,10 +330,11 @@ test "a history that's split by date into overlapping files gives the whole one'
   (files, warnings) = history.split(first_day, split)
   whole = major_days.read_history([history.file(first_day)])
   joined = major_days.read_history(files)
-  expect joined.days == whole.days and messages(joined.warnings) == warnings
+  expect joined == whole
+  expect warnings_from(warn => major_days.read_history(files, warn)) == warnings
   if history.threshold() is none { return }
 
   // The days are in another order, which mustn't change even the last bit.
-  expect Threshold(joined.days, first_day, history.multiple)
-    == Threshold(whole.days, first_day, history.multiple)
+  expect Threshold(joined, first_day, history.multiple)
+    == Threshold(whole, first_day, history.multiple)
 }

@@ -27,7 +27,7 @@ pub const two_feeders = """
   """
 
 pub fn sample_network() -> Network {
-  network_file.read([File { name: "net.csv", text: two_feeders }]).network
+  network_file.read([File { name: "net.csv", text: two_feeders }])
 }
 
 // A fault on B. A is back once the fault is isolated, C from the next feeder, and B when it's
@@ -65,3 +65,10 @@ pub fn sample_interruptions(log: Str) -> List<Interruption> {
 }
 
 pub fn messages(warnings: [Warning]) -> List<Text> { warnings.map(warning => "{warning}") }
+
+// Returns the message of each warning that `stage` passes to the `warn` that it's given.
+pub fn warnings_from<T, E>(stage: fn(fn([Warning])) -> T fails E) -> List<Text> {
+  var found = List<Text>()
+  _ = stage(warnings => found.append(messages(warnings)))
+  found
+}

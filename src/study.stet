@@ -12,7 +12,7 @@ import ./network_file
 import ./outages { Outage }
 import ./ties
 import ./unlikely_dates
-import ./warning { Warning }
+import ./warning { Warning, ignore }
 
 pub data Choices {
   shortest: Duration,
@@ -33,7 +33,6 @@ pub type Study {
   outages: ProofOnly<List<Outage>>,  // All that were traced, whether or not they count.
   pub readonly interruptions: List<Interruption>,
   pub readonly exclusions: Exclusions,
-  pub readonly warnings: List<Warning>,
 }
   claim @network.customers > 0
 
@@ -54,21 +53,14 @@ pub type Study {
       and each.customers > 0
   }
 
-pub fn ignore(_warnings: [Warning]) {}
-
-// The warnings from reading the files go to `warn_early` and not in the study, since a wrong file
-// or a hidden row can be why the logs are then refused.
 pub fn Study.new(
   network_files: [File],
   log_files: [File],
   take choices: Choices,
-  warn_early: fn([Warning]) = ignore,
+  warn: fn([Warning]) = ignore,
 ) -> Study {
-  described = network_file.read(network_files)
-  warn_early(described.warnings)
-  network = take described.network
-  log = event_log.read(log_files, network, choices.local_zone, choices.needs_causes())
-  warn_early(log.warnings)
+  network = network_file.read(network_files, warn)
+  log = event_log.read(log_files, network, choices.local_zone, choices.needs_causes(), warn)
   events = log.events
   var causes = take log.causes
   excluded = causes.add_all(choices.excluded)
@@ -83,11 +75,11 @@ pub fn Study.new(
   )
 
   interruptions = counting.interruptions(network, trace, period)
-  warnings = fed_faults.warnings(network, events, period, choices.shortest)
-    + ties.warnings(network, events, period)
-    + unlikely_dates.long_outage_warnings(trace.tally, network, choices.local_zone)
-    + unlikely_dates.gap_warnings(events, period)
-    + trace.exclusions.warnings(causes)
+  warn(fed_faults.warnings(network, events, period, choices.shortest))
+  warn(ties.warnings(network, events, period))
+  warn(unlikely_dates.long_outage_warnings(trace.tally, network, choices.local_zone))
+  warn(unlikely_dates.gap_warnings(events, period))
+  warn(trace.exclusions.warnings(causes))
 
   Study {
     choices,
@@ -97,6 +89,5 @@ pub fn Study.new(
     outages: trace.outages,
     interruptions,
     exclusions: trace.exclusions,
-    warnings,
   }
 }

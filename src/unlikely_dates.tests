@@ -2,7 +2,7 @@ import time { Date }
 import tzdata
 import ./input { File }
 import ./model
-import ./samples { date, messages, two_feeders }
+import ./samples { date, two_feeders, warnings_from }
 import ./study { Choices, Study }
 
 // X is a section with no customers.
@@ -16,7 +16,7 @@ fn warnings_of(
   log = File { name: "log.csv", text: "time,action,name\n{rows.join("\n")}" }
   local_zone = tzdata.load("America/Chicago")
   choices = Choices { shortest, from: date(from), to: date(to), local_zone }
-  messages(Study([network], [log], choices).warnings)
+  warnings_from(warn => Study([network], [log], choices, warn))
 }
 
 test "a period gets a warning if the log is before it, after it, around it or empty" {

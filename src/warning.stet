@@ -1,4 +1,13 @@
 // Every warning that the program gives, and its words.
+//
+// A run has four stages. Each passes its warnings to `warn` as it ends, and main prints them. So a
+// refusal follows the warnings of the earlier stages, since a wrong file or a hidden row may be the
+// reason for it, but none of its own stage's.
+//
+//   1. network_file.read         each file's line breaks
+//   2. event_log.read            each file's line breaks, and then its repeats
+//   3. the replay, in Study.new  the other kinds, in the order below
+//   4. major_days.read_history   each file's line breaks, and then its repeats, in `report` only
 import time { YearMonth }
 import ./counting { Period }
 import ./input { Place }
@@ -17,6 +26,9 @@ pub type Warning =
   | empty_period(Period)
   | empty_months(count: Size, first: YearMonth)
   | unused_exclusion(cause: Text)
+
+// The `warn` for a caller that has no use for the warnings.
+pub fn ignore(_warnings: [Warning]) {}
 
 pub Warning is Shown {
   fn text(self) -> Text {
