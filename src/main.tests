@@ -1,9 +1,12 @@
 // These tests run the real main on a simulated machine.
+import arrays
 import server/scenarios { CommandResult, run_command, write_file }
 import ./samples { one_day_log, staged_restoration, two_feeders }
 
+// The machine begins with a network, a log and a history, which a test may write over.
 fn with_tool(scene: fn()) {
-  files = [("net.csv", two_feeders), ("log.csv", staged_restoration)]
+  past = "date,saidi\n2025-01-01,1\n2025-01-02,0\n2025-01-03,10\n2025-01-04,100"
+  files = [("net.csv", two_feeders), ("log.csv", staged_restoration), ("past.csv", past)]
   scenarios.run(main, autostart: false, files: files.map(x => (x.0, x.1.bytes)), scene)
 }
 
@@ -43,7 +46,6 @@ fn write_storm() {
       2026-03-03 09:10,close,CB2
       """,
   )
-  write_file("past.csv", "date,saidi\n2025-01-01,1\n2025-01-02,0\n2025-01-03,10\n2025-01-04,100")
 }
 
 const storm_report = "report net.csv --log log.csv --log storm.csv --history past.csv --shortest 5m"
@@ -150,11 +152,10 @@ test "daily lists every day of the period" with scenarios {
 test "a warning goes to standard error, and doesn't stop the run" with scenarios {
   with_tool(() => {
     write_file("log.csv", one_day_log(["10:00,fault,C", "10:10,repair,C"]))
-    expect run_command("daily net.csv --log log.csv --shortest 5m") == CommandResult {
-      stdout: "date,saidi,customer_interruptions,customer_minutes\n2026-03-01,3,300,3000.000\n",
-      stderr: `reliability: warning: log.csv:2: the fault on "C" stays joined to live line by "S2", `
-        + "so a trip may be missing from the log\n",
-    }
+    expect run_command("daily net.csv --log log.csv --shortest 5m") == printed(
+      "date,saidi,customer_interruptions,customer_minutes\n2026-03-01,3,300,3000.000",
+      fed_fault(2),
+    )
   })
 }
 
@@ -205,13 +206,11 @@ test "--from after --to is a wrong option, and not a mistake in the files" with 
 
 test "with good files, any period either works or is a wrong option" with scenarios {
   with_tool(() => {
-    write_storm()
     days = ["2026-02-28", "2026-03-01", "2026-03-09"]
     (from, to) = (each(0..3), each(0..3))
-    inputs = "net.csv --log log.csv --shortest 5m"
-    command = each("{storm_report} --multiple 1", "daily {inputs}", "outages {inputs}")
-    outcome = run_command("{command} --from {days[from]} --to {days[to]}")
-    expect outcome.exit_code == if from <= to { 0 } else { 2 }
+    for outcome in run_every_command("--log log.csv --from {days[from]} --to {days[to]}") {
+      expect outcome.exit_code == if from <= to { 0 } else { 2 }
+    }
   })
 }
 
@@ -227,12 +226,11 @@ test "outages keeps the log's fractions of a second" with scenarios {
 
 test "an export's 9999-12-31 for \"not yet\" is refused by every command" with scenarios {
   with_tool(() => {
-    write_storm()
     write_file("log.csv", one_day_log(["10:00,open,S2"]) + "9999-12-31 23:59:59,close,S2")
-    inputs = "net.csv --log log.csv --shortest 5m"
-    command = each("outages {inputs}", "{storm_report} --multiple 1", "daily {inputs}")
-    expect run_command("{command} --to 2026-03-01 --zone America/Chicago")
-      == refused(1, "log.csv:3: this time's local day isn't in a year from 1980 to 2099")
+    expect_refusal(
+      "--log log.csv --to 2026-03-01 --zone America/Chicago",
+      "log.csv:3: this time's local day isn't in a year from 1980 to 2099",
+    )
   })
 }
 
@@ -289,7 +287,6 @@ test "adding a microsecond to --shortest leaves out an outage of exactly that lo
 
 test "a log that's all in UTC has no figures until it's given a zone" with scenarios {
   with_tool(() => {
-    write_storm()
     write_file(
       "log.csv",
       """
@@ -300,12 +297,12 @@ test "a log that's all in UTC has no figures until it's given a zone" with scena
         2026-03-02 02:10Z,close,S2
         """,
     )
-    inputs = "net.csv --log log.csv --shortest 5m"
-    for command in ["daily {inputs}", "outages {inputs}", "{storm_report} --multiple 1"] {
-      expect run_command(command)
-        == refused(1, "log.csv:2: this time has an offset, so give --zone to say when midnight is")
-    }
+    expect_refusal(
+      "--log log.csv",
+      "log.csv:2: this time has an offset, so give --zone to say when midnight is",
+    )
 
+    inputs = "net.csv --log log.csv --shortest 5m"
     expect run_command("daily {inputs} --zone UTC") == printed("""
       date,saidi,customer_interruptions,customer_minutes
       2026-03-01,21,300,21000.000
@@ -320,22 +317,20 @@ test "a log that's all in UTC has no figures until it's given a zone" with scena
 
 test "a period with no events gets a warning from every command, and its zeros" with scenarios {
   with_tool(() => {
-    write_storm()
-    period = "--from 2027-03-01 --to 2027-03-02"
-    inputs = "net.csv --log log.csv --shortest 5m {period}"
+    [outages, daily, report] = run_every_command("--log log.csv --from 2027-03-01 --to 2027-03-02")
     stderr = "reliability: warning: the log has no events in the period, 2027-03-01 to 2027-03-02\n"
-    expect run_command("daily {inputs}") == CommandResult {
-      stdout: "date,saidi,customer_interruptions,customer_minutes\n"
-        + "2027-03-01,0,0,0.000\n2027-03-02,0,0,0.000\n",
+    expect outages == printed("section,feeder,customers,start,end,minutes", stderr)
+    expect daily == printed(
+      """
+        date,saidi,customer_interruptions,customer_minutes
+        2027-03-01,0,0,0.000
+        2027-03-02,0,0,0.000
+        """,
       stderr,
-    }
+    )
 
-    expect run_command("outages {inputs}")
-      == CommandResult { stdout: "section,feeder,customers,start,end,minutes\n", stderr }
-
-    outcome = run_command("{storm_report} --multiple 1 {period}")
-    expect outcome.exit_code == 0 and outcome.stderr == stderr
-    expect outcome.stdout.contains("With major event days     0.0000  0.0000    n/a")
+    expect report.exit_code == 0 and report.stderr == stderr
+    expect report.stdout.contains("With major event days     0.0000  0.0000    n/a")
   })
 }
 
@@ -343,7 +338,6 @@ const year_2026 = "--from 2026-01-01 --to 2026-12-31"
 
 test "very long outages get one warning from every command, and count in full" with scenarios {
   with_tool(() => {
-    write_storm()
     write_file(
       "log.csv",
       """
@@ -354,19 +348,19 @@ test "very long outages get one warning from every command, and count in full" w
         2026-05-01 09:00,close,CB2
         """,
     )
-    inputs = "net.csv --log log.csv --shortest 5m {year_2026}"
-    stderr = "reliability: warning: 2 outages last more than 14 days, so a date may be mistyped: "
-      + "the longest is from 2026-04-01 08:00:00 to 2026-05-01 09:00:00, on \"D\"\n"
+    [outages, daily, report] = run_every_command("--log log.csv {year_2026}")
+    stderr = long_outages(2, "2026-04-01 08:00:00", "2026-05-01 09:00:00", "D")
       + empty_months(9, "2026-01")
-    expect run_command("outages {inputs}") == CommandResult {
-      stdout: "section,feeder,customers,start,end,minutes\n"
-        + "C,F1,300,2026-03-01 10:00:00,2026-03-15 10:01:00,20161.000\n"
-        + "D,F2,400,2026-04-01 08:00:00,2026-05-01 09:00:00,43260.000\n",
+    expect outages == printed(
+      """
+        section,feeder,customers,start,end,minutes
+        C,F1,300,2026-03-01 10:00:00,2026-03-15 10:01:00,20161.000
+        D,F2,400,2026-04-01 08:00:00,2026-05-01 09:00:00,43260.000
+        """,
       stderr,
-    }
+    )
 
-    for command in ["daily {inputs}", "report {inputs} --history past.csv --multiple 1"] {
-      outcome = run_command(command)
+    for outcome in [daily, report] {
       expect outcome.exit_code == 0 and outcome.stderr == stderr
       expect outcome.stdout.contains("17304")
     }
@@ -376,12 +370,11 @@ test "very long outages get one warning from every command, and count in full" w
 test "a mistyped start that moves an outage out of the period gets a warning" with scenarios {
   with_tool(() => {
     write_file("log.csv", "time,action,name\n2025-03-01 10:00,open,S2\n2026-03-01 11:00,close,S2")
-    expect run_command("outages net.csv --log log.csv --shortest 5m {year_2026}") == CommandResult {
-      stdout: "section,feeder,customers,start,end,minutes\n",
-      stderr: "reliability: warning: 1 outage lasts more than 14 days, so a date may be mistyped: "
-        + "it is from 2025-03-01 10:00:00 to 2026-03-01 11:00:00, on \"C\"\n"
+    expect run_command("outages net.csv --log log.csv --shortest 5m {year_2026}") == printed(
+      "section,feeder,customers,start,end,minutes",
+      long_outages(1, "2025-03-01 10:00:00", "2026-03-01 11:00:00", "C")
         + empty_months(11, "2026-01"),
-    }
+    )
   })
 }
 
@@ -414,7 +407,7 @@ test "--by-cause lists a fault's cause for each trip onto it" with scenarios {
   })
 }
 
-fn fed_fault_warning(line: Int, when: Str = "") -> Text {
+fn fed_fault(line: Int, when: Str = "") -> Text {
   "reliability: warning: log.csv:{line}: the fault on \"C\" stays joined to live line by \"S2\"{when}, "
     + "so a trip may be missing from the log\n"
 }
@@ -447,19 +440,18 @@ test "--by-cause lists the cause of the row that began each outage" with scenari
         2026-04-04 09:00,close,S1,
         """,
     )
-    outcome = run_command("outages net.csv --log log.csv --shortest 5m --by-cause")
-    expect outcome.exit_code == 0 and outcome.stdout == """
-      section,feeder,customers,start,end,minutes,cause
-      C,F1,300,2026-04-01 08:00:00,2026-04-01 09:00:00,60.000,supply
-      D,F2,400,2026-04-01 08:00:00,2026-04-01 09:00:00,60.000,supply
-      C,F1,300,2026-04-02 08:00:00,2026-04-02 12:00:00,240.000,planned
-      D,F2,400,2026-04-03 08:00:00,2026-04-03 08:30:00,30.000,supply
-      C,F1,300,2026-04-04 08:00:00,2026-04-04 09:00:00,60.000,"dig-in, by others"
-      B,F1,200,2026-04-04 08:20:00,2026-04-04 09:00:00,40.000,fire
-
+    expect run_command("outages net.csv --log log.csv --shortest 5m --by-cause") == printed(
       """
-    expect outcome.stderr
-      == fed_fault_warning(9, " after log.csv:10") + fed_fault_warning(16) + fed_fault_warning(17)
+        section,feeder,customers,start,end,minutes,cause
+        C,F1,300,2026-04-01 08:00:00,2026-04-01 09:00:00,60.000,supply
+        D,F2,400,2026-04-01 08:00:00,2026-04-01 09:00:00,60.000,supply
+        C,F1,300,2026-04-02 08:00:00,2026-04-02 12:00:00,240.000,planned
+        D,F2,400,2026-04-03 08:00:00,2026-04-03 08:30:00,30.000,supply
+        C,F1,300,2026-04-04 08:00:00,2026-04-04 09:00:00,60.000,"dig-in, by others"
+        B,F1,200,2026-04-04 08:20:00,2026-04-04 09:00:00,40.000,fire
+        """,
+      fed_fault(9, " after log.csv:10") + fed_fault(16) + fed_fault(17),
+    )
   })
 }
 
@@ -483,17 +475,17 @@ test "--by-cause lists unknown where no fault explains an open yet" with scenari
         2026-05-03 08:20,repair,C,tree
         """,
     )
-    outcome = run_command("outages net.csv --log log.csv --shortest 5m --by-cause")
-    expect outcome.exit_code == 0 and outcome.stdout == """
-      section,feeder,customers,start,end,minutes,cause
-      D,F2,400,2026-05-01 08:00:00,2026-05-01 10:00:00,120.000,unknown
-      C,F1,300,2026-05-01 09:00:00,2026-05-01 09:10:00,10.000,unknown
-      B,F1,200,2026-05-02 08:00:00,2026-05-02 08:30:00,30.000,safety
-      C,F1,300,2026-05-02 08:00:00,2026-05-02 08:30:00,30.000,tree
-      C,F1,300,2026-05-03 08:00:00,2026-05-03 08:20:00,20.000,unknown
-
+    expect run_command("outages net.csv --log log.csv --shortest 5m --by-cause") == printed(
       """
-    expect outcome.stderr == fed_fault_warning(12)
+        section,feeder,customers,start,end,minutes,cause
+        D,F2,400,2026-05-01 08:00:00,2026-05-01 10:00:00,120.000,unknown
+        C,F1,300,2026-05-01 09:00:00,2026-05-01 09:10:00,10.000,unknown
+        B,F1,200,2026-05-02 08:00:00,2026-05-02 08:30:00,30.000,safety
+        C,F1,300,2026-05-02 08:00:00,2026-05-02 08:30:00,30.000,tree
+        C,F1,300,2026-05-03 08:00:00,2026-05-03 08:20:00,20.000,unknown
+        """,
+      fed_fault(12),
+    )
   })
 }
 
@@ -518,11 +510,10 @@ test "daily refuses --by-cause" with scenarios {
 test "unless causes are asked for, even two cause columns change nothing" with scenarios {
   with_tool(() => {
     write_storm()
-    inputs = "net.csv --log log.csv --shortest 5m"
-    command = each("{storm_report} --multiple 1", "daily {inputs}", "outages {inputs}")
-    before = run_command(command)
+    logs = "--log log.csv --log storm.csv"
+    before = run_every_command(logs)
     write_file("log.csv", staged_restoration.lines().map(row => "{row},cause,Cause\n").join(""))
-    expect before.exit_code == 0 and run_command(command) == before
+    expect before.all(outcome => outcome.exit_code == 0) and run_every_command(logs) == before
   })
 }
 
@@ -633,41 +624,40 @@ test "report decides major event days on what's left, and shows what was exclude
   with_tool(() => {
     write_year_with_causes()
     excluded = "--exclude supply --exclude Planned --exclude lightning --exclude planned"
-    outcome = run_command("{year_report} --by-cause {excluded}")
-    expect outcome.exit_code == 0
-      and outcome.stderr == empty_months(7, "2026-01") + took_nothing("lightning")
-    expect outcome.stdout == """
-      Period            2026-01-01 to 2026-12-31
-      Customers served  1,000
-      Shortest outage   5m0s
-      Excluded causes   lightning, planned, supply
-      Major event day   SAIDI above 149.4105 minutes
-                        = exp(2.5701 + 2.5 * 0.9746), from 5 past days above zero
-
-      Whole system               SAIFI     SAIDI  CAIDI  Customer interruptions  Customer minutes
-      With major event days     1.3000  111.0000  85.38                   1,300         111,000.0
-      Without major event days  1.3000  111.0000  85.38                   1,300         111,000.0
-
-      There were no major event days.
-
-      By feeder, with and without major event days
-                           With      With   With  Without   Without  Without
-      Feeder  Customers   SAIFI     SAIDI  CAIDI    SAIFI     SAIDI    CAIDI
-      F1            600  1.5000  125.0000  83.33   1.5000  125.0000    83.33
-      F2            400  1.0000   90.0000  90.00   1.0000   90.0000    90.00
-
-      By cause, with and without major event days
-                With     With   With  Without  Without  Without
-      Cause    SAIFI    SAIDI  CAIDI    SAIFI    SAIDI    CAIDI
-      tree    0.9000  75.0000  83.33   0.9000  75.0000    83.33
-      animal  0.4000  36.0000  90.00   0.4000  36.0000    90.00
-
-      Excluded causes   SAIFI     SAIDI   CAIDI  Customer interruptions  Customer minutes
-      lightning        0.0000    0.0000     n/a                       0               0.0
-      planned          0.3000   36.0000  120.00                     300          36,000.0
-      supply           0.4000  144.0000  360.00                     400         144,000.0
-
+    expect run_command("{year_report} --by-cause {excluded}") == printed(
       """
+        Period            2026-01-01 to 2026-12-31
+        Customers served  1,000
+        Shortest outage   5m0s
+        Excluded causes   lightning, planned, supply
+        Major event day   SAIDI above 149.4105 minutes
+                          = exp(2.5701 + 2.5 * 0.9746), from 5 past days above zero
+
+        Whole system               SAIFI     SAIDI  CAIDI  Customer interruptions  Customer minutes
+        With major event days     1.3000  111.0000  85.38                   1,300         111,000.0
+        Without major event days  1.3000  111.0000  85.38                   1,300         111,000.0
+
+        There were no major event days.
+
+        By feeder, with and without major event days
+                             With      With   With  Without   Without  Without
+        Feeder  Customers   SAIFI     SAIDI  CAIDI    SAIFI     SAIDI    CAIDI
+        F1            600  1.5000  125.0000  83.33   1.5000  125.0000    83.33
+        F2            400  1.0000   90.0000  90.00   1.0000   90.0000    90.00
+
+        By cause, with and without major event days
+                  With     With   With  Without  Without  Without
+        Cause    SAIFI    SAIDI  CAIDI    SAIFI    SAIDI    CAIDI
+        tree    0.9000  75.0000  83.33   0.9000  75.0000    83.33
+        animal  0.4000  36.0000  90.00   0.4000  36.0000    90.00
+
+        Excluded causes   SAIFI     SAIDI   CAIDI  Customer interruptions  Customer minutes
+        lightning        0.0000    0.0000     n/a                       0               0.0
+        planned          0.3000   36.0000  120.00                     300          36,000.0
+        supply           0.4000  144.0000  360.00                     400         144,000.0
+        """,
+      empty_months(7, "2026-01") + took_nothing("lightning"),
+    )
   })
 }
 
@@ -686,11 +676,15 @@ test "daily and outages leave out the excluded causes, and keep the log's period
         """,
     )
     inputs = "net.csv --log log.csv --shortest 5m"
-    expect run_command("daily {inputs} --exclude planned --exclude anmial") == CommandResult {
-      stdout: "date,saidi,customer_interruptions,customer_minutes\n"
-        + "2026-03-01,0,0,0.000\n2026-03-02,18,400,18000.000\n2026-03-03,7.5,300,7500.000\n",
-      stderr: took_nothing("anmial"),
-    }
+    expect run_command("daily {inputs} --exclude planned --exclude anmial") == printed(
+      """
+        date,saidi,customer_interruptions,customer_minutes
+        2026-03-01,0,0,0.000
+        2026-03-02,18,400,18000.000
+        2026-03-03,7.5,300,7500.000
+        """,
+      took_nothing("anmial"),
+    )
 
     expect run_command("outages {inputs} --exclude unknown") == printed("""
       section,feeder,customers,start,end,minutes
@@ -782,11 +776,11 @@ test "a history that's given twice gets its warning even if it's too short" with
 test "a date that's in one history twice is refused" with scenarios {
   with_tool(() => {
     write_file("past.csv", "date,saidi\n2025-06-09,48\n2025-08-30,9\n2025-06-09,48\n")
-    expect run_command(year_report) == CommandResult {
-      exit_code: 1,
-      stderr: empty_months(11, "2026-01")
-        + "reliability: past.csv:4: the history already has 2025-06-09\n",
-    }
+    expect run_command(year_report) == refused(
+      1,
+      "past.csv:4: the history already has 2025-06-09",
+      after: empty_months(11, "2026-01"),
+    )
   })
 }
 
@@ -813,19 +807,17 @@ fn write_march_and_april() {
 test "an outage that two logs have is listed once" with scenarios {
   with_tool(() => {
     write_march_and_april()
-    expect run_command("outages net.csv --log march.csv --log april.csv --shortest 5m")
-      == CommandResult {
-        stdout: """
-          section,feeder,customers,start,end,minutes
-          D,F2,400,2026-03-30 09:00:00,2026-03-30 09:45:00,45.000
-          A,F1,100,2026-03-31 23:00:00,2026-03-31 23:30:00,30.000
-          B,F1,200,2026-03-31 23:00:00,2026-04-01 01:10:00,130.000
-          C,F1,300,2026-03-31 23:00:00,2026-04-01 01:10:00,130.000
-          C,F1,300,2026-04-02 14:00:00,2026-04-02 14:20:00,20.000
-
-          """,
-        stderr: skipped("april.csv", "6 rows that repeat"),
-      }
+    expect run_command("outages net.csv --log march.csv --log april.csv --shortest 5m") == printed(
+      """
+        section,feeder,customers,start,end,minutes
+        D,F2,400,2026-03-30 09:00:00,2026-03-30 09:45:00,45.000
+        A,F1,100,2026-03-31 23:00:00,2026-03-31 23:30:00,30.000
+        B,F1,200,2026-03-31 23:00:00,2026-04-01 01:10:00,130.000
+        C,F1,300,2026-03-31 23:00:00,2026-04-01 01:10:00,130.000
+        C,F1,300,2026-04-02 14:00:00,2026-04-02 14:20:00,20.000
+        """,
+      skipped("april.csv", "6 rows that repeat"),
+    )
   })
 }
 
@@ -834,17 +826,16 @@ test "a log that's given twice is all repeats, which are counted in any period" 
     write_march_and_april()
     command = "daily net.csv --log april.csv --log march.csv --log april.csv --shortest 5m"
     stderr = skipped("march.csv", "6 rows that repeat") + skipped("april.csv", "8 rows that repeat")
-    expect run_command(command) == CommandResult {
-      stdout: """
+    expect run_command(command) == printed(
+      """
         date,saidi,customer_interruptions,customer_minutes
         2026-03-30,18,400,18000.000
         2026-03-31,68,600,68000.000
         2026-04-01,0,0,0.000
         2026-04-02,6,300,6000.000
-
         """,
       stderr,
-    }
+    )
 
     expect run_command("{command} --to 2026-03-30").stderr == stderr
   })
@@ -869,15 +860,14 @@ test "a repeat's time can be written another way" with scenarios {
     expect run_command(
       "outages net.csv --log local.csv --log utc.csv --shortest 5m --zone America/Chicago"
     )
-      == CommandResult {
-        stdout: """
+      == printed(
+        """
           section,feeder,customers,start,end,minutes
           D,F2,400,2026-06-01 10:00:00-05:00,2026-06-01 10:30:00-05:00,30.000
           C,F1,300,2026-06-01 12:00:00-05:00,2026-06-01 12:10:00-05:00,10.000
-
           """,
-        stderr: skipped("utc.csv", "2 rows that repeat"),
-      }
+        skipped("utc.csv", "2 rows that repeat"),
+      )
   })
 }
 
@@ -891,11 +881,13 @@ test "two faults at one time stay two, and each needs its repair" with scenarios
       one_day_log(trip + ["10:00,fault,C", "11:00,repair,C", "12:00,repair,C", "12:05,close,S2"]),
     )
     expect run_command("outages net.csv --log a.csv --log b.csv --log c.csv --shortest 5m")
-      == CommandResult {
-        stdout: "section,feeder,customers,start,end,minutes\n"
-          + "C,F1,300,2026-03-01 10:00:00,2026-03-01 12:05:00,125.000\n",
-        stderr: skipped("b.csv", "2 rows that repeat") + skipped("c.csv", "2 rows that repeat"),
-      }
+      == printed(
+        """
+          section,feeder,customers,start,end,minutes
+          C,F1,300,2026-03-01 10:00:00,2026-03-01 12:05:00,125.000
+          """,
+        skipped("b.csv", "2 rows that repeat") + skipped("c.csv", "2 rows that repeat"),
+      )
   })
 }
 
@@ -903,11 +895,8 @@ test "an extra row can still get the logs refused, after the warning of repeats"
   with_tool(() => {
     write_file("a.csv", one_day_log(["10:00,open,CB2", "11:00,close,CB2"]))
     write_file("b.csv", one_day_log(["10:00,open,CB2", "10:00,open,CB2", "11:00,close,CB2"]))
-    expect run_command("outages net.csv --log a.csv --log b.csv --shortest 5m") == CommandResult {
-      exit_code: 1,
-      stderr: skipped("b.csv", "2 rows that repeat")
-        + "reliability: b.csv:3: \"CB2\" is already open\n",
-    }
+    expect run_command("outages net.csv --log a.csv --log b.csv --shortest 5m")
+      == refused(1, `b.csv:3: "CB2" is already open`, after: skipped("b.csv", "2 rows that repeat"))
   })
 }
 
@@ -936,40 +925,38 @@ test "logs and histories can both overlap, with causes" with scenarios {
         """,
     )
     files = "--log summer.csv --log autumn.csv --history early.csv --history late.csv"
-    outcome = run_command("report net.csv {files} --multiple 2.5 --shortest 5m --by-cause")
-    expect outcome.exit_code == 0
-    expect outcome.stderr
-      == skipped("autumn.csv", "2 rows that repeat")
-        + empty_months(2, "2026-08")
-        + skipped("late.csv", "3 rows that repeat", "history")
-    expect outcome.stdout == """
-      Period            2026-06-02 to 2026-10-05
-      Customers served  1,000
-      Shortest outage   5m0s
-      Major event day   SAIDI above 149.4105 minutes
-                        = exp(2.5701 + 2.5 * 0.9746), from 5 past days above zero
-
-      Whole system               SAIFI     SAIDI   CAIDI  Customer interruptions  Customer minutes
-      With major event days     1.3000  219.0000  168.46                   1,300         219,000.0
-      Without major event days  0.7000   39.0000   55.71                     700          39,000.0
-
-      Major event days   SAIFI     SAIDI   CAIDI  Customer interruptions  Customer minutes
-      2026-07-19        0.6000  180.0000  300.00                     600         180,000.0
-
-      By feeder, with and without major event days
-                           With      With    With  Without  Without  Without
-      Feeder  Customers   SAIFI     SAIDI   CAIDI    SAIFI    SAIDI    CAIDI
-      F1            600  1.5000  325.0000  216.67   0.5000  25.0000    50.00
-      F2            400  1.0000   60.0000   60.00   1.0000  60.0000    60.00
-
-      By cause, with and without major event days
-                 With      With    With  Without  Without  Without
-      Cause     SAIFI     SAIDI   CAIDI    SAIFI    SAIDI    CAIDI
-      wind     0.6000  180.0000  300.00   0.0000   0.0000      n/a
-      planned  0.4000   24.0000   60.00   0.4000  24.0000    60.00
-      animal   0.3000   15.0000   50.00   0.3000  15.0000    50.00
-
+    expect run_command("report net.csv {files} --multiple 2.5 --shortest 5m --by-cause") == printed(
       """
+        Period            2026-06-02 to 2026-10-05
+        Customers served  1,000
+        Shortest outage   5m0s
+        Major event day   SAIDI above 149.4105 minutes
+                          = exp(2.5701 + 2.5 * 0.9746), from 5 past days above zero
+
+        Whole system               SAIFI     SAIDI   CAIDI  Customer interruptions  Customer minutes
+        With major event days     1.3000  219.0000  168.46                   1,300         219,000.0
+        Without major event days  0.7000   39.0000   55.71                     700          39,000.0
+
+        Major event days   SAIFI     SAIDI   CAIDI  Customer interruptions  Customer minutes
+        2026-07-19        0.6000  180.0000  300.00                     600         180,000.0
+
+        By feeder, with and without major event days
+                             With      With    With  Without  Without  Without
+        Feeder  Customers   SAIFI     SAIDI   CAIDI    SAIFI    SAIDI    CAIDI
+        F1            600  1.5000  325.0000  216.67   0.5000  25.0000    50.00
+        F2            400  1.0000   60.0000   60.00   1.0000  60.0000    60.00
+
+        By cause, with and without major event days
+                   With      With    With  Without  Without  Without
+        Cause     SAIFI     SAIDI   CAIDI    SAIFI    SAIDI    CAIDI
+        wind     0.6000  180.0000  300.00   0.0000   0.0000      n/a
+        planned  0.4000   24.0000   60.00   0.4000  24.0000    60.00
+        animal   0.3000   15.0000   50.00   0.3000  15.0000    50.00
+        """,
+      skipped("autumn.csv", "2 rows that repeat")
+        + empty_months(2, "2026-08")
+        + skipped("late.csv", "3 rows that repeat", "history"),
+    )
   })
 }
 
@@ -980,11 +967,13 @@ test "logs that disagree about a cause give no figures by cause" with scenarios 
     command = "outages net.csv --log a.csv --log b.csv --shortest 5m"
     expect run_command("{command} {each("--by-cause", "--exclude planned")}")
       == refused(1, "b.csv:3: this repeats a.csv:2, but has a different cause")
-    expect run_command(command) == CommandResult {
-      stdout: "section,feeder,customers,start,end,minutes\n"
-        + "C,F1,300,2026-03-01 10:00:00,2026-03-01 11:00:00,60.000\n",
-      stderr: skipped("b.csv", "2 rows that repeat"),
-    }
+    expect run_command(command) == printed(
+      """
+        section,feeder,customers,start,end,minutes
+        C,F1,300,2026-03-01 10:00:00,2026-03-01 11:00:00,60.000
+        """,
+      skipped("b.csv", "2 rows that repeat"),
+    )
   })
 }
 
@@ -995,10 +984,13 @@ test "a cause that's filled in by a later export is excluded, in either order" w
     write_file("feb.csv", log)
     (first, second) = each(("jan.csv", "feb.csv"), ("feb.csv", "jan.csv"))
     expect run_command("daily net.csv --log {first} --log {second} --shortest 5m --exclude planned")
-      == CommandResult {
-        stdout: "date,saidi,customer_interruptions,customer_minutes\n2026-01-31,0,0,0.000\n",
-        stderr: skipped(second, "2 rows that repeat"),
-      }
+      == printed(
+        """
+          date,saidi,customer_interruptions,customer_minutes
+          2026-01-31,0,0,0.000
+          """,
+        skipped(second, "2 rows that repeat"),
+      )
   })
 }
 
@@ -1009,16 +1001,15 @@ test "a repeat gives its cause to a log with no such column, and so to its trip"
       "10:00,fault,B,Tree", "10:00,open,CB1,", "11:00,repair,B,", "11:10,close,CB1,",
     ]))
     expect run_command("outages net.csv --log a.csv --log b.csv --shortest 5m --by-cause")
-      == CommandResult {
-        stdout: """
+      == printed(
+        """
           section,feeder,customers,start,end,minutes,cause
           A,F1,100,2026-03-01 10:00:00,2026-03-01 11:10:00,70.000,tree
           B,F1,200,2026-03-01 10:00:00,2026-03-01 11:10:00,70.000,tree
           C,F1,300,2026-03-01 10:00:00,2026-03-01 11:10:00,70.000,tree
-
           """,
-        stderr: skipped("b.csv", "2 rows that repeat"),
-      }
+        skipped("b.csv", "2 rows that repeat"),
+      )
   })
 }
 
@@ -1034,13 +1025,33 @@ test "a cause that was filled in can't be contradicted, even after a blank" with
   })
 }
 
-// Runs each command on net.csv with these options, and expects it to succeed with those warnings.
+// Runs outages, daily and report on net.csv, with these options.
+fn run_every_command(options: Str) -> [CommandResult; 3] {
+  commands = ["outages", "daily", "report --history past.csv --multiple 1"]
+  arrays.map(commands, command => run_command("{command} net.csv --shortest 5m {options}"))
+}
+
+// Expects every command to succeed, with just those warnings.
 fn expect_warnings(options: Str, stderr: Str) {
-  write_file("past.csv", "date,saidi\n2025-01-01,1\n2025-01-02,10")
-  for command in ["outages", "daily", "report --history past.csv --multiple 1"] {
-    outcome = run_command("{command} net.csv --shortest 5m {options}")
+  for outcome in run_every_command(options) {
     expect outcome.exit_code == 0 and outcome.stderr == stderr
   }
+}
+
+// Expects every command to refuse the files, with just that message.
+fn expect_refusal(options: Str, message: Str) {
+  for outcome in run_every_command(options) { expect outcome == refused(1, message) }
+}
+
+fn closed_tie(line: Int) -> Text {
+  "reliability: warning: log.csv:{line}: the tie \"T\" is still closed where the log ends, so the "
+    + "row that opened it may be missing\n"
+}
+
+fn long_outages(count: Int, start: Str, end: Str, section: Str) -> Text {
+  (last, which) = if count == 1 { ("outage lasts", "it") } else { ("outages last", "the longest") }
+  "reliability: warning: {count} {last} more than 14 days, so a date may be mistyped: {which} is "
+    + "from {start} to {end}, on \"{section}\"\n"
 }
 
 test "a tie that's left closed gets a warning from every command" with scenarios {
@@ -1048,11 +1059,7 @@ test "a tie that's left closed gets a warning from every command" with scenarios
     write_file("log.csv", one_day_log(["08:00,close,T", "10:00,open,CB2", "14:00,close,CB2"]))
     expect run_command("outages net.csv --log log.csv --shortest 5m").stdout
       == "section,feeder,customers,start,end,minutes\n"
-    expect_warnings(
-      "--log log.csv",
-      `reliability: warning: log.csv:2: the tie "T" is still closed where the log ends, `
-        + "so the row that opened it may be missing\n",
-    )
+    expect_warnings("--log log.csv", closed_tie(2))
   })
 }
 
@@ -1195,11 +1202,9 @@ fn write_doubtful_files(last_saidi: Int = 10) -> (Text, List<Text>) {
   stages: List<Text> = [
     line_breaks(1, "net.csv:7"),
     line_breaks(1, "log.csv:4").repeat(2) + skipped("log.csv", "3 rows that repeat"),
-    fed_fault_warning(2)
-      + `reliability: warning: log.csv:4: the tie "T" is still closed where the log ends, `
-      + "so the row that opened it may be missing\n"
-      + "reliability: warning: 1 outage lasts more than 14 days, so a date may be mistyped: "
-      + "it is from 2026-03-01 10:00:00 to 2026-03-20 10:00:00, on \"C\"\n"
+    fed_fault(2)
+      + closed_tie(4)
+      + long_outages(1, "2026-03-01 10:00:00", "2026-03-20 10:00:00", "C")
       + empty_months(1, "2026-02")
       + took_nothing("tree"),
     line_breaks(1, "past.csv:3").repeat(2) + skipped("past.csv", "2 rows that repeat", "history"),
