@@ -1,39 +1,48 @@
 // These tests run the real main on a simulated machine.
 import arrays
 import server/scenarios { CommandResult, run_command, write_file }
-import ./samples { one_day_log, staged_restoration, two_feeders }
+import ./end_to_end/expected {
+  closed_tie, empty_months, fed_fault, line_breaks, long_outages, skipped, took_nothing,
+}
+import ./samples { log_with_causes, one_day_log, staged_restoration, two_feeders }
 
 // The machine begins with a network, a log and a history, which a test may write over.
-fn with_tool(scene: fn()) {
+pub fn with_tool(scene: fn()) {
   past = "date,saidi\n2025-01-01,1\n2025-01-02,0\n2025-01-03,10\n2025-01-04,100"
   files = [("net.csv", two_feeders), ("log.csv", staged_restoration), ("past.csv", past)]
   scenarios.run(main, autostart: false, files: files.map(x => (x.0, x.1.bytes)), scene)
 }
 
-fn printed(lines: Str, stderr: Str = "") -> CommandResult {
+pub fn printed(lines: Str, stderr: Str = "") -> CommandResult {
   CommandResult { stdout: "{lines}\n", stderr }
 }
 
 // `after` has the warnings that come before the message.
-fn refused(exit_code: u8, message: Str, after: Str = "") -> CommandResult {
+pub fn refused(exit_code: u8, message: Str, after: Str = "") -> CommandResult {
   CommandResult { exit_code, stderr: "{after}reliability: {message}\n" }
 }
 
-fn empty_months(count: Int, first: Str) -> Text {
-  (months, which) = if count == 1 { ("month", "it") } else { ("months", "the first") }
-  "reliability: warning: nothing is logged in {count} whole {months} of the period, so a log may be "
-    + "missing: {which} is {first}\n"
+// Runs outages, daily and report on net.csv, with these options.
+pub fn run_every_command(options: Str) -> [CommandResult; 3] {
+  commands = ["outages", "daily", "report --history past.csv --multiple 1"]
+  arrays.map(commands, command => run_command("{command} net.csv --shortest 5m {options}"))
 }
 
-fn line_breaks(count: Int, first: Str) -> Text {
-  (rows, which) = if count == 1 { ("row has", "it") } else { ("rows have", "the first") }
-  "reliability: warning: {first}: {count} {rows} a line break inside a cell, so a stray quote may "
-    + "be hiding other rows: {which} begins here\n"
+// Expects every command to succeed, with just those warnings.
+pub fn expect_warnings(options: Str, stderr: Str) {
+  for outcome in run_every_command(options) {
+    expect outcome.exit_code == 0 and outcome.stderr == stderr
+  }
+}
+
+// Expects every command to refuse the files, with just that message.
+pub fn expect_refusal(options: Str, message: Str) {
+  for outcome in run_every_command(options) { expect outcome == refused(1, message) }
 }
 
 // After the staged restoration, a storm takes out everyone late on March 2, and they're back the
 // next morning. D then loses power again, on a day that isn't major.
-fn write_storm() {
+pub fn write_storm() {
   write_file(
     "storm.csv",
     """
@@ -47,6 +56,54 @@ fn write_storm() {
       """,
   )
 }
+
+pub fn write_year_with_causes() {
+  write_file(
+    "log.csv",
+    """
+      time,action,name,cause
+      2026-02-10 09:00,open,S2,planned
+      2026-02-10 11:00,close,S2,
+      2026-03-01 10:00,fault,B,tree
+      2026-03-01 10:00,open,CB1,
+      2026-03-01 10:20,open,S1,
+      2026-03-01 10:30,close,CB1,
+      2026-03-01 10:45,open,S2,
+      2026-03-01 11:00,close,T,
+      2026-03-01 12:50,repair,B,
+      2026-03-01 13:00,close,S1,
+      2026-03-01 13:10,close,S2,
+      2026-03-01 13:11,open,T,
+      2026-05-12 08:00:00,open,CB2,lightning
+      2026-05-12 08:00:20,close,CB2,
+      2026-06-01 12:00,open,CB2,animal
+      2026-06-01 13:30,close,CB2,
+      2026-07-19 20:00,fault,C,tree
+      2026-07-19 20:00,open,S2,
+      2026-07-19 21:00,repair,C,
+      2026-07-19 21:00,close,S2,
+      2026-07-19 22:00,fault,South,supply
+      2026-07-20 04:00,repair,South,
+      """,
+  )
+  write_file(
+    "past.csv",
+    """
+      date,saidi
+      2025-01-14,12
+      2025-02-03,0
+      2025-04-22,3.5
+      2025-06-09,48
+      2025-08-30,9
+      2025-11-17,21
+      """,
+  )
+}
+
+pub const year_2026 = "--from 2026-01-01 --to 2026-12-31"
+
+pub const year_report =
+  "report net.csv --log log.csv --shortest 5m --history past.csv --multiple 2.5 {year_2026}"
 
 const storm_report = "report net.csv --log log.csv --log storm.csv --history past.csv --shortest 5m"
 
@@ -334,8 +391,6 @@ test "a period with no events gets a warning from every command, and its zeros" 
   })
 }
 
-const year_2026 = "--from 2026-01-01 --to 2026-12-31"
-
 test "very long outages get one warning from every command, and count in full" with scenarios {
   with_tool(() => {
     write_file(
@@ -405,11 +460,6 @@ test "--by-cause lists a fault's cause for each trip onto it" with scenarios {
       A,F1,100,2026-03-01 10:15:30,2026-03-01 10:30:00,14.500,tree
       """)
   })
-}
-
-fn fed_fault(line: Int, when: Str = "") -> Text {
-  "reliability: warning: log.csv:{line}: the fault on \"C\" stays joined to live line by \"S2\"{when}, "
-    + "so a trip may be missing from the log\n"
 }
 
 test "--by-cause lists the cause of the row that began each outage" with scenarios {
@@ -489,9 +539,6 @@ test "--by-cause lists unknown where no fault explains an open yet" with scenari
   })
 }
 
-// Makes a log from rows such as "10:00,open,S1,planned", all on March 1.
-fn log_with_causes(rows: [Str]) -> Text { one_day_log(rows).replace("name\n", "name,cause\n") }
-
 test "a cause isn't listed as a formula" with scenarios {
   with_tool(() => {
     write_file("log.csv", log_with_causes(["10:00,open,S2,=A1", "11:00,close,S2,"]))
@@ -516,52 +563,6 @@ test "unless causes are asked for, even two cause columns change nothing" with s
     expect before.all(outcome => outcome.exit_code == 0) and run_every_command(logs) == before
   })
 }
-
-fn write_year_with_causes() {
-  write_file(
-    "log.csv",
-    """
-      time,action,name,cause
-      2026-02-10 09:00,open,S2,planned
-      2026-02-10 11:00,close,S2,
-      2026-03-01 10:00,fault,B,tree
-      2026-03-01 10:00,open,CB1,
-      2026-03-01 10:20,open,S1,
-      2026-03-01 10:30,close,CB1,
-      2026-03-01 10:45,open,S2,
-      2026-03-01 11:00,close,T,
-      2026-03-01 12:50,repair,B,
-      2026-03-01 13:00,close,S1,
-      2026-03-01 13:10,close,S2,
-      2026-03-01 13:11,open,T,
-      2026-05-12 08:00:00,open,CB2,lightning
-      2026-05-12 08:00:20,close,CB2,
-      2026-06-01 12:00,open,CB2,animal
-      2026-06-01 13:30,close,CB2,
-      2026-07-19 20:00,fault,C,tree
-      2026-07-19 20:00,open,S2,
-      2026-07-19 21:00,repair,C,
-      2026-07-19 21:00,close,S2,
-      2026-07-19 22:00,fault,South,supply
-      2026-07-20 04:00,repair,South,
-      """,
-  )
-  write_file(
-    "past.csv",
-    """
-      date,saidi
-      2025-01-14,12
-      2025-02-03,0
-      2025-04-22,3.5
-      2025-06-09,48
-      2025-08-30,9
-      2025-11-17,21
-      """,
-  )
-}
-
-const year_report =
-  "report net.csv --log log.csv --shortest 5m --history past.csv --multiple 2.5 {year_2026}"
 
 test "report gives the indices by cause" with scenarios {
   with_tool(() => {
@@ -614,10 +615,6 @@ test "causes are ranked by their exact minutes, and then in code point order" wi
       run_command("{year_report} --by-cause").stdout.lines().map(line => Text(line.cut(' ').0))
     expect lines.last_items(9) == ["Cause", "zz", "_", "a", "z", "É", "é", "\u{ff5a}", "😀"]
   })
-}
-
-fn took_nothing(cause: Str) -> Text {
-  "reliability: warning: excluding \"{cause}\" took nothing out, so it may be mistyped\n"
 }
 
 test "report decides major event days on what's left, and shows what was excluded" with scenarios {
@@ -736,10 +733,6 @@ test "a cause can't split a warning or a row of the report" with scenarios {
     expect not (outcome.stdout + outcome.stderr).char_list()
       .any(char => char != '\n' and char.is_unsafe_to_print())
   })
-}
-
-fn skipped(name: Str, rows: Str, kind: Str = "log") -> Text {
-  "reliability: warning: {name}: skipped {rows} an earlier {kind}, so check that it's the right file\n"
 }
 
 // These overlap by three days, and together are the past.csv of write_year_with_causes.
@@ -1023,35 +1016,6 @@ test "a cause that was filled in can't be contradicted, even after a blank" with
     expect run_command("outages net.csv {logs} --shortest 5m --by-cause")
       == refused(1, "d.csv:2: this repeats b.csv:2, but has a different cause")
   })
-}
-
-// Runs outages, daily and report on net.csv, with these options.
-fn run_every_command(options: Str) -> [CommandResult; 3] {
-  commands = ["outages", "daily", "report --history past.csv --multiple 1"]
-  arrays.map(commands, command => run_command("{command} net.csv --shortest 5m {options}"))
-}
-
-// Expects every command to succeed, with just those warnings.
-fn expect_warnings(options: Str, stderr: Str) {
-  for outcome in run_every_command(options) {
-    expect outcome.exit_code == 0 and outcome.stderr == stderr
-  }
-}
-
-// Expects every command to refuse the files, with just that message.
-fn expect_refusal(options: Str, message: Str) {
-  for outcome in run_every_command(options) { expect outcome == refused(1, message) }
-}
-
-fn closed_tie(line: Int) -> Text {
-  "reliability: warning: log.csv:{line}: the tie \"T\" is still closed where the log ends, so the "
-    + "row that opened it may be missing\n"
-}
-
-fn long_outages(count: Int, start: Str, end: Str, section: Str) -> Text {
-  (last, which) = if count == 1 { ("outage lasts", "it") } else { ("outages last", "the longest") }
-  "reliability: warning: {count} {last} more than 14 days, so a date may be mistyped: {which} is "
-    + "from {start} to {end}, on \"{section}\"\n"
 }
 
 test "a tie that's left closed gets a warning from every command" with scenarios {

@@ -55,6 +55,9 @@ pub fn one_day_log(rows: [Str]) -> Text {
   "time,action,name\n" + rows.map(row => "2026-03-01 {row}\n").join("")
 }
 
+// Makes a log from rows such as "10:00,open,S1,planned", all on March 1.
+pub fn log_with_causes(rows: [Str]) -> Text { one_day_log(rows).replace("name\n", "name,cause\n") }
+
 pub fn date(text: Str) -> time.Date { time.Date.parse(text) else panic("a test's dates are valid") }
 
 // Returns the outages of five minutes or more, over the whole log.
