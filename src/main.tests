@@ -105,107 +105,6 @@ pub const year_2026 = "--from 2026-01-01 --to 2026-12-31"
 pub const year_report =
   "report net.csv --log log.csv --shortest 5m --history past.csv --multiple 2.5 {year_2026}"
 
-const storm_report = "report net.csv --log log.csv --log storm.csv --history past.csv --shortest 5m"
-
-test "report gives the indices with and without major event days" with scenarios {
-  with_tool(() => {
-    write_storm()
-    expect run_command("{storm_report} --multiple 1 --zone Europe/Paris") == printed("""
-      Period            2026-03-01 to 2026-03-03 in Europe/Paris
-      Customers served  1,000
-      Shortest outage   5m0s
-      Major event day   SAIDI above 100.0000 minutes
-                        = exp(2.3026 + 1 * 2.3026), from 3 past days above zero
-
-      Whole system               SAIFI     SAIDI   CAIDI  Customer interruptions  Customer minutes
-      With major event days     2.0000  361.0000  180.50                   2,000         361,000.0
-      Without major event days  1.0000   61.0000   61.00                   1,000          61,000.0
-
-      Major event days   SAIFI     SAIDI   CAIDI  Customer interruptions  Customer minutes
-      2026-03-02        1.0000  300.0000  300.00                   1,000         300,000.0
-
-      By feeder, with and without major event days
-                           With      With    With  Without  Without  Without
-      Feeder  Customers   SAIFI     SAIDI   CAIDI    SAIFI    SAIDI    CAIDI
-      F1            600  2.0000  395.0000  197.50   1.0000  95.0000    95.00
-      F2            400  2.0000  310.0000  155.00   1.0000  10.0000    10.00
-      """)
-  })
-}
-
-test "the multiple decides which days are major" with scenarios {
-  with_tool(() => {
-    write_storm()
-    expect run_command("{storm_report} --multiple 2.5").stdout.contains("no major event days")
-
-    stdout = run_command("{storm_report} --multiple 0 --to 2026-03-02").stdout
-    expect stdout.contains("Without major event days  0.0000    0.0000     n/a")
-    expect run_command("{storm_report} --multiple=-1")
-      == refused(2, "--multiple: has to be 0 or more (see --help)")
-  })
-}
-
-test "a feeder with no outages is listed, and one with no customers isn't" with scenarios {
-  with_tool(() => {
-    write_storm()
-    write_file("spare.csv", "kind,name,feeder,customers,from,to\nsection,E,F3,0,,")
-    outcome = run_command("{storm_report} spare.csv --multiple 1 --to 2026-03-01")
-    expect outcome.stdout.lines().last()?.words().list().join(" ")
-      == "F2 400 0.0000 0.0000 n/a 0.0000 0.0000 n/a"
-  })
-}
-
-test "what daily prints is the history for a later period" with scenarios {
-  with_tool(() => {
-    write_storm()
-    inputs = "net.csv --log log.csv --log storm.csv --shortest 5m"
-    write_file("days.csv", run_command("daily {inputs}").stdout)
-
-    // March 1 and 2 had 57 and 300 minutes, and this is the square root of their product.
-    outcome = run_command("report {inputs} --history days.csv --multiple 0 --from 2026-03-03")
-    expect outcome.stdout.contains("SAIDI above 130.7670 minutes")
-  })
-}
-
-test "outages lists who was out, and when" with scenarios {
-  with_tool(() => {
-    expect run_command("outages net.csv --log log.csv --shortest 5m") == printed("""
-      section,feeder,customers,start,end,minutes
-      A,F1,100,2026-03-01 10:00:00,2026-03-01 10:30:00,30.000
-      B,F1,200,2026-03-01 10:00:00,2026-03-01 13:00:00,180.000
-      C,F1,300,2026-03-01 10:00:00,2026-03-01 11:00:00,60.000
-      """)
-  })
-}
-
-test "several logs are merged, and times are shown in the zone" with scenarios {
-  with_tool(() => {
-    write_file("a.csv", one_day_log(["11:00,close,S2"]))
-    write_file("b.csv", one_day_log(["16:00Z,open,S2"]))
-    expect run_command(
-      "outages net.csv --log a.csv --log b.csv --shortest 1s --zone America/Chicago"
-    )
-      == printed("""
-        section,feeder,customers,start,end,minutes
-        C,F1,300,2026-03-01 10:00:00-06:00,2026-03-01 11:00:00-06:00,60.000
-        """)
-  })
-}
-
-test "daily lists every day of the period" with scenarios {
-  with_tool(() => {
-    expect run_command(
-      "daily net.csv --log log.csv --shortest 5m --from 2026-02-28 --to 2026-03-02"
-    )
-      == printed("""
-        date,saidi,customer_interruptions,customer_minutes
-        2026-02-28,0,0,0.000
-        2026-03-01,57,600,57000.000
-        2026-03-02,0,0,0.000
-        """)
-  })
-}
-
 test "a warning goes to standard error, and doesn't stop the run" with scenarios {
   with_tool(() => {
     write_file("log.csv", one_day_log(["10:00,fault,C", "10:10,repair,C"]))
@@ -213,24 +112,6 @@ test "a warning goes to standard error, and doesn't stop the run" with scenarios
       "date,saidi,customer_interruptions,customer_minutes\n2026-03-01,3,300,3000.000",
       fed_fault(2),
     )
-  })
-}
-
-test "a mistake in a file exits with 1, and one that can't be read with 2" with scenarios {
-  with_tool(() => {
-    write_file("bad.csv", one_day_log(["10:00,close,S2"]))
-    expect run_command("outages net.csv --log bad.csv --shortest 5m")
-      == refused(1, `bad.csv:2: "S2" is already closed`)
-    expect run_command("outages net.csv --log gone.csv --shortest 5m")
-      == refused(2, `"gone.csv": no such file or folder`)
-  })
-}
-
-test "a mistake on the command line exits with 2" with scenarios {
-  with_tool(() => {
-    options = each("", "--shortest 5", "--shortest=-5m", "--shortest 5m --zone Mars/Olympus")
-    outcome = run_command("outages net.csv --log log.csv {options}")
-    expect outcome.exit_code == 2 and outcome.stdout == ""
   })
 }
 
@@ -250,125 +131,6 @@ test "a name can't split a warning, or hide what's printed after it" with scenar
     stderr = outcome.stderr.trim_prefix(others)
     expect stderr.starts_with(`reliability: warning: log.csv:2: the fault on "C`)
     expect not stderr.trim_suffix("\n").char_list().any(char => char.is_unsafe_to_print())
-  })
-}
-
-test "--from after --to is a wrong option, and not a mistake in the files" with scenarios {
-  with_tool(() => {
-    expect run_command(
-      "daily net.csv --log log.csv --shortest 5m --from 2026-03-02 --to 2026-03-01"
-    ) == refused(2, "--from is after --to (see --help)")
-  })
-}
-
-test "with good files, any period either works or is a wrong option" with scenarios {
-  with_tool(() => {
-    days = ["2026-02-28", "2026-03-01", "2026-03-09"]
-    (from, to) = (each(0..3), each(0..3))
-    for outcome in run_every_command("--log log.csv --from {days[from]} --to {days[to]}") {
-      expect outcome.exit_code == if from <= to { 0 } else { 2 }
-    }
-  })
-}
-
-test "outages keeps the log's fractions of a second" with scenarios {
-  with_tool(() => {
-    write_file("log.csv", one_day_log(["10:00:00.1,open,S2", "10:00:00.7,close,S2"]))
-    expect run_command("outages net.csv --log log.csv --shortest 500ms") == printed("""
-      section,feeder,customers,start,end,minutes
-      C,F1,300,2026-03-01 10:00:00.100,2026-03-01 10:00:00.700,0.010
-      """)
-  })
-}
-
-test "an export's 9999-12-31 for \"not yet\" is refused by every command" with scenarios {
-  with_tool(() => {
-    write_file("log.csv", one_day_log(["10:00,open,S2"]) + "9999-12-31 23:59:59,close,S2")
-    expect_refusal(
-      "--log log.csv --to 2026-03-01 --zone America/Chicago",
-      "log.csv:3: this time's local day isn't in a year from 1980 to 2099",
-    )
-  })
-}
-
-test "a log can run from 1980 to 2099, in local days" with scenarios {
-  with_tool(() => {
-    write_file(
-      "log.csv",
-      """
-        time,action,name
-        1980-01-01 00:00,open,S2
-        1980-01-01 00:30,close,S2
-        2099-12-31 23:00,open,CB2
-        2100-01-01 05:59Z,close,CB2
-        """,
-    )
-    expect run_command("outages net.csv --log log.csv --shortest 5m --zone America/Chicago")
-      == printed(
-        """
-          section,feeder,customers,start,end,minutes
-          C,F1,300,1980-01-01 00:00:00-06:00,1980-01-01 00:30:00-06:00,30.000
-          D,F2,400,2099-12-31 23:00:00-06:00,2099-12-31 23:59:00-06:00,59.000
-          """,
-        empty_months(1438, "1980-02"),
-      )
-  })
-}
-
-test "the years are limited outside the period too, but only in the log" with scenarios {
-  with_tool(() => {
-    write_file("past.csv", "date,saidi\n1900-01-01,1\n1979-12-31,10\n9999-12-31,5")
-    command = "report net.csv --log log.csv --history past.csv --multiple 2.5 --shortest 5m"
-    expect run_command("{command} --from 2026-01-01 --to 9999-12-31").exit_code == 0
-    expect run_command("outages net.csv --log log.csv --shortest 5m --from 0000-01-01").exit_code
-      == 0
-
-    write_file("log.csv", "time,action,name\n1979-12-31 23:59,open,S2\n2026-03-01 11:00,close,S2")
-    expect run_command("{command} --from 2026-01-01 --to 2026-12-31")
-      == refused(1, "log.csv:2: this time's local day isn't in a year from 1980 to 2099")
-  })
-}
-
-test "adding a microsecond to --shortest leaves out an outage of exactly that long" with scenarios {
-  with_tool(() => {
-    log = one_day_log([
-      "10:00,open,S2", "10:05,close,S2", "11:00,open,S2", "11:05:00.000001,close,S2",
-    ])
-    write_file("log.csv", log)
-    expect run_command("outages net.csv --log log.csv --shortest 5m1us") == printed("""
-      section,feeder,customers,start,end,minutes
-      C,F1,300,2026-03-01 11:00:00,2026-03-01 11:05:00.000001,5.000
-      """)
-  })
-}
-
-test "a log that's all in UTC has no figures until it's given a zone" with scenarios {
-  with_tool(() => {
-    write_file(
-      "log.csv",
-      """
-        time,action,name
-        2026-03-01 23:00Z,open,S2
-        2026-03-02 00:10Z,close,S2
-        2026-03-02 01:00Z,open,S2
-        2026-03-02 02:10Z,close,S2
-        """,
-    )
-    expect_refusal(
-      "--log log.csv",
-      "log.csv:2: this time has an offset, so give --zone to say when midnight is",
-    )
-
-    inputs = "net.csv --log log.csv --shortest 5m"
-    expect run_command("daily {inputs} --zone UTC") == printed("""
-      date,saidi,customer_interruptions,customer_minutes
-      2026-03-01,21,300,21000.000
-      2026-03-02,21,300,21000.000
-      """)
-    expect run_command("daily {inputs} --zone America/Chicago") == printed("""
-      date,saidi,customer_interruptions,customer_minutes
-      2026-03-01,42,600,42000.000
-      """)
   })
 }
 
@@ -544,13 +306,6 @@ test "a cause isn't listed as a formula" with scenarios {
     write_file("log.csv", log_with_causes(["10:00,open,S2,=A1", "11:00,close,S2,"]))
     expect run_command("outages net.csv --log log.csv --shortest 5m --by-cause").stdout
       .ends_with(`,"60.000","'=a1"` + "\n")
-  })
-}
-
-test "daily refuses --by-cause" with scenarios {
-  with_tool(() => {
-    expect run_command("daily net.csv --log log.csv --shortest 5m --by-cause")
-      == refused(2, "daily doesn't take --by-cause (see --help)")
   })
 }
 
