@@ -2,7 +2,7 @@
 import server/scenarios { run_command, write_file }
 import ../main { expect_refusal, printed, refused, with_tool }
 import ../samples { one_day_log }
-import ./expected { empty_months }
+import ./expected { empty_months, fed_fault }
 
 test "a log can run from 1980 to 2099, in local days" with scenarios {
   with_tool(() => {
@@ -48,6 +48,20 @@ test "an export's 9999-12-31 for \"not yet\" is refused by every command" with s
     expect_refusal(
       "--log log.csv --to 2026-03-01 --zone America/Chicago",
       "log.csv:3: this time's local day isn't in a year from 1980 to 2099",
+    )
+  })
+}
+
+test "an outage's minutes leave out the hour that the clocks skip" with scenarios {
+  with_tool(() => {
+    write_file("log.csv", "time,action,name\n2026-03-08 01:30,fault,C\n2026-03-08 03:30,repair,C")
+    command = "outages net.csv --log log.csv --shortest 5m --zone America/Chicago"
+    expect run_command(command) == printed(
+      """
+        section,feeder,customers,start,end,minutes
+        C,F1,300,2026-03-08 01:30:00-06:00,2026-03-08 03:30:00-05:00,60.000
+        """,
+      fed_fault(2),
     )
   })
 }

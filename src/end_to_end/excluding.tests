@@ -2,7 +2,7 @@
 import server/scenarios { run_command, write_file }
 import ../main { printed, refused, with_tool, write_year_with_causes, year_report }
 import ../samples { log_with_causes }
-import ./expected { empty_months, took_nothing }
+import ./expected { empty_months, long_outages, took_nothing }
 
 test "report decides major event days on what's left, and shows what was excluded" with scenarios {
   with_tool(() => {
@@ -93,6 +93,28 @@ test "an outage that never ends is refused even if its cause is excluded" with s
       1,
       `"C" lost power on 2026-03-01 and is still out where the log ends: add its restoration, `
         + "or end the period before that day with --to",
+    )
+  })
+}
+
+test "a very long outage gets its warning even if its cause is excluded" with scenarios {
+  with_tool(() => {
+    write_file(
+      "log.csv",
+      """
+        time,action,name,cause
+        2026-03-01 10:00,open,S2,planned
+        2026-03-20 10:00,close,S2,
+        2026-03-21 10:00,open,CB2,animal
+        2026-03-21 10:30,close,CB2,
+        """,
+    )
+    expect run_command("outages net.csv --log log.csv --shortest 5m --exclude planned") == printed(
+      """
+        section,feeder,customers,start,end,minutes
+        D,F2,400,2026-03-21 10:00:00,2026-03-21 10:30:00,30.000
+        """,
+      long_outages(1, "2026-03-01 10:00:00", "2026-03-20 10:00:00", "C"),
     )
   })
 }

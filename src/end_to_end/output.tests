@@ -43,6 +43,43 @@ test "the multiple decides which days are major" with scenarios {
   })
 }
 
+test "a day that only equals the threshold isn't major" with scenarios {
+  with_tool(() => {
+    write_file("past.csv", "date,saidi\n2025-01-01,24\n2025-01-02,24")
+    write_file(
+      "log.csv",
+      """
+        time,action,name
+        2026-03-01 10:00,open,CB2
+        2026-03-01 11:00,close,CB2
+        2026-03-02 10:00,open,CB2
+        2026-03-02 11:01,close,CB2
+        """,
+    )
+    command = "report net.csv --log log.csv --history past.csv --multiple 2.5 --shortest 5m"
+    expect run_command(command) == printed("""
+      Period            2026-03-01 to 2026-03-02
+      Customers served  1,000
+      Shortest outage   5m0s
+      Major event day   SAIDI above 24.0000 minutes
+                        = exp(3.1781 + 2.5 * 0.0000), from 2 past days above zero
+
+      Whole system               SAIFI    SAIDI  CAIDI  Customer interruptions  Customer minutes
+      With major event days     0.8000  48.4000  60.50                     800          48,400.0
+      Without major event days  0.4000  24.0000  60.00                     400          24,000.0
+
+      Major event days   SAIFI    SAIDI  CAIDI  Customer interruptions  Customer minutes
+      2026-03-02        0.4000  24.4000  61.00                     400          24,400.0
+
+      By feeder, with and without major event days
+                           With      With   With  Without  Without  Without
+      Feeder  Customers   SAIFI     SAIDI  CAIDI    SAIFI    SAIDI    CAIDI
+      F1            600  0.0000    0.0000    n/a   0.0000   0.0000      n/a
+      F2            400  2.0000  121.0000  60.50   1.0000  60.0000    60.00
+      """)
+  })
+}
+
 test "a feeder with no outages is listed, and one with no customers isn't" with scenarios {
   with_tool(() => {
     write_storm()
@@ -96,6 +133,38 @@ test "outages keeps the log's fractions of a second" with scenarios {
     expect run_command("outages net.csv --log log.csv --shortest 500ms") == printed("""
       section,feeder,customers,start,end,minutes
       C,F1,300,2026-03-01 10:00:00.100,2026-03-01 10:00:00.700,0.010
+      """)
+  })
+}
+
+test "each feeder can have a file of its own, with its columns in any order" with scenarios {
+  with_tool(() => {
+    write_file(
+      "f1.csv",
+      """
+        kind,name,feeder,customers,from,to
+        substation,North,,,,
+        section,C,F1,300,,
+        switch,CB1,,,North,C
+        tie,T,,,C,D
+        """,
+    )
+    write_file(
+      "f2.csv",
+      """
+        name,kind,from,to,customers,feeder
+        CB2,switch,South,D,,
+        D,section,,,400,F2
+        South,substation,,,,
+        """,
+    )
+    write_file("log.csv", one_day_log([
+      "10:00,open,CB2", "10:05,close,T", "11:00,close,CB2", "11:01,open,T", "12:00,open,CB1",
+      "12:04:59,close,CB1",
+    ]))
+    expect run_command("outages f1.csv f2.csv --log log.csv --shortest 5m") == printed("""
+      section,feeder,customers,start,end,minutes
+      D,F2,400,2026-03-01 10:00:00,2026-03-01 10:05:00,5.000
       """)
   })
 }

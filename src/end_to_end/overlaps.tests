@@ -127,6 +127,36 @@ test "an extra row can still get the logs refused, after the warning of repeats"
   })
 }
 
+test "an outage that neither log ends is refused, after the warning of repeats" with scenarios {
+  with_tool(() => {
+    write_file("a.csv", one_day_log(["10:00,open,CB2", "11:00,close,CB2"]))
+    write_file("b.csv", one_day_log(["11:00,close,CB2"]) + "2026-03-02 09:00,open,S2")
+    expect run_command("daily net.csv --log a.csv --log b.csv --shortest 5m") == refused(
+      1,
+      `"C" lost power on 2026-03-02 and is still out where the log ends: add its restoration, `
+        + "or end the period before that day with --to",
+      after: skipped("b.csv", "1 row that repeats"),
+    )
+  })
+}
+
+test "logs that are split by source take a shared time's rows in their own order" with scenarios {
+  with_tool(() => {
+    write_file("faults.csv", log_with_causes(["10:00,fault,B,tree", "11:00,repair,B,"]))
+    write_file("switching.csv", log_with_causes(["10:00,open,CB1,planned", "11:00,close,CB1,"]))
+    (logs, cause) = each(
+      ("--log faults.csv --log switching.csv", "tree"),
+      ("--log switching.csv --log faults.csv", "planned"),
+    )
+    expect run_command("outages net.csv {logs} --shortest 5m --by-cause") == printed("""
+      section,feeder,customers,start,end,minutes,cause
+      A,F1,100,2026-03-01 10:00:00,2026-03-01 11:00:00,60.000,planned
+      B,F1,200,2026-03-01 10:00:00,2026-03-01 11:00:00,60.000,{cause}
+      C,F1,300,2026-03-01 10:00:00,2026-03-01 11:00:00,60.000,{cause}
+      """)
+  })
+}
+
 test "logs that disagree about a cause give no figures by cause" with scenarios {
   with_tool(() => {
     write_file("a.csv", log_with_causes(["10:00,open,S2,planned", "11:00,close,S2,crew"]))
@@ -202,6 +232,16 @@ test "histories that overlap give the report of the whole, and a warning" with s
         stdout: run_command(year_report).stdout,
         stderr: empty_months(7, "2026-01") + skipped(second, "3 rows that repeat", "history"),
       }
+  })
+}
+
+test "histories that disagree about a day give no report" with scenarios {
+  with_tool(() => {
+    write_file("early.csv", "date,saidi\n2025-01-01,24\n2025-01-02,24")
+    write_file("late.csv", "date,saidi\n2025-01-02,25\n2025-01-03,7")
+    files = "net.csv --log log.csv --history early.csv --history late.csv"
+    expect run_command("report {files} --multiple 2.5 --shortest 5m")
+      == refused(1, "late.csv:2: the SAIDI for 2025-01-02 is 25 here, but 24 at early.csv:3")
   })
 }
 

@@ -121,6 +121,24 @@ test "ditto marks that swallow rows get a warning from every command" with scena
   })
 }
 
+test "a history's notes of two lines get one warning between them" with scenarios {
+  with_tool(() => {
+    write_file(
+      "past.csv",
+      """
+        date,saidi,note
+        2025-01-01,2,
+        2025-01-02,20,"wind,\nthen ice"
+        2025-01-03,5,"see\nabove"
+        """,
+    )
+    outcome =
+      run_command("report net.csv --log log.csv --history past.csv --multiple 2.5 --shortest 5m")
+    expect outcome.exit_code == 0 and outcome.stderr == line_breaks(2, "past.csv:3")
+    expect outcome.stdout.contains("SAIDI above 106.0865 minutes")
+  })
+}
+
 table Note    | cell: Str        | has_break: Bool {
   empty       | ""               | false
   quoted      | `"a, ""b"""`     | false
