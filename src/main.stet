@@ -6,6 +6,7 @@ import time { Date }
 import tzdata
 import zone { Zone }
 import ./causes
+import ./history_file
 import ./input { File, Problem }
 import ./listings
 import ./major_days { Multiple, Threshold }
@@ -83,7 +84,7 @@ fn run(options: Options) -> Text {
   match options.command {
     :report(network, given) => {
       study = load_study(options, network)
-      history = major_days.read_history(given.history.map(read_file), warn)
+      history = history_file.read(given.history.map(read_file), warn)
       report.text(study, Threshold(history, study.period.first, given.multiple))
     }
     :daily(network) => listings.daily(load_study(options, network))

@@ -2,9 +2,7 @@
 import math
 import time { Date }
 import ./indices { Totals }
-import ./input { File, Place, Problem }
-import ./repeats { PastDay }
-import ./warning { Warning, ignore }
+import ./input { Problem }
 
 pub type Multiple = F64 where 0 <= it <= F64.max_value(), "has to be 0 or more"
 
@@ -75,33 +73,4 @@ fn Threshold.of(past: [F64], multiple: Multiple) -> Threshold {
   squares = logarithms.map(logarithm => (logarithm - mean).powi(2))
   deviation = (math.exact_sum(squares) / F64(day_count - 1)).sqrt()
   Threshold { saidi: (mean + multiple * deviation).exp(), mean, deviation, multiple, day_count }
-}
-
-// Returns each day's SAIDI.
-pub fn read_history(files: [File], warn: fn([Warning]) = ignore) -> Map<Date, F64> {
-  var days = Map<Date, PastDay>(), warnings = List<Warning>()
-  for file in files {
-    var history = Map<Date, PastDay>()
-    warnings += file.each_row(["date", "saidi"], (place, cells) => {
-      add_row(edit history, place, cells)
-    })
-
-    count = repeats.add_history(edit days, history)
-    if count > 0 { warnings.push(:repeats(count, file.name, :history)) }
-  }
-
-  warn(warnings)
-  Map.of(days.entry_list(), entry => (entry.key, entry.value.saidi))
-}
-
-fn add_row(edit history: Map<Date, PastDay>, place: Place, cells: [Str]) {
-  day = Date.parse(cells[0])
-    else fail place.problem("\"{cells[0]}\" isn't a date such as 2026-03-01")
-  if history.has(day) { fail place.problem("the history already has {day}") }
-  history[day] = PastDay { saidi: read_saidi(place, cells[1]), place }
-}
-
-fn read_saidi(place: Place, cell: Str) -> F64 {
-  if cell.to_float() is some(saidi) and 0 <= saidi <= F64.max_value() { return saidi }
-  fail place.problem("\"{cell}\" isn't a SAIDI, which is a number of minutes from 0 up")
 }

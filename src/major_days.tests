@@ -1,4 +1,4 @@
-import ./samples { date, warnings_from }
+import ./samples { date, sample_history }
 
 // Returns the threshold for 2026, if these were the SAIDI of the days just before it.
 fn threshold_of(values: [F64], multiple: Multiple) -> Threshold {
@@ -9,10 +9,6 @@ fn threshold_of(values: [F64], multiple: Multiple) -> Threshold {
   }
 
   Threshold(history, first_day, multiple)
-}
-
-fn history_of(rows: Str) -> Map<Date, F64> {
-  read_history([File { name: "past.csv", text: "date,saidi\n{rows}" }])
 }
 
 // The expected figures were worked out with Python's statistics.mean and statistics.stdev.
@@ -50,7 +46,7 @@ test "no day exceeds a threshold that's too large for a number" {
 }
 
 test "the period's own days, and later ones, don't move its threshold" {
-  history = history_of("2026-01-01,900\n2025-12-31,4\n2030-01-01,900\n2019-05-05,1")
+  history = sample_history("2026-01-01,900\n2025-12-31,4\n2030-01-01,900\n2019-05-05,1")
   threshold = Threshold(history, date("2026-01-01"), 0)
   expect threshold.day_count == 2 and threshold.saidi.to_fixed(9) == "2.000000000"
 }
@@ -59,65 +55,5 @@ test "one day has no deviation" {
   expect threshold_of([0, 3, 0], 2.5) fails Problem {
     message: "the threshold needs at least 2 days before 2026-01-01 with a SAIDI above zero, "
       + "and the history has 1",
-  }
-}
-
-test "a history that's malformed, or has a day twice, is refused" {
-  cell = each("", "-0.1", "nan", "inf", "1e999", "n/a")
-  expect history_of("2025-01-01,{cell}") fails Problem {
-    message: "past.csv:2: \"{cell}\" isn't a SAIDI, which is a number of minutes from 0 up",
-  }
-
-  expect history_of("2025-02-29,1") fails Problem {
-    message: `past.csv:2: "2025-02-29" isn't a date such as 2026-03-01`,
-  }
-
-  expect history_of("2025-01-01,1\n2025-01-01,1") fails Problem {
-    message: "past.csv:3: the history already has 2025-01-01",
-  }
-}
-
-// Reads these rows as the files 1.csv, 2.csv and so on.
-fn histories(texts: [Str], warn: fn([Warning]) = ignore) -> Map<Date, F64> {
-  files = List.filled_by(texts.size, at => {
-    File { name: "{at + 1}.csv", text: "date,saidi\n{texts[at]}" }
-  })
-
-  read_history(files, warn)
-}
-
-test "a day that an earlier history has is used once, however its SAIDI is written" {
-  texts = [
-    "2025-01-01,12\n2025-01-02,0",
-    "2025-01-03,7",
-    "2025-01-02,-0.0\n2025-01-04,1\n2025-01-01,1.20e1",
-    "2025-01-04,1",
-  ]
-
-  expect histories(texts) == history_of("2025-01-01,12\n2025-01-02,0\n2025-01-03,7\n2025-01-04,1")
-  expect warnings_from(warn => histories(texts, warn)) == [
-    "3.csv: skipped 2 rows that repeat an earlier history, so check that it's the right file",
-    "4.csv: skipped 1 row that repeats an earlier history, so check that it's the right file",
-  ]
-}
-
-test "histories that disagree about a day are refused, in either order" {
-  other = each("0", "13", "12.000000000000002")
-  expect histories(["2025-01-01,12", "2025-01-02,5\n2025-01-01,{other}"]) fails Problem {
-    message: "2.csv:3: the SAIDI for 2025-01-01 is {other} here, but 12 at 1.csv:2",
-  }
-
-  expect histories(["2025-01-01,{other}", "", "2025-01-01,12"]) fails Problem {
-    message: "3.csv:2: the SAIDI for 2025-01-01 is 12 here, but {other} at 1.csv:2",
-  }
-}
-
-test "a repeat is still refused if it's malformed, or is in its own file twice" {
-  expect histories(["2025-01-01,1", "2025-01-01,n/a"]) fails Problem {
-    message: `2.csv:2: "n/a" isn't a SAIDI, which is a number of minutes from 0 up`,
-  }
-
-  expect histories(["2025-01-01,1", "2025-01-01,1\n2025-01-01,1"]) fails Problem {
-    message: "2.csv:3: the history already has 2025-01-01",
   }
 }

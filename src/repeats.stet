@@ -1,5 +1,4 @@
-// Joins files that overlap, by skipping the rows that repeat an earlier file's.
-import time { Date }
+// Joins logs that overlap, by skipping the rows that repeat an earlier log's.
 import ./causes { Cause }
 import ./event_log { Event }
 import ./grid { Change }
@@ -145,49 +144,4 @@ pub fn Logs.into_events(take self) -> List<Event> {
   }
 
   events
-}
-
-// A row of a history, without its date.
-pub data PastDay { saidi: F64, place: Place } where saidi >= 0
-
-// Adds one history's days to those of the `earlier` ones, and returns how many were repeats.
-pub fn add_history(edit earlier: Map<Date, PastDay>, history: Map<Date, PastDay>) -> Size {
-  // Each day of either is there once, as the earlier one has it.
-  claim if succeeds {
-    every day: Date {
-      identical(earlier.get(day), (old earlier).get(day) else history.get(day))
-    }
-  }
-
-  claim if succeeds {
-    result == history.keys().count(day => (old earlier).has(day))
-  }
-
-  claim fails == any day, row in history {
-    (old earlier).get(day) is some(first) and first.saidi != row.saidi
-  }
-
-  // No history's SAIDI is overruled, so it can't matter which came first.
-  claim if succeeds {
-    every day, row in history { earlier.get(day) is some(kept) and kept.saidi == row.saidi }
-  }
-
-  var count = 0
-  for day, row in history {
-    first = earlier.get(day) else {
-      earlier[day] = row
-      continue
-    }
-
-    // Skipping this would let the order of the files choose the threshold.
-    if row.saidi != first.saidi {
-      fail row.place.problem(
-        "the SAIDI for {day} is {row.saidi} here, but {first.saidi} at {first.place}"
-      )
-    }
-
-    count += 1
-  }
-
-  count
 }

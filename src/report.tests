@@ -2,6 +2,7 @@
 import tzdata
 import zone { Zone }
 import ./event_log
+import ./history_file
 import ./input { File, Problem }
 import ./listings
 import ./model {
@@ -66,7 +67,7 @@ fn check_listings(study: Study, model: Model, days: [Date], outages: [ModelOutag
 }
 
 fn threshold_of(study: Study, history: History) -> Threshold {
-  past = major_days.read_history([history.file(study.period.first)])
+  past = history_file.read([history.file(study.period.first)])
   Threshold(past, study.period.first, history.multiple)
 }
 
@@ -328,10 +329,10 @@ test "a history that's split by date into overlapping files gives the whole one'
 ) {
   (history, first_day) = (History(past, multiple), date("2026-01-01"))
   (files, warnings) = history.split(first_day, split)
-  whole = major_days.read_history([history.file(first_day)])
-  joined = major_days.read_history(files)
+  whole = history_file.read([history.file(first_day)])
+  joined = history_file.read(files)
   expect joined == whole
-  expect warnings_from(warn => major_days.read_history(files, warn)) == warnings
+  expect warnings_from(warn => history_file.read(files, warn)) == warnings
   if history.threshold() is none { return }
 
   // The days are in another order, which mustn't change even the last bit.

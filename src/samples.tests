@@ -2,6 +2,7 @@
 import time
 import ./counting { Interruption }
 import ./event_log { Event }
+import ./history_file
 import ./input { File }
 import ./network { Network }
 import ./network_file
@@ -57,6 +58,11 @@ pub fn one_day_log(rows: [Str]) -> Text {
 
 // Makes a log from rows such as "10:00,open,S1,planned", all on March 1.
 pub fn log_with_causes(rows: [Str]) -> Text { one_day_log(rows).replace("name\n", "name,cause\n") }
+
+// Reads a history with these rows.
+pub fn sample_history(rows: Str) -> Map<time.Date, F64> {
+  history_file.read([File { name: "past.csv", text: "date,saidi\n{rows}" }])
+}
 
 pub fn date(text: Str) -> time.Date { time.Date.parse(text) else panic("a test's dates are valid") }
 

@@ -7,7 +7,7 @@
 //   1. network_file.read         each file's line breaks
 //   2. event_log.read            each file's line breaks, and then its repeats
 //   3. the replay, in Study.new  the other kinds, in the order below
-//   4. major_days.read_history   each file's line breaks, and then its repeats, in `report` only
+//   4. history_file.read         each file's line breaks, and then its repeats, in `report` only
 import time { YearMonth }
 import ./counting { Period }
 import ./input { Place }
