@@ -1,4 +1,5 @@
-// Joins logs that overlap, by skipping the rows that repeat an earlier log's.
+// Joins logs that overlap. A row that repeats an earlier log's is skipped, but its cause fills in
+// that row's blank, and is refused if that row has another.
 import ./causes { Cause }
 import ./event_log { Event }
 import ./grid { Change }
@@ -26,38 +27,56 @@ spec fn extras(log: [Event], earlier: [Event]) -> [Event] {
   if times(log, Row.of(last)) > times(earlier, Row.of(last)) { rest + [last] } else { rest }
 }
 
+// Where these events have the row for the nth time.
+spec fn position(events: [Event], row: Row, nth: Int) -> Int? {
+  claim (result is not none) == (1 <= nth <= times(events, row))
+  claim if result is some(at) { 0 <= at < events.size and Row.of(events[at]) == row }
+  claim if result is some(at) { times(events[..at + 1], row) == nth }
+
+  last = events.last() else return none
+  if Row.of(last) == row and times(events, row) == nth { return events.size - 1 }
+  position(events[..events.size - 1], row, nth)
+}
+
 // The cause that's written on the row's nth time in these events.
 spec fn cause_on(events: [Event], row: Row, nth: Int) -> Cause? {
   claim if nth > times(events, row) { result is none }
 
-  last = events.last() else return none
-  if Row.of(last) == row and times(events, row) == nth { return last.cause }
-  cause_on(events[..events.size - 1], row, nth)
+  events[try position(events, row, nth)].cause
 }
 
 spec fn is_merged(merged: Cause?, a: Cause?, b: Cause?) -> Bool {
   merged == (a else b) and merged == (b else a)
 }
 
-data WrittenCause { cause: Cause, place: Place }
-
-// The events of the logs so far, without their repeats. `most` has the most times that any one of
-// those logs has each row. `causes` has the first cause that any of them wrote on a row's nth time.
-pub type Logs {
-  pub readonly events: List<Event>,
-  most: Map<Row, Size>,
-  causes: Map<(Row, Size), WrittenCause>,
+spec fn are_merged(merged: [Event], a: [Event], b: [Event]) -> Bool {
+  every row: Row, nth: Size {
+    is_merged(cause_on(merged, row, nth), cause_on(a, row, nth), cause_on(b, row, nth))
+  }
 }
-  claim every row: Row { (@most.get(row) else 0) == times(@events, row) }
 
-spec fn Logs.cause(self, row: Row, nth: Size) -> Cause? { @causes.get((row, nth))?.cause }
+spec fn differ_only_in_causes(a: [Event], b: [Event]) -> Bool {
+  a.size == b.size and every at, event in a { event == Event { ..b[at], cause: event.cause } }
+}
 
-pub fn Logs.new() -> Logs { Logs { events: [], most: Map(), causes: Map() } }
+// The logs so far, joined.
+pub type Logs {
+  // Their events without the repeats, each with the cause that any of the logs wrote on it.
+  pub readonly events: List<Event>,
+  positions: Map<(Row, Size), Size>,  // Where `events` has each row for the nth time.
+  filled_from: Map<Size, Place>,      // The repeat that filled in the cause at a position.
+}
+  claim every row: Row, nth: Size { @positions.get((row, nth)) == position(@events, row, nth) }
+
+pub fn Logs.new() -> Logs { Logs { events: [], positions: Map(), filled_from: Map() } }
 
 // Adds one log's events, in the order they're written, and returns how many were repeats.
 pub fn Logs.add(edit self, take log: List<Event>) -> Size {
   // The earlier events keep their places, and all that's skipped is counted.
-  claim if succeeds { @events == old @events + extras(old log, old @events) }
+  claim if succeeds {
+    differ_only_in_causes(@events, old @events + extras(old log, old @events))
+  }
+
   claim if succeeds { @events.size + result == (old @events).size + (old log).size }
 
   // No event is lost or doubled, whichever log came first.
@@ -68,11 +87,7 @@ pub fn Logs.add(edit self, take log: List<Event>) -> Size {
   }
 
   // A written cause fills in a blank. None is lost, made up or overruled, whichever log came first.
-  claim if succeeds {
-    every row: Row, nth: Size {
-      is_merged(@cause(row, nth), (old self).cause(row, nth), cause_on(old log, row, nth))
-    }
-  }
+  claim if succeeds { are_merged(@events, old @events, old log) }
 
   // Only a written cause can get a log refused here.
   claim if fails {
@@ -81,34 +96,25 @@ pub fn Logs.add(edit self, take log: List<Event>) -> Size {
 
   var seen = Map<Row, Size>(), count = 0
   for done, event in take log {
-    invariant @events == old @events + extras((old log)[..done], old @events)
+    invariant differ_only_in_causes(@events, old @events + extras((old log)[..done], old @events))
     invariant @events.size + count == (old @events).size + done
     invariant every each: Row { (seen.get(each) else 0) == times((old log)[..done], each) }
-    invariant every each: Row { (@most.get(each) else 0) == times(@events, each) }
+    invariant every each: Row, n: Size { @positions.get((each, n)) == position(@events, each, n) }
     invariant every each: Row {
-      (@most.get(each) else 0) == max(times(old @events, each), seen.get(each) else 0)
+      times(@events, each) == max(times(old @events, each), seen.get(each) else 0)
     }
 
-    invariant every each: Row, n: Size {
-      is_merged(@cause(each, n), (old self).cause(each, n), cause_on((old log)[..done], each, n))
-    }
+    invariant are_merged(@events, old @events, (old log)[..done])
 
     row = Row.of(event)
     nth = (seen.get(row) else 0) + 1
     seen[row] = nth
 
-    // Skipping a different cause would let the order of the files choose between them.
-    if event.cause is some(cause) {
-      first = @causes.get_or_insert((row, nth), WrittenCause { cause, place: event.place })
-      if first.cause != cause {
-        fail event.place.problem("this repeats {first.place}, but has a different cause")
-      }
-    }
-
-    if nth <= (@most.get(row) else 0) {
+    if @positions.get((row, nth)) is some(at) {
+      @fill_in_cause(at, event)
       count += 1
     } else {
-      @most[row] = nth
+      @positions[(row, nth)] = @events.size
       @events.push(event)
     }
   }
@@ -116,32 +122,21 @@ pub fn Logs.add(edit self, take log: List<Event>) -> Size {
   count
 }
 
-// Whether `filled` is the event, which is its row's nth, with any cause that was written on it.
-spec fn Logs.is_filled_in(self, filled: Event, event: Event, nth: Int) -> Bool {
-  Size.of(nth) is some(n)
-    and filled == Event { ..event, cause: @cause(Row.of(event), n) else event.cause }
+// Gives the event at this position any cause that its repeat has.
+fn Logs.fill_in_cause(edit self, at: Size, repeat: Event) {
+  cause = repeat.cause else return
+  if @events[at].cause is none {
+    @events[at].cause = cause
+    @filled_from[at] = repeat.place
+  } else if @events[at].cause != cause {
+    // Skipping this would let the order of the files choose between the causes.
+    first = @filled_from.get(at) else @events[at].place
+    fail repeat.place.problem("this repeats {first}, but has a different cause")
+  }
 }
 
-// Returns the events, each with the cause that any of the logs wrote on it.
 pub fn Logs.into_events(take self) -> List<Event> {
-  claim result.size == (old @events).size
-  claim every at, event in old @events {
-    (old self).is_filled_in(result[at], event, times((old @events)[..at + 1], Row.of(event)))
-  }
+  claim result == old @events
 
-  var events = take @events, seen = Map<Row, Size>()
-  if @causes.is_empty() { return events }
-
-  for done, edit event in events {
-    invariant every each: Row {
-      (seen.get(each) else 0) == times((old @events)[..done], each)
-    }
-
-    row = Row.of(event)
-    nth = (seen.get(row) else 0) + 1
-    seen[row] = nth
-    if @causes.get((row, nth)) is some(written) { event.cause = written.cause }
-  }
-
-  events
+  take @events
 }
