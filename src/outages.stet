@@ -6,6 +6,7 @@ import ./causes { Cause }
 import ./event_log { Event, is_in_order }
 import ./exclusions { Exclusions }
 import ./grid { Change, Grid }
+import ./long_outages { LongOutages }
 import ./network { Network }
 import ./switching { contradicts, has_power_after }
 
@@ -24,32 +25,6 @@ fn Onset.of(event: Event, cause: Cause) -> Onset { Onset { at: event.at, day: ev
 // An outage that's still going on where the log ends.
 pub data Unfinished { node: Size, onset: Onset }
 
-// How many outages there are of some kind, and the longest. Of equally long ones that's the
-// earliest, and then the first in the network's files.
-pub data Tally { count: Size = 0, longest: Outage? = none }
-
-spec fn Tally.is_of(self, outages: [Outage]) -> Bool {
-  @count == outages.size and match @longest {
-    none => outages.size == 0
-    some(longest) => outages.has(longest) and every other in outages { is_ranked(longest, other) }
-  }
-}
-
-spec fn is_ranked(first: Outage, second: Outage) -> Bool {
-  lead = (first.end.micros() - first.start.micros()) - (second.end.micros() - second.start.micros())
-  lead > 0
-    or (lead == 0 and first.start < second.start)
-    or (lead == 0 and first.start == second.start and first.node <= second.node)
-}
-
-fn Tally.add(edit self, outage: Outage) {
-  @count += 1
-  if @longest is some(longest) and longest.rank() <= outage.rank() { return }
-  @longest = outage
-}
-
-fn Outage.rank(self) -> (Duration, Moment, Size) { (-@length(), @start, @node) }
-
 // `outages` are all that ended, in that order. There can be far more of them than events, so only
 // those in `kept` are stored, while `exclusions` and `tally` sum up other kinds without storing
 // them.
@@ -57,7 +32,7 @@ pub data Trace {
   outages: ProofOnly<List<Outage>>,
   kept: List<Outage>,
   exclusions: Exclusions,
-  tally: Tally,
+  tally: LongOutages,
   unfinished: List<Unfinished>,
 }
 
@@ -164,11 +139,11 @@ pub fn trace(
     outages: proof_only([]),
     kept: [],
     exclusions,
-    tally: Tally {},
+    tally: LongOutages {},
     unfinished: [],
   }
 
-  var grid = Grid.new(network), kept = List<Outage>(), tally = Tally {}
+  var grid = Grid.new(network), kept = List<Outage>(), tally = LongOutages {}
   var blame = Blame(events, network)
   spec var outages = List<Outage>()
 

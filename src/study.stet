@@ -6,12 +6,13 @@ import ./counting { Interruption, Period }
 import ./event_log
 import ./exclusions { Exclusions }
 import ./fed_faults
+import ./gaps
 import ./input { File }
+import ./long_outages
 import ./network { Network }
 import ./network_file
 import ./outages { Outage }
 import ./ties
-import ./unlikely_dates
 import ./warning { Warning, ignore }
 
 pub data Choices {
@@ -70,15 +71,15 @@ pub fn Study.new(
     network,
     events,
     outage => counting.counts(outage, network, period, choices.shortest),
-    outage => unlikely_dates.is_very_long(outage, network, period, clock),
+    outage => long_outages.is_very_long(outage, network, period, clock),
     excluded,
   )
 
   interruptions = counting.interruptions(network, trace, period)
   warn(fed_faults.warnings(network, events, period, choices.shortest))
   warn(ties.warnings(network, events, period))
-  warn(unlikely_dates.long_outage_warnings(trace.tally, network, choices.local_zone))
-  warn(unlikely_dates.gap_warnings(events, period))
+  warn(trace.tally.warnings(network, choices.local_zone))
+  warn(gaps.warnings(events, period))
   warn(trace.exclusions.warnings(causes))
 
   Study {

@@ -11,7 +11,7 @@
 import time { YearMonth }
 import ./counting { Period }
 import ./input { Place }
-import ./unlikely_dates { long_days }
+import ./long_outages { long_days }
 
 pub type FileKind = log | history
 

@@ -1,44 +1,12 @@
-// Warns of dates that could be right, but are likelier to be mistakes.
+// Warns of a period, or of whole months in it, with no events. The wrong year's log would otherwise
+// give a perfect report, and a month whose log was left out would count as one without outages.
 import time { YearMonth }
-import zone { Zone }
 import ./counting { Period }
-import ./event_log { Event, time_text }
-import ./network { Network }
-import ./outages { Outage, Tally }
+import ./event_log { Event }
 import ./warning { Warning }
 
-pub const long_days = 14
-
-// Whether the outage needs a warning. It needn't count, since a mistyped start can be what moved it
-// out of the period.
-pub fn is_very_long(outage: Outage, network: Network, period: Period, clock: Zone) -> Bool {
-  claim result
-    == (network.nodes.get(outage.node)?.kind is some(:section(_, customers))
-      and customers > 0
-      and outage.end.micros() - outage.start.micros() > 20_160 * 60_000_000
-      and outage.day <= period.last
-      and clock.to_local(outage.end).date >= period.first)
-
-  outage.length() > long_days * 24h
-    and network.nodes[outage.node].customers() > 0
-    and outage.day <= period.last
-    and clock.to_local(outage.end).date >= period.first
-}
-
-// One warning stands for them all, since a single mistyped date can affect thousands of sections.
-pub fn long_outage_warnings(
-  very_long: Tally,
-  network: Network,
-  local_zone: Zone?,
-) -> List<Warning> {
-  longest = very_long.longest else return []
-  (start, end) = (time_text(longest.start, local_zone), time_text(longest.end, local_zone))
-  [:long_outages(very_long.count, start, end, network.nodes[longest.node].name)]
-}
-
-// The wrong year's log would otherwise give a perfect report, and a month whose log was left out
-// would count as one without outages.
-pub fn gap_warnings(events: [Event], period: Period) -> List<Warning> {
+// Returns at most one warning.
+pub fn warnings(events: [Event], period: Period) -> List<Warning> {
   claim result.any(warning => warning is :empty_period(_))
     == not any event in events { period.first <= event.day <= period.last }
 

@@ -1,0 +1,61 @@
+// Warns of outages of more than 14 days, which could be right, but are likelier to have a mistyped
+// date. One warning stands for them all, since a single date can affect thousands of sections.
+import zone { Zone }
+import ./counting { Period }
+import ./event_log { time_text }
+import ./network { Network }
+import ./outages { Outage }
+import ./warning { Warning }
+
+pub const long_days = 14
+
+// Whether the outage needs a warning. It needn't count, since a mistyped start can be what moved it
+// out of the period.
+pub fn is_very_long(outage: Outage, network: Network, period: Period, clock: Zone) -> Bool {
+  claim result
+    == (network.nodes.get(outage.node)?.kind is some(:section(_, customers))
+      and customers > 0
+      and outage.end.micros() - outage.start.micros() > 20_160 * 60_000_000
+      and outage.day <= period.last
+      and clock.to_local(outage.end).date >= period.first)
+
+  outage.length() > long_days * 24h
+    and network.nodes[outage.node].customers() > 0
+    and outage.day <= period.last
+    and clock.to_local(outage.end).date >= period.first
+}
+
+// How many very long outages there are, and the longest. Of equally long ones that's the earliest,
+// and then the first in the network's files.
+pub data LongOutages { count: Size = 0, longest: Outage? = none }
+
+pub spec fn LongOutages.is_of(self, outages: [Outage]) -> Bool {
+  @count == outages.size and match @longest {
+    none => outages.size == 0
+    some(longest) => outages.has(longest)
+      and every other in outages { is_longer_or_first(longest, other) }
+  }
+}
+
+spec fn is_longer_or_first(first: Outage, second: Outage) -> Bool {
+  lead = (first.end.micros() - first.start.micros()) - (second.end.micros() - second.start.micros())
+  lead > 0
+    or (lead == 0 and first.start < second.start)
+    or (lead == 0 and first.start == second.start and first.node <= second.node)
+}
+
+pub fn LongOutages.add(edit self, outage: Outage) {
+  @count += 1
+  if @longest is some(longest) and longest_first(longest) <= longest_first(outage) { return }
+  @longest = outage
+}
+
+fn longest_first(outage: Outage) -> (Duration, Moment, Size) {
+  (-outage.length(), outage.start, outage.node)
+}
+
+pub fn LongOutages.warnings(self, network: Network, local_zone: Zone?) -> List<Warning> {
+  longest = @longest else return []
+  (start, end) = (time_text(longest.start, local_zone), time_text(longest.end, local_zone))
+  [:long_outages(@count, start, end, network.nodes[longest.node].name)]
+}
