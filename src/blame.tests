@@ -1,7 +1,6 @@
 import ./input { File }
 import ./network_file
-import ./outages
-import ./samples { two_feeders }
+import ./samples { all_outages, two_feeders }
 
 // Returns the section and cause of each outage, sorted, after rows such as "10:00,open,S1,planned".
 // The network also has X, which has no customers, beyond D, and Y and Z beyond that.
@@ -11,9 +10,9 @@ fn blamed(rows: [Str]) -> Text {
   network = network_file.read([File { name: "net.csv", text: "{two_feeders}\n{more}" }])
   text = "time,action,name,cause\n" + rows.map(row => "2026-03-01 {row}\n").join("")
   log = event_log.read([File { name: "log.csv", text }], network, none, needs_causes: true)
-  trace = outages.trace(network, log.events, _ => true, _ => false)
-  found = trace.kept.map(outage => (outage.node, outage.cause))
-    + trace.unfinished.map(out => (out.node, out.onset.cause))
+  traced = all_outages(network, log.events)
+  found = traced.ended.map(outage => (outage.node, outage.cause))
+    + traced.unfinished.map(out => (out.node, out.onset.cause))
   found
     .filter(((node, _)) => network.nodes[node].customers() > 0)
     .map(((node, cause)) => "{network.nodes[node].name} {log.causes.names[cause]}")

@@ -3,7 +3,7 @@ import time { Date }
 import ./event_log { Event }
 import ./input { Problem }
 import ./network { Network }
-import ./outages { Outage, Trace }
+import ./outages { Outage, Unfinished }
 
 // The days that are reported on, including both ends.
 pub data Period { first: Date, last: Date } where first <= last
@@ -62,11 +62,16 @@ pub fn counts(outage: Outage, network: Network, period: Period, shortest: Durati
     and network.nodes[outage.node].customers() > 0
 }
 
-// `trace` has kept just the outages that count.
-pub fn interruptions(network: Network, trace: Trace, period: Period) -> List<Interruption> {
-  require trace.unfinished.all(out => out.node < network.nodes.size)
+// `counted` has just the outages that count.
+pub fn interruptions(
+  network: Network,
+  counted: [Outage],
+  unfinished: [Unfinished],
+  period: Period,
+) -> List<Interruption> {
+  require unfinished.all(out => out.node < network.nodes.size)
 
-  claim if succeeds { result.map(kept => kept.outage) == trace.kept }
+  claim if succeeds { result.map(kept => kept.outage) == counted }
 
   claim if succeeds {
     every kept in result {
@@ -75,12 +80,12 @@ pub fn interruptions(network: Network, trace: Trace, period: Period) -> List<Int
   }
 
   // There are no figures while any customer's minutes in the period are unknown.
-  claim fails == any out in trace.unfinished {
+  claim fails == any out in unfinished {
     network.nodes[out.node].customers() > 0 and out.onset.day <= period.last
   }
 
-  check_finished(network, trace, period)
-  trace.kept.map(outage => {
+  check_finished(network, unfinished, period)
+  counted.map(outage => {
     :section(feeder, customers) =
       network.nodes[outage.node].kind else panic("a substation's outage doesn't count")
     Interruption { outage, feeder, customers }
@@ -89,12 +94,12 @@ pub fn interruptions(network: Network, trace: Trace, period: Period) -> List<Int
 
 // One that began before the period is refused too, since a restoration that's missing from the log
 // would hide all of those customers' later outages.
-fn check_finished(network: Network, trace: Trace, period: Period) {
-  for unfinished in trace.unfinished {
-    node = network.nodes[unfinished.node]
-    if node.customers() > 0 and unfinished.onset.day <= period.last {
+fn check_finished(network: Network, unfinished: [Unfinished], period: Period) {
+  for out in unfinished {
+    node = network.nodes[out.node]
+    if node.customers() > 0 and out.onset.day <= period.last {
       fail Problem {
-        message: "\"{node.name}\" lost power on {unfinished.onset.day} and is still out where the "
+        message: "\"{node.name}\" lost power on {out.onset.day} and is still out where the "
           + "log ends: add its restoration, or end the period before that day with --to",
       }
     }

@@ -1,18 +1,16 @@
 import tzdata
 import ./input { File }
-import ./samples { date, one_day_log, sample_events, sample_network, staged_restoration }
+import ./samples {
+  all_outages, date, one_day_log, sample_events, sample_network, staged_restoration,
+}
 
 // Returns the customers of each interruption in a period from March 1 to `last`.
 fn counted(log: Str, shortest: Duration = 5m, last: Str = "2026-03-01") -> List<Size> {
   network = sample_network()
   period = Period { first: date("2026-03-01"), last: date(last) }
-  trace = outages.trace(
-    network,
-    sample_events(log),
-    each => counts(each, network, period, shortest),
-    _ => false,
-  )
-  interruptions(network, trace, period).map(interruption => interruption.customers)
+  traced = all_outages(network, sample_events(log))
+  kept = traced.ended.filter(outage => counts(outage, network, period, shortest))
+  interruptions(network, kept, traced.unfinished, period).map(each => each.customers)
 }
 
 test "an outage counts if it's at least as long as the shortest" {

@@ -62,6 +62,10 @@ pub spec fn Exclusions.adds_up(self, network: Network) -> Bool {
     and @customer_micros() + micros_in(@left(), network) == micros_in(@offered, network)
 }
 
+pub spec fn Exclusions.is_right(self, network: Network) -> Bool {
+  @has_shares(network) and @adds_up(network)
+}
+
 pub fn Exclusions.new(excluded: [Cause]) -> Exclusions {
   claim result.offered.size == 0
   claim every cause: Cause {
@@ -77,15 +81,14 @@ pub fn Exclusions.new(excluded: [Cause]) -> Exclusions {
 
 // Takes out those of the outages whose causes are excluded, and returns the rest.
 pub fn Exclusions.take_out(edit self, outages: [Outage], network: Network) -> List<Outage> {
-  proved require @has_shares(network) and @adds_up(network)
-  claim @has_shares(network) and @adds_up(network)
+  claim if (old self).is_right(network) { @is_right(network) }
   claim @offered == old @offered + outages
   claim every cause: Cause { @totals.has(cause) == (old @totals).has(cause) }
   claim @left() == (old self).left() + result
 
   var left = List<Outage>()
   for done, outage in outages {
-    invariant @has_shares(network) and @adds_up(network)
+    invariant if (old self).is_right(network) { @is_right(network) }
     invariant @offered == old @offered + outages[..done]
     invariant every cause: Cause { @totals.has(cause) == (old @totals).has(cause) }
     invariant @left() == (old self).left() + left
@@ -100,7 +103,9 @@ pub fn Exclusions.take_out(edit self, outages: [Outage], network: Network) -> Li
       left.push(outage)
     }
 
-    proof one_more(before, self, outage, network)
+    prove if before.is_right(network) { @is_right(network) } by {
+      one_more(before, self, outage, network)
+    }
   }
 
   left

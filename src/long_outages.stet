@@ -27,15 +27,13 @@ pub fn is_very_long(outage: Outage, network: Network, period: Period, clock: Zon
 
 // How many very long outages there are, and the longest. Of equally long ones that's the earliest,
 // and then the first in the network's files.
-pub data LongOutages { count: Size = 0, longest: Outage? = none }
-
-pub spec fn LongOutages.is_of(self, outages: [Outage]) -> Bool {
-  @count == outages.size and match @longest {
-    none => outages.size == 0
-    some(longest) => outages.has(longest)
-      and every other in outages { is_longer_or_first(longest, other) }
+pub type LongOutages { pub readonly found: ProofOnly<List<Outage>>, count: Size, longest: Outage? }
+  claim @count == @found.size
+  claim match @longest {
+    none => @found.size == 0
+    some(longest) => @found.has(longest)
+      and every other in @found { is_longer_or_first(longest, other) }
   }
-}
 
 spec fn is_longer_or_first(first: Outage, second: Outage) -> Bool {
   lead = (first.end.micros() - first.start.micros()) - (second.end.micros() - second.start.micros())
@@ -44,7 +42,30 @@ spec fn is_longer_or_first(first: Outage, second: Outage) -> Bool {
     or (lead == 0 and first.start == second.start and first.node <= second.node)
 }
 
-pub fn LongOutages.add(edit self, outage: Outage) {
+pub fn LongOutages.new() -> LongOutages {
+  LongOutages { found: proof_only([]), count: 0, longest: none }
+}
+
+// Takes note of those of the outages that are very long.
+pub fn LongOutages.look_at(
+  edit self,
+  outages: [Outage],
+  network: Network,
+  period: Period,
+  clock: Zone,
+) {
+  claim @found == old @found + outages.filter(each => is_very_long(each, network, period, clock))
+
+  for done, outage in outages {
+    invariant @found
+      == old @found + outages[..done].filter(each => is_very_long(each, network, period, clock))
+
+    if is_very_long(outage, network, period, clock) { @add(outage) }
+  }
+}
+
+fn LongOutages.add(edit self, outage: Outage) {
+  @found = proof_only(@found + [outage])
   @count += 1
   if @longest is some(longest) and longest_first(longest) <= longest_first(outage) { return }
   @longest = outage

@@ -4,9 +4,7 @@ import ./attribution { cause_at, cause_of, changes_before, loses_power }
 import ./blame { Blame }
 import ./causes { Cause }
 import ./event_log { Event, is_in_order }
-import ./exclusions { Exclusions }
 import ./grid { Change, Grid }
-import ./long_outages { LongOutages }
 import ./network { Network }
 import ./switching { contradicts, has_power_after }
 
@@ -25,16 +23,8 @@ fn Onset.of(event: Event, cause: Cause) -> Onset { Onset { at: event.at, day: ev
 // An outage that's still going on where the log ends.
 pub data Unfinished { node: Size, onset: Onset }
 
-// `outages` are all that ended, in that order. There can be far more of them than events, so only
-// those in `kept` are stored, while `exclusions` and `tally` sum up other kinds without storing
-// them.
-pub data Trace {
-  outages: ProofOnly<List<Outage>>,
-  kept: List<Outage>,
-  exclusions: Exclusions,
-  tally: LongOutages,
-  unfinished: List<Unfinished>,
-}
+// `outages` are all that ended, in that order.
+pub data Trace { outages: ProofOnly<List<Outage>>, unfinished: List<Unfinished> }
 
 spec fn changes_of(events: [Event]) -> [Change] { events.map(event => event.change) }
 
@@ -80,26 +70,11 @@ spec fn Unfinished.covers(self, node: Int, micros: Int) -> Bool {
   @node == node and @onset.at.micros() <= micros
 }
 
-// The network is in its normal state before the first event. An outage that it `should_keep` is
-// taken out instead if its cause is `excluded`.
-pub fn trace(
-  network: Network,
-  events: [Event],
-  should_keep: fn(Outage) -> Bool,
-  should_tally: fn(Outage) -> Bool,
-  excluded: [Cause] = [],
-) -> Trace {
+// Passes the outages that end at each of the log's times to `handle`, and stores none, since there
+// can be far more of them than events. The network is in its normal state before the first event.
+pub fn trace(network: Network, events: [Event], handle: fn([Outage])) -> Trace {
   proved require is_in_order(events)
   claim fails == has_contradiction(network, [], events)
-  claim if succeeds {
-    result.exclusions.offered == result.outages.filter(should_keep)
-      and result.kept == result.exclusions.left()
-      and result.exclusions.has_shares(network)
-      and result.exclusions.adds_up(network)
-      and every cause: Cause { result.exclusions.totals.has(cause) == excluded.has(cause) }
-  }
-
-  claim if succeeds { result.tally.is_of(result.outages.filter(should_tally)) }
 
   // From the first event on, each moment that a node spends without power is in exactly one outage,
   // and each moment with power is in none.
@@ -134,17 +109,8 @@ pub fn trace(
     }
   }
 
-  var exclusions = Exclusions(excluded)
-  first = events.first() else return Trace {
-    outages: proof_only([]),
-    kept: [],
-    exclusions,
-    tally: LongOutages {},
-    unfinished: [],
-  }
-
-  var grid = Grid.new(network), kept = List<Outage>(), tally = LongOutages {}
-  var blame = Blame(events, network)
+  first = events.first() else return Trace { outages: proof_only([]), unfinished: [] }
+  var grid = Grid.new(network), blame = Blame(events, network)
   spec var outages = List<Outage>()
 
   // Spare line may have no power in the normal state. It's out from where the log begins.
@@ -166,10 +132,6 @@ pub fn trace(
 
     // Until the next event, each dark moment is in an outage that has ended, or in an open one.
     invariant is_covered(network, events, done, onsets, outages)
-    invariant tally.is_of(outages.filter(should_tally))
-    invariant exclusions.offered == outages.filter(should_keep) and kept == exclusions.left()
-    invariant exclusions.has_shares(network) and exclusions.adds_up(network)
-    invariant every cause: Cause { exclusions.totals.has(cause) == excluded.has(cause) }
 
     next = instant_end(events, done)
     proof contradiction_joins(network, events, done, next)
@@ -178,14 +140,8 @@ pub fn trace(
     prove grid.changes == changes_of(events[..next])
     proof one_more_instant(network, events, done, next, before, onsets, outages, ended)
     proof still_explained(network, events, done, next, before, onsets)
-    for seen, outage in ended {
-      invariant tally.is_of(outages.filter(should_tally) + ended[..seen].filter(should_tally))
-
-      if should_tally(outage) { tally.add(outage) }
-    }
-
     spec outages += ended
-    kept.append(exclusions.take_out(ended.filter(should_keep), network))
+    handle(ended)
     done = next
   }
 
@@ -201,7 +157,7 @@ pub fn trace(
     if onset is some(began) { unfinished.push(Unfinished { node, onset: began }) }
   }
 
-  Trace { outages: proof_only(outages), kept, exclusions, tally, unfinished }
+  Trace { outages: proof_only(outages), unfinished }
 }
 
 // Returns where the run of events that share the time of `events[start]` ends.

@@ -1,12 +1,14 @@
 import zone
 import ./input { File, Problem }
 import ./network_file
-import ./samples { one_day_log, sample_events, sample_network, staged_restoration, two_feeders }
+import ./samples {
+  all_outages, one_day_log, sample_events, sample_network, staged_restoration, two_feeders,
+}
 
 // Returns each outage as its section, its start and its minutes, sorted.
 fn outages_in(log: Str) -> List<Text> {
   network = sample_network()
-  trace(network, sample_events(log), _ => true, _ => false).kept
+  all_outages(network, sample_events(log)).ended
     .map(outage => {
       "{network.nodes[outage.node].name} {zone.format("%H:%M", outage.start)} {outage.length() / 1m}"
     })
@@ -41,7 +43,7 @@ test "customers on a borrowed supply lose power with the feeder that lends it" {
 
 test "an outage that crosses midnight is one outage, of the day that it began" {
   events = sample_events("time,action,name\n2026-03-01 23:59,open,S2\n2026-03-03 00:09,close,S2")
-  expect trace(sample_network(), events, _ => true, _ => false).kept
+  expect all_outages(sample_network(), events).ended
       .map(outage => "{outage.day} {outage.length() / 1m}")
     == ["2026-03-01 1450"]
 }
@@ -49,15 +51,15 @@ test "an outage that crosses midnight is one outage, of the day that it began" {
 test "an outage that the log doesn't end is kept apart" {
   events = sample_events(one_day_log(["10:00,open,S2", "11:00,fault,C"]))
   onset = Onset { at: events[0].at, day: events[0].day, cause: causes.unknown }
-  traced = trace(sample_network(), events, _ => true, _ => false)
-  expect traced.kept == [] and traced.unfinished == [Unfinished { node: 4, onset }]
+  traced = all_outages(sample_network(), events)
+  expect traced.ended == [] and traced.unfinished == [Unfinished { node: 4, onset }]
 }
 
 test "spare line is out from the first event until it's switched in" {
   spare = File { name: "net.csv", text: "{two_feeders}\nsection,X,F1,0,,\ntie,TX,,,C,X" }
   network = network_file.read([spare])
   log = File { name: "log.csv", text: one_day_log(["10:00,close,T", "10:30,close,TX"]) }
-  expect trace(network, event_log.read([log], network, none).events, _ => true, _ => false).kept
+  expect all_outages(network, event_log.read([log], network, none).events).ended
       .map(outage => outage.length())
     == [30m]
 }

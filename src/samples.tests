@@ -6,6 +6,7 @@ import ./history_file
 import ./input { File }
 import ./network { Network }
 import ./network_file
+import ./outages { Outage, Unfinished }
 import ./study { Choices, Study }
 import ./warning { Warning }
 
@@ -65,6 +66,15 @@ pub fn sample_history(rows: Str) -> Map<time.Date, F64> {
 }
 
 pub fn date(text: Str) -> time.Date { time.Date.parse(text) else panic("a test's dates are valid") }
+
+pub data AllOutages { ended: List<Outage>, unfinished: List<Unfinished> }
+
+// Replays the events, and keeps every outage, whether or not it would count.
+pub fn all_outages(network: Network, events: [Event]) -> AllOutages {
+  var ended = List<Outage>()
+  trace = outages.trace(network, events, more => ended.extend(more))
+  AllOutages { ended, unfinished: trace.unfinished }
+}
 
 // Returns the outages of five minutes or more, over the whole log.
 pub fn sample_interruptions(log: Str) -> List<Interruption> {

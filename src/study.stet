@@ -1,17 +1,17 @@
 // Takes the user's files as far as the interruptions that every command reports on.
 import time { Date }
 import zone { Zone }
-import ./causes { Causes, is_named }
-import ./counting { Interruption, Period }
-import ./event_log
-import ./exclusions { Exclusions }
+import ./causes { Cause, Causes, is_named }
+import ./counting { Interruption, Period, counts }
+import ./event_log { Event, is_in_order }
+import ./exclusions { Exclusions, customers_out }
 import ./fed_faults
 import ./gaps
 import ./input { File }
-import ./long_outages
+import ./long_outages { LongOutages, is_very_long }
 import ./network { Network }
 import ./network_file
-import ./outages { Outage }
+import ./outages { Outage, Trace }
 import ./ties
 import ./warning { Warning, ignore }
 
@@ -39,7 +39,7 @@ pub type Study {
 
   // The outages that count by the user's choices are here, each once, and no others.
   claim @exclusions.offered
-    == @outages.filter(outage => counting.counts(outage, @network, @period, @choices.shortest))
+    == @outages.filter(outage => counts(outage, @network, @period, @choices.shortest))
   claim @interruptions.map(each => each.outage) == @exclusions.left()
   claim @exclusions.has_shares(@network) and @exclusions.adds_up(@network)
 
@@ -67,28 +67,64 @@ pub fn Study.new(
   excluded = causes.add_all(choices.excluded)
   period = Period.choose(choices.from, choices.to, events)
   clock = choices.local_zone else Zone.new_utc()
-  trace = outages.trace(
-    network,
-    events,
-    outage => counting.counts(outage, network, period, choices.shortest),
-    outage => long_outages.is_very_long(outage, network, period, clock),
-    excluded,
-  )
+  Replay { trace, counted, exclusions, very_long } =
+    replay(network, events, period, choices.shortest, clock, excluded)
+  interruptions = counting.interruptions(network, counted, trace.unfinished, period)
 
-  interruptions = counting.interruptions(network, trace, period)
   warn(fed_faults.warnings(network, events, period, choices.shortest))
   warn(ties.warnings(network, events, period))
-  warn(trace.tally.warnings(network, choices.local_zone))
+  warn(very_long.warnings(network, choices.local_zone))
   warn(gaps.warnings(events, period))
-  warn(trace.exclusions.warnings(causes))
+  warn(exclusions.warnings(causes))
 
-  Study {
-    choices,
-    network,
-    causes,
-    period,
-    outages: trace.outages,
-    interruptions,
-    exclusions: trace.exclusions,
+  Study { choices, network, causes, period, outages: trace.outages, interruptions, exclusions }
+}
+
+// What's kept of the log's outages. Only those that count are stored, and the excluded and the very
+// long ones are just added up, so that an outage that doesn't count takes no memory.
+data Replay { trace: Trace, counted: List<Outage>, exclusions: Exclusions, very_long: LongOutages }
+
+fn replay(
+  network: Network,
+  events: [Event],
+  period: Period,
+  shortest: Duration,
+  clock: Zone,
+  excluded: [Cause],
+) -> Replay {
+  proved require is_in_order(events)
+  claim if succeeds {
+    result.exclusions.offered
+        == result.trace.outages.filter(outage => counts(outage, network, period, shortest))
+      and result.counted == result.exclusions.left()
+      and result.exclusions.is_right(network)
+      and every cause: Cause { result.exclusions.totals.has(cause) == excluded.has(cause) }
   }
+
+  claim if succeeds {
+    every outage in result.counted { customers_out(outage, network) > 0 }
+  }
+
+  claim if succeeds {
+    result.very_long.found
+      == result.trace.outages.filter(outage => is_very_long(outage, network, period, clock))
+  }
+
+  var counted = List<Outage>(), exclusions = Exclusions(excluded), very_long = LongOutages()
+  spec var seen = List<Outage>()
+  trace = outages.trace(network, events, ended => {
+    invariant exclusions.offered == seen.filter(each => counts(each, network, period, shortest))
+    invariant counted == exclusions.left()
+    invariant every outage in exclusions.offered { customers_out(outage, network) > 0 }
+    invariant exclusions.is_right(network)
+    invariant every cause: Cause { exclusions.totals.has(cause) == excluded.has(cause) }
+    invariant very_long.found == seen.filter(each => is_very_long(each, network, period, clock))
+
+    would_count = ended.filter(each => counts(each, network, period, shortest))
+    counted.append(exclusions.take_out(would_count, network))
+    very_long.look_at(ended, network, period, clock)
+    spec seen += ended
+  })
+
+  Replay { trace, counted, exclusions, very_long }
 }
