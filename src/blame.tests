@@ -1,15 +1,12 @@
-import ./input { File }
-import ./network_file
-import ./samples { all_outages, two_feeders }
+import ./samples { all_outages, log_csv, log_with_causes, sample_network }
 
 // Returns the section and cause of each outage, sorted, after rows such as "10:00,open,S1,planned".
 // The network also has X, which has no customers, beyond D, and Y and Z beyond that.
 fn blamed(rows: [Str]) -> Text {
   more = "section,X,F2,0,,\nsection,Y,F2,0,,\nsection,Z,F2,0,,\n"
     + "switch,SX,,,D,X\nswitch,SY,,,X,Y\nswitch,SZ,,,Y,Z"
-  network = network_file.read([File { name: "net.csv", text: "{two_feeders}\n{more}" }])
-  text = "time,action,name,cause\n" + rows.map(row => "2026-03-01 {row}\n").join("")
-  log = event_log.read([File { name: "log.csv", text }], network, none, needs_causes: true)
+  network = sample_network(more)
+  log = event_log.read([log_csv(log_with_causes(rows))], network, none, needs_causes: true)
   traced = all_outages(network, log.events)
   found = traced.ended.map(outage => (outage.node, outage.cause))
     + traced.unfinished.map(out => (out.node, out.onset.cause))

@@ -1,13 +1,10 @@
 import tzdata
-import ./samples { one_day_log, sample_network, warnings_from }
+import ./samples {
+  dated_log, log_csv, log_with_causes, one_day_log, sample_events, sample_network, warnings_from,
+}
 
 fn read_rows(rows: Str, zone_name: Str? = none) -> List<Event> {
-  file = File { name: "log.csv", text: "time,action,name\n{rows}" }
-  read(
-    [file],
-    sample_network(),
-    zone_name.map(name => tzdata.load(name) else panic("it exists")),
-  ).events
+  sample_events(dated_log([rows]), zone_name.map(name => tzdata.load(name) else panic("it exists")))
 }
 
 fn problem_with(row: Str, zone_name: Str? = none) -> Text {
@@ -112,9 +109,8 @@ table Suffix | text: Str {
 
 // Reads each time from a file of its own, and returns how long after the earliest each one is.
 fn spacing(times: [(u8, Suffix)], local_zone: Zone?) -> List<Duration> {
-  files = times.map(((hour, suffix)) => File {
-    name: "log.csv",
-    text: "time,action,name\n2026-03-01 {(hour % 24).zero_pad(2)}:00{suffix.text},fault,B",
+  files = times.map(((hour, suffix)) => {
+    log_csv(one_day_log(["{(hour % 24).zero_pad(2)}:00{suffix.text},fault,B"]))
   })
 
   events = read(files, sample_network(), local_zone).events
@@ -136,8 +132,7 @@ test "leaving out a zone whose clocks don't change never changes how long anythi
 
 // Returns the cause that's written on each row, or "-".
 fn written_causes(texts: [Str], needs_causes: Bool = true) -> List<Text> {
-  files = texts.map(text => File { name: "log.csv", text })
-  log = read(files, sample_network(), none, needs_causes)
+  log = read(texts.map(log_csv), sample_network(), none, needs_causes)
   log.events.map(event => event.cause.map(cause => log.causes.names[cause]) else "-")
 }
 
@@ -156,7 +151,7 @@ test "a cause is read from faults and opens only, trimmed and with A to Z in low
 
 test "one log may have causes while another has no such column" {
   with_causes = "cause,time,action,name\ntree,2026-03-01 10:00,fault,B"
-  without = "time,action,name\n2026-03-01 10:00,fault,C"
+  without = one_day_log(["10:00,fault,C"])
   expect written_causes([with_causes, without]) == ["tree", "-"]
 }
 
@@ -218,7 +213,8 @@ test "a log that has a row that can't be read is refused, even if the rest are r
 // Returns the causes that are kept, if each log has a fault on B at one time for each of its cells.
 fn kept_causes(logs: [List<Str>], needs_causes: Bool = true) -> List<Text> {
   texts = logs.map(cells => {
-    "time,action,name,cause\n" + cells.map(cell => "2026-03-01 10:00,fault,B,{cell}\n").join("")
+    rows = cells.map(cell => "10:00,fault,B,{cell}")
+    log_with_causes(rows.map(row => row[..]))
   })
 
   written_causes(texts.map(text => text[..]), needs_causes)
@@ -254,7 +250,9 @@ table Line     | row: Str {
   fault_later  | "10:01,fault,B"
 }
 
-test "any logs keep the rows that the ticket's words do, in order" (logs: [List<Line>; 4]) {
+test "any logs keep, in order, just the rows that no earlier log has as many times" (
+  logs: [List<Line>; 4],
+) {
   var kept = List<(Bool, Text)>()
   for number, log in logs {
     for at, line in log {
@@ -296,7 +294,7 @@ test "a row has the cause that any log wrote on it, and is refused if they wrote
 test "a row whose cause is filled in keeps its place" {
   files = [
     File { name: "1.csv", text: one_day_log(["10:00,fault,B", "10:00,fault,C"]) },
-    File { name: "2.csv", text: "time,action,name,cause\n2026-03-01 10:00,fault,B,tree" },
+    File { name: "2.csv", text: log_with_causes(["10:00,fault,B,tree"]) },
   ]
 
   expect places(read(files, sample_network(), none, needs_causes: true)) == "1.csv:2 1.csv:3"

@@ -1,5 +1,4 @@
 import tzdata
-import ./input { File }
 import ./samples { date, messages, one_day_log, sample_events, sample_network, staged_restoration }
 
 fn warnings_of(log: Str, shortest: Duration = 5m, day: Str = "2026-03-01") -> List<Text> {
@@ -89,14 +88,9 @@ test "a period that has begun doesn't stop because the clocks go back to the day
     2009-10-31 23:30-03:30,repair,B
     """
 
-  network = sample_network()
-  events = event_log.read(
-    [File { name: "log.csv", text }],
-    network,
-    tzdata.load("America/St_Johns"),
-  ).events
+  events = sample_events(text, tzdata.load("America/St_Johns"))
   day = date("2009-11-01")
-  expect warnings(network, events, Period { first: day, last: day }, 5m).size == 1
+  expect warnings(sample_network(), events, Period { first: day, last: day }, 5m).size == 1
 }
 
 test "a fault can be joined to live line at either end of a switch" {

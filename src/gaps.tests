@@ -1,8 +1,7 @@
 import time { Date }
 import tzdata
-import ./input { File }
 import ./model
-import ./samples { date, two_feeders, warnings_from }
+import ./samples { date, dated_log, log_csv, net_csv, warnings_from }
 import ./study { Choices, Study }
 
 // Returns all of a study's warnings, in Chicago. X is a section with no customers.
@@ -12,8 +11,8 @@ pub fn warnings_of(
   to: Str = "2026-12-31",
   shortest: Duration = 5m,
 ) -> List<Text> {
-  network = File { name: "net.csv", text: "{two_feeders}\nsection,X,F1,0,,\nswitch,SX,,,North,X" }
-  log = File { name: "log.csv", text: "time,action,name\n{rows.join("\n")}" }
+  network = net_csv("section,X,F1,0,,\nswitch,SX,,,North,X")
+  log = log_csv(dated_log(rows))
   local_zone = tzdata.load("America/Chicago")
   choices = Choices { shortest, from: date(from), to: date(to), local_zone }
   warnings_from(warn => Study([network], [log], choices, warn))

@@ -1,6 +1,4 @@
-import ./input { File }
-import ./network_file
-import ./samples { sample_network, two_feeders }
+import ./samples { sample_network }
 
 // Makes changes such as "open S1" in turn, and returns the names of the nodes without power.
 fn dark_after(network: Network, steps: [Str]) -> Text {
@@ -44,7 +42,7 @@ test "a node with two supplies can lose either" {
 }
 
 test "a loop that's cut off has no power" {
-  ring = network_file.read([File { name: "net.csv", text: "{two_feeders}\nswitch,R,,,C,A" }])
+  ring = sample_network("switch,R,,,C,A")
   expect dark_after(ring, ["open S1"]) == ""
   expect dark_after(ring, ["open CB1"]) == "A B C"
 }

@@ -1,8 +1,8 @@
 import time { Date }
 import tzdata
 import zone { Zone }
-import ./input { File, Problem }
-import ./samples { date, two_feeders }
+import ./input { Problem }
+import ./samples { date, dated_log, log_csv, moment_in, net_csv }
 import ./study { Choices }
 
 type AnyYear = Int where 0 <= it <= 9999
@@ -31,20 +31,15 @@ fn Written.cell(self) -> Text {
   "{day else panic("it exists")} {@hour.zero_pad(2)}:59:59{offset else ""}"
 }
 
-fn moment_in(local: Zone, cell: Str) -> Moment? {
-  written = try zone.parse_iso8601(cell)
-  if written.moment_in(local) is :unique(at) { at } else { none }
-}
-
 fn is_allowed(local: Zone, at: Moment) -> Bool {
   date("1980-01-01") <= local.to_local(at).date <= date("2099-12-31")
 }
 
 // Returns the start and end that are listed for an outage that's logged with these.
 fn listed(local: Zone, start: Str, end: Str) -> (Moment?, Moment?) {
-  log = File { name: "log.csv", text: "time,action,name\n{start},open,S2\n{end},close,S2" }
+  log = log_csv(dated_log(["{start},open,S2", "{end},close,S2"]))
   choices = Choices { shortest: 0s, from: none, to: none, local_zone: local }
-  study = Study([File { name: "net.csv", text: two_feeders }], [log], choices)
+  study = Study([net_csv()], [log], choices)
   cells = outages(study).lines()[1].split(',').map(cell => Text(cell))
   (moment_in(Zone.new_utc(), cells[3]), moment_in(Zone.new_utc(), cells[4]))
 }

@@ -1,11 +1,11 @@
 import ./network { Feeder, Switch }
-import ./samples { sample_network, two_feeders }
+import ./samples { net_csv, sample_network }
 
 const header = "kind,name,feeder,customers,from,to\n"
 
 // Returns what's wrong with the sample network once it has this row too, on line 13.
 fn problem_with(row: Str) -> Text {
-  _ = read([File { name: "net.csv", text: "{two_feeders}\n{row}" }]) catch e { return e.message }
+  _ = read([net_csv(row)]) catch e { return e.message }
   "nothing"
 }
 

@@ -1,8 +1,7 @@
 import zone
-import ./input { File, Problem }
-import ./network_file
+import ./input { Problem }
 import ./samples {
-  all_outages, one_day_log, sample_events, sample_network, staged_restoration, two_feeders,
+  all_outages, log_csv, one_day_log, sample_events, sample_network, staged_restoration,
 }
 
 // Returns each outage as its section, its start and its minutes, sorted.
@@ -56,9 +55,8 @@ test "an outage that the log doesn't end is kept apart" {
 }
 
 test "spare line is out from the first event until it's switched in" {
-  spare = File { name: "net.csv", text: "{two_feeders}\nsection,X,F1,0,,\ntie,TX,,,C,X" }
-  network = network_file.read([spare])
-  log = File { name: "log.csv", text: one_day_log(["10:00,close,T", "10:30,close,TX"]) }
+  network = sample_network("section,X,F1,0,,\ntie,TX,,,C,X")
+  log = log_csv(one_day_log(["10:00,close,T", "10:30,close,TX"]))
   expect all_outages(network, event_log.read([log], network, none).events).ended
       .map(outage => outage.length())
     == [30m]

@@ -3,14 +3,14 @@ import tzdata
 import zone { Zone }
 import ./event_log
 import ./history_file
-import ./input { File, Problem }
+import ./input { Problem }
 import ./listings
 import ./model {
   Fortnights, Halves, History, Hours, Model, ModelOutage, PastDays, Scenario, Split, Step, Written,
   customers, gap_warnings,
 }
 import ./network_file
-import ./samples { date, warnings_from }
+import ./samples { date, moment_in, warnings_from }
 import ./study { Choices }
 import ./warning { Warning, ignore }
 
@@ -35,16 +35,12 @@ fn system_row(label: Str, outages: [ModelOutage]) -> Text {
     + minutes(outages).to_fixed(1).with_commas()
 }
 
-fn read_back(cell: Str?) -> Moment? {
-  written = try zone.parse_iso8601(try cell)
-  if written.moment_in(Zone.new_utc()) is :unique(at) { at } else { none }
-}
-
 fn check_listings(study: Study, model: Model, days: [Date], outages: [ModelOutage]) {
   // However the times are written, they read back as the same moments.
   for at, line in listings.outages(study).lines()[1..] {
-    expect read_back(line.split(',').get(3)) == outages[at].start
-    expect read_back(line.split(',').get(4)) == outages[at].end
+    cells = line.split(',').list()
+    expect moment_in(Zone.new_utc(), cells[3]) == outages[at].start
+    expect moment_in(Zone.new_utc(), cells[4]) == outages[at].end
   }
 
   expect listings.outages(study).lines()[1..].join("\n")

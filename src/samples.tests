@@ -1,5 +1,6 @@
 // Inputs that several modules' tests share.
 import time
+import zone { Zone }
 import ./counting { Interruption }
 import ./event_log { Event }
 import ./history_file
@@ -28,9 +29,10 @@ pub const two_feeders = """
   tie,T,,,C,D
   """
 
-pub fn sample_network() -> Network {
-  network_file.read([File { name: "net.csv", text: two_feeders }])
-}
+// Returns net.csv, which has the two feeders and then these rows, from line 13.
+pub fn net_csv(more: Str = "") -> File { File { name: "net.csv", text: "{two_feeders}\n{more}" } }
+
+pub fn sample_network(more: Str = "") -> Network { network_file.read([net_csv(more)]) }
 
 // A fault on B. A is back once the fault is isolated, C from the next feeder, and B when it's
 // repaired. Then C goes back to its own feeder, without a break.
@@ -48,14 +50,19 @@ pub const staged_restoration = """
   2026-03-01 13:11,open,T
   """
 
-pub fn sample_events(log: Str) -> List<Event> {
-  event_log.read([File { name: "log.csv", text: log }], sample_network(), none).events
+pub fn log_csv(text: Str) -> File { File { name: "log.csv", text } }
+
+pub fn sample_events(log: Str, local_zone: Zone? = none) -> List<Event> {
+  event_log.read([log_csv(log)], sample_network(), local_zone).events
+}
+
+// Makes a log from rows such as "2026-03-01 10:00,open,S1".
+pub fn dated_log<T: Shown>(rows: [T]) -> Text {
+  "time,action,name\n" + rows.map(row => "{row}\n").join("")
 }
 
 // Makes a log from rows such as "10:00,open,S1", all on March 1.
-pub fn one_day_log(rows: [Str]) -> Text {
-  "time,action,name\n" + rows.map(row => "2026-03-01 {row}\n").join("")
-}
+pub fn one_day_log(rows: [Str]) -> Text { dated_log(rows.map(row => "2026-03-01 {row}")) }
 
 // Makes a log from rows such as "10:00,open,S1,planned", all on March 1.
 pub fn log_with_causes(rows: [Str]) -> Text { one_day_log(rows).replace("name\n", "name,cause\n") }
@@ -66,6 +73,12 @@ pub fn sample_history(rows: Str) -> Map<time.Date, F64> {
 }
 
 pub fn date(text: Str) -> time.Date { time.Date.parse(text) else panic("a test's dates are valid") }
+
+// Reads a time from a log or a listing. One with no offset is in the `local` zone.
+pub fn moment_in(local: Zone, cell: Str) -> Moment? {
+  written = try zone.parse_iso8601(cell)
+  if written.moment_in(local) is :unique(at) { at } else { none }
+}
 
 pub data AllOutages { ended: List<Outage>, unfinished: List<Unfinished> }
 
@@ -78,9 +91,8 @@ pub fn all_outages(network: Network, events: [Event]) -> AllOutages {
 
 // Returns the outages of five minutes or more, over the whole log.
 pub fn sample_interruptions(log: Str) -> List<Interruption> {
-  network = File { name: "net.csv", text: two_feeders }
   choices = Choices { shortest: 5m, from: none, to: none, local_zone: none }
-  Study([network], [File { name: "log.csv", text: log }], choices).interruptions
+  Study([net_csv()], [log_csv(log)], choices).interruptions
 }
 
 pub fn messages(warnings: [Warning]) -> List<Text> { warnings.map(warning => "{warning}") }

@@ -1,7 +1,7 @@
 import tasks
 import ./input { Problem }
 import ./listings
-import ./samples { date, staged_restoration, two_feeders }
+import ./samples { date, log_csv, net_csv, staged_restoration }
 
 // Changes one byte of the text, or cuts it off there.
 fn damaged(text: Str, position: u16, new_byte: u8?) -> Text {
@@ -12,8 +12,7 @@ fn damaged(text: Str, position: u16, new_byte: u8?) -> Text {
 }
 
 test "a damaged file is either understood or refused" (is_log: Bool, position: u16, new_byte: u8?) {
-  var network = File { name: "net.csv", text: two_feeders }
-  var log = File { name: "log.csv", text: staged_restoration }
+  var network = net_csv(), log = log_csv(staged_restoration)
   edit victim = if is_log { log } else { network }
   victim.text = damaged(victim.text, position, new_byte)
 
@@ -33,9 +32,9 @@ fn count_in_little_memory(
   shortest: Duration = 5m,
   excluded: [Text] = [],
 ) -> Int {
-  var network = "{two_feeders}\nsubstation,N0,,,,\n"
+  var feeder = "substation,N0,,,,\n"
   for n in 1..=1000 {
-    network.add("section,N{n},F,{customers},,\nswitch,R{n},,,N{n - 1},N{n}\n")
+    feeder.add("section,N{n},F,{customers},,\nswitch,R{n},,,N{n - 1},N{n}\n")
   }
 
   var log = "time,action,name\n"
@@ -53,11 +52,7 @@ fn count_in_little_memory(
   }
 
   tasks.isolated(limits: tasks.Limits { memory: 1_500_000 }, () => {
-    Study(
-      [File { name: "net.csv", text: network }],
-      [File { name: "log.csv", text: log }],
-      choices,
-    ).interruptions.size
+    Study([net_csv(feeder)], [log_csv(log)], choices).interruptions.size
   })
 }
 

@@ -1,9 +1,9 @@
-import ./samples { date, messages, sample_events, sample_network }
+import ./samples { date, dated_log, messages, sample_events, sample_network }
 
 // Returns the place that each warning names, for a period of March 1.
 fn warned_places(rows: [Str]) -> List<Text> {
   day = date("2026-03-01")
-  events = sample_events("time,action,name\n{rows.join("\n")}")
+  events = sample_events(dated_log(rows))
   messages(warnings(sample_network(), events, Period { first: day, last: day }))
     .map(warning => Text(warning.cut_text(": ").0))
 }
