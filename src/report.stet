@@ -59,42 +59,56 @@ fn major_days_table(major: Set<Date>, days: Map<Date, Totals>, served: Size) -> 
 }
 
 fn feeder_table(study: Study, comparisons: [Comparison]) -> Text {
-  var rows: List<List<Text>> = [
-    ["", "", "With", "With", "With", "Without", "Without", "Without"],
-    ["Feeder", "Customers", "SAIFI", "SAIDI", "CAIDI", "SAIFI", "SAIDI", "CAIDI"],
-  ]
-
+  var rows = List<ComparisonRow>()
   for at, feeder in study.network.feeders {
     if feeder.customers == 0 { continue }
-    comparison = comparisons[at]
-    var row: List<Text> = [feeder.name, feeder.customers.with_commas()]
-    row.append(index_cells(comparison.with_major_days, feeder.customers))
-    row.append(index_cells(comparison.without_major_days, feeder.customers))
-    rows.push(row)
+    rows.push(ComparisonRow {
+      labels: [feeder.name, feeder.customers.with_commas()],
+      comparison: comparisons[at],
+      served: feeder.customers,
+    })
   }
 
-  "By feeder, with and without major event days\n{number_table(rows)}"
+  comparison_table("By feeder", ["Feeder", "Customers"], rows)
 }
 
 // A cause has no customers of its own, so its indices are per customer of the whole system.
 fn cause_table(study: Study, comparisons: [Comparison]) -> Text {
-  var rows: List<List<Text>> = [
-    ["", "With", "With", "With", "Without", "Without", "Without"],
-    ["Cause", "SAIFI", "SAIDI", "CAIDI", "SAIFI", "SAIDI", "CAIDI"],
-  ]
-
   names = study.causes.names
   var causes = List<Cause>.filled_by(names.size, cause => cause)
   causes.retain(cause => comparisons[cause].with_major_days.customer_interruptions > 0)
   causes.sort_by(cause => (-comparisons[cause].with_major_days.customer_micros, names[cause][..]))
-  for cause in causes {
-    var row: List<Text> = [names[cause]]
-    row.append(index_cells(comparisons[cause].with_major_days, study.network.customers))
-    row.append(index_cells(comparisons[cause].without_major_days, study.network.customers))
-    rows.push(row)
+  rows = causes.map(cause => ComparisonRow {
+    labels: [names[cause]],
+    comparison: comparisons[cause],
+    served: study.network.customers,
+  })
+
+  comparison_table("By cause", ["Cause"], rows)
+}
+
+// `labels` are the cells that come before the indices.
+data ComparisonRow { labels: List<Text>, comparison: Comparison, served: Size }
+
+fn comparison_table(
+  title: Str,
+  label_headings: List<Text>,
+  take body: List<ComparisonRow>,
+) -> Text {
+  blanks = List<Text>.filled(label_headings.size, "")
+  var rows: List<List<Text>> = [
+    blanks + ["With", "With", "With", "Without", "Without", "Without"],
+    label_headings + ["SAIFI", "SAIDI", "CAIDI", "SAIFI", "SAIDI", "CAIDI"],
+  ]
+
+  for row in take body {
+    var cells = take row.labels
+    cells.append(index_cells(row.comparison.with_major_days, row.served))
+    cells.append(index_cells(row.comparison.without_major_days, row.served))
+    rows.push(cells)
   }
 
-  "By cause, with and without major event days\n{number_table(rows)}"
+  "{title}, with and without major event days\n{number_table(rows)}"
 }
 
 fn totals_table(title: Str, served: Size, labeled: [(Text, Totals)]) -> Text {
