@@ -1,14 +1,25 @@
 # reliability
 
-Calculates how often and how long a utility's customers lost power. It replays a log of faults and switching over the network's feeders, and reports the IEEE 1366 indices SAIFI, SAIDI and CAIDI, with and without major event days.
+This command tells a utility's engineer how often and how long its customers lost power. It replays a log of faults and switching over the network's feeders, and reports three indices from the standard IEEE 1366:
+- **SAIFI** is customer interruptions per customer served.
+- **SAIDI** is interrupted minutes per customer served.
+- **CAIDI** is minutes per interruption.
 
-Build it with `stet build -o out/reliability`, and try it on the files in example/:
+It gives each with and without major event days. Those are days, such as a great storm's, whose SAIDI exceeds a threshold that's worked out from past days.
+
+The main steps of the calculation are proved one by one, from who had power when to the totals and the indices. Reading the files, the threshold's formula, joining the steps and printing are only tested. [What's checked](#whats-checked) has the details, and [Limits](#limits) lists some ways in which a log can mislead it.
+
+## Running it
+Its main job is `report`, which reads a network, a log and a history of past days' SAIDI. Build the program with `stet build -o out/reliability`, and try it on the files in example/:
 
     out/reliability report example/network.csv --log example/log.csv \
       --history example/history.csv --multiple 2.5 --shortest 5m \
       --from 2026-01-01 --to 2026-12-31 --zone America/Chicago
 
+The example's log has events in only three months, so a warning about the other nine comes first, on standard error. The report follows on standard output.
+
 ```text
+reliability: warning: nothing is logged in 9 whole months of the period, so a log may be missing: the first is 2026-01
 Period            2026-01-01 to 2026-12-31 in America/Chicago
 Customers served  1,000
 Shortest outage   5m0s
@@ -29,9 +40,7 @@ F1            600  2.0000  395.0000  197.50   1.0000  95.0000    95.00
 F2            400  1.0000  240.0000  240.00   0.0000   0.0000      n/a
 ```
 
-The example's log has events in only three months, so it also gets a warning about the other nine.
-
-SAIFI is customer interruptions per customer served, SAIDI is interrupted minutes per customer served, and CAIDI is minutes per interruption. Two more commands print the CSV behind the report:
+Two more commands print the CSV behind the report:
 
     out/reliability outages example/network.csv --log example/log.csv --shortest 5m
     out/reliability daily example/network.csv --log example/log.csv --shortest 5m
@@ -102,11 +111,20 @@ A written cause always stands, and a `fault` with none is `unknown`. An `open` w
 
 The `open` takes the cause of the latest `fault` row for any place so found, or in a tie the last written. If none is found, it's `unknown`. **A fault that's logged at a later time doesn't reach back,** even by a second. So log the fault no later than its trip, or write the cause on the `open`.
 
+## Limits
+- **A row whose time or name was corrected between two exports isn't a repeat.** Both forms count, or the logs are refused. Delete the old form before you give both exports.
+- **Logs that are split by source, and not by date, depend on their order.** Rows that share a time are taken in the order of the `--log` options. That can change an outage's cause, and so what's excluded.
+- **Without `--from`, a stray early row begins the period early.** That drops the history's later days, and can move the threshold. The report's heading shows the period, and how many past days were used.
+- **Power that returns for no time doesn't break an outage.** So in a log that's kept to the minute, an excluded outage can swallow the next one, if that begins in the minute when it ends.
+- **Any one event covers its month.** If January's export runs into February 1, leaving out February's log gets no warning of an empty month.
+
 ## What's checked
-Each step of the calculation is proved on its own, as listed below. Three things around those steps are only tested, so the proofs don't cover a whole run:
-- **Reading:** that every row of the files is taken in, with the right meaning for each cell, and that each time gets the right moment and local day.
-- **Joining the steps:** that each is given the user's options and the answer of the step before.
-- **Printing:** which rows are shown and in what order, and that the right names and figures go in each row and each warning.
+What's proved holds for every input, and `stet prove` checks that. What's only tested holds for the inputs that were tried, and `stet test --scripts` tries them.
+
+Each step below is proved on its own. Three things around those steps are only tested, so the proofs don't cover a whole run:
+- **Reading.** Tests check that every row of the files is taken in, with the right meaning for each cell, and that each time gets the right moment and local day.
+- **Joining the steps.** Tests check that each is given the user's options and the answer of the step before.
+- **Printing.** Tests check which rows and warnings are shown and in what order, and that the right names and figures go in each.
 
 ### Proved
 **The network**
@@ -118,7 +136,7 @@ Each step of the calculation is proved on its own, as listed below. Three things
 **Logs and histories**
 - A log is only accepted if every event's day is from 1980 to 2099. A time with an offset is never given a day without a zone.
 - When a log is joined to the earlier ones, their events keep their places. Its repeats are matched one for one, skipped and counted, and all its other rows are added in their written order.
-- If that join is accepted, the cause that's recorded for each row is the one that either side wrote on it, and overrules neither. Each event is then given its row's recorded cause, if there is one, and nothing else about it changes.
+- If that join is accepted, each event has the cause that either side wrote on its row, and neither is overruled. Nothing else about an event changes.
 - When a history is joined to the earlier ones, each day is kept once with its SAIDI, and the repeats are counted. The join is refused exactly when they give one day different SAIDIs.
 - The log is replayed in order of time. The replay refuses it exactly when it opens an open switch, closes a closed one or repairs what has no fault.
 

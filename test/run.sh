@@ -1,21 +1,21 @@
 #!/bin/sh
-# Runs the built program on the files in example/, and compares its report with the README's.
+# Runs the README's example as it's written there, and compares what it prints with what's shown.
 set -eu
 project=$(dirname "$0")/..
-example=$project/example
+cp -R "$project/example" example
+mkdir out
+ln -s "$PROGRAM" out/reliability
 
-"$PROGRAM" report "$example/network.csv" --log "$example/log.csv" \
-  --history "$example/history.csv" --multiple 2.5 --shortest 5m \
-  --from 2026-01-01 --to 2026-12-31 --zone America/Chicago > out 2> err
-sed -n '/^```text$/,/^```$/p' "$project/README.md" | sed '1d;$d' > expected
-diff expected out
-test "$(wc -l < err)" -eq 1
-grep -q 'nothing is logged in 9 whole months.* 2026-01$' err
+sed -n '/^    out\/reliability report/,/^$/p' "$project/README.md" > command.sh
+sh command.sh > stdout 2> stderr
+sed -n '/^```text$/,/^```$/p' "$project/README.md" | sed '1d;$d' > shown
+sed -n 1p shown | diff - stderr
+sed 1d shown | diff - stdout
 
 # A mistake prints no figures at all.
-grep -v 'close,S1' "$example/log.csv" > log.csv
+grep -v 'close,S1' example/log.csv > log.csv
 code=0
-"$PROGRAM" daily "$example/network.csv" --log log.csv --shortest 5m > out 2> err || code=$?
+"$PROGRAM" daily example/network.csv --log log.csv --shortest 5m > stdout 2> stderr || code=$?
 test "$code" = 1
-test ! -s out
-grep -q '"Orchard" lost power on 2026-07-20' err
+test ! -s stdout
+grep -q '"Orchard" lost power on 2026-07-20' stderr
