@@ -56,10 +56,7 @@ pub fn LongOutages.look_at(
 ) {
   claim @found == old @found + outages.filter(each => is_very_long(each, network, period, clock))
 
-  for done, outage in outages {
-    invariant @found
-      == old @found + outages[..done].filter(each => is_very_long(each, network, period, clock))
-
+  for outage in outages {
     if is_very_long(outage, network, period, clock) { @add(outage) }
   }
 }
