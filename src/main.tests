@@ -1,6 +1,5 @@
 // Runs the real main on a simulated machine. The tests that do so are in end_to_end/, which has a
 // file for each subject.
-import arrays
 import server/scenarios { CommandResult, run_command, write_file }
 import ./samples { staged_restoration, two_feeders }
 
@@ -22,8 +21,12 @@ pub fn refused(exit_code: u8, message: Str, after: Str = "") -> CommandResult {
 
 // Runs outages, daily and report on net.csv, with these options.
 pub fn run_every_command(options: Str) -> [CommandResult; 3] {
-  commands = ["outages", "daily", "report --history past.csv --multiple 1"]
-  arrays.map(commands, command => run_command("{command} net.csv --shortest 5m {options}"))
+  inputs = "net.csv --shortest 5m {options}"
+  [
+    run_command("outages {inputs}"),
+    run_command("daily {inputs}"),
+    run_command("report {inputs} --history past.csv --multiple 1"),
+  ]
 }
 
 // Expects every command to succeed, with just those warnings.
